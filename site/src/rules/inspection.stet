@@ -1,0 +1,117 @@
+// Checks a row of wagons against the rulebook, for one leg. Wagon 0 is the one behind the engine.
+import ./fitness { are_to_blame, endangers, obeys }
+import ./line { Stop }
+import ./rulebook { Rule, Separation }
+import ./wagon { Wagon }
+
+// A broken rule, with the positions of the wagons that break it.
+pub data Fault { rule: Rule, culprits: List<Int> = [] }
+
+pub fn metres(wagons: [Wagon]) -> Int {
+  rulebook.engine_metres + wagons.sum(wagon => wagon.kind.metres)
+}
+
+pub fn tonnes(wagons: [Wagon]) -> Int { wagons.sum(wagon => wagon.tonnes) }
+
+pub fn braked_tonnes(wagons: [Wagon]) -> Int { wagons.sum(wagon => wagon.braked_tonnes()) }
+
+// Finds the first place where the wagons break the rule, or returns none if they obey it.
+pub fn check(wagons: [Wagon], leg: Stop, rule: Rule) -> Fault? {
+  claim (result is none) == obeys(wagons, leg, rule)
+  claim if result is some(fault) {
+    fault.rule == rule and are_to_blame(wagons, fault.culprits, rule)
+  }
+
+  culprits = try match rule {
+    :length => whole_train(metres(wagons) > leg.max_metres)
+    :weight => whole_train(tonnes(wagons) > leg.max_tonnes)
+    :light_wagon => overloaded_light_wagon(wagons)
+    :brake_share =>
+      whole_train(100 * braked_tonnes(wagons) < leg.min_braked_percent * tonnes(wagons))
+    :last_wagon => unbraked_tail(wagons)
+    :unbraked_pair => unbraked_pair(wagons)
+    :engine => too_near_engine(wagons)
+    :explosives => too_close(wagons, :explosives)
+    :fire => too_close(wagons, :fire)
+    :poison => too_close(wagons, :poison)
+    :shifting => too_close(wagons, :shifting)
+  }
+
+  Fault { rule, culprits }
+}
+
+// A search for culprits is right if it names real ones, or finds none in a train that has none.
+spec fn is_finding(found: List<Int>?, wagons: [Wagon], rule: Rule) -> Bool {
+  culprits = found else return every leg: Stop { obeys(wagons, leg, rule) }
+  are_to_blame(wagons, culprits, rule)
+}
+
+// A limit on the whole train is no one wagon's fault.
+fn whole_train(is_broken: Bool) -> List<Int>? {
+  if is_broken { some([]) } else { none }
+}
+
+fn overloaded_light_wagon(wagons: [Wagon]) -> List<Int>? {
+  claim is_finding(result, wagons, :light_wagon)
+
+  for at, wagon in wagons {
+    is_light = wagon.tonnes < rulebook.light_under_tonnes
+    if is_light and tonnes(wagons[at + 1..]) > rulebook.max_tonnes_behind_light { return [at] }
+  }
+
+  none
+}
+
+fn unbraked_tail(wagons: [Wagon]) -> List<Int>? {
+  last = try wagons.last()
+  if last.brakes == :cut_out { some([wagons.size - 1]) } else { none }
+}
+
+fn unbraked_pair(wagons: [Wagon]) -> List<Int>? {
+  claim is_finding(result, wagons, :unbraked_pair)
+
+  for at in 1..wagons.size {
+    if wagons[at - 1].brakes == :cut_out and wagons[at].brakes == :cut_out { return [at - 1, at] }
+  }
+
+  none
+}
+
+fn too_near_engine(wagons: [Wagon]) -> List<Int>? {
+  claim is_finding(result, wagons, :engine)
+
+  for at, wagon in wagons {
+    if wagon.marks.any(mark => at < rulebook.clearance_from_engine(mark)) { return [at] }
+  }
+
+  none
+}
+
+// The hazard's position comes first, and then that of the wagon that it endangers.
+fn too_close(wagons: [Wagon], separation: Separation) -> List<Int>? {
+  claim is_finding(result, wagons, separation.rule)
+
+  for at in 0..wagons.size {
+    if endangered_by(wagons, at, separation) is some(other) { return [at, other] }
+  }
+
+  none
+}
+
+fn endangered_by(wagons: [Wagon], at: Int, separation: Separation) -> Int? {
+  require 0 <= at < wagons.size
+  claim if result is some(other) { endangers(wagons, at, other, separation.rule) }
+  claim if result is none {
+    every other in 0..wagons.size { not endangers(wagons, at, other, separation.rule) }
+  }
+
+  if not wagons[at].marks.has(separation.hazard) { return none }
+  for other, neighbor in wagons {
+    is_near = other != at and (other - at).abs() <= separation.between
+    if is_near and neighbor.marks.any(mark => rulebook.keeps_away(separation, mark)) {
+      return other
+    }
+  }
+
+  none
+}
