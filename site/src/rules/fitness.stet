@@ -1,8 +1,19 @@
-// What it means for a train to be fit for a leg. This is the rulebook as the claims read it. None
-// of it runs, and it shares no function with the inspection that's proved against it.
+// What it means for a train to be fit for its trip. This is the rulebook as the claims read it.
+// None of it runs, and it shares no function with the code that's proved against it.
 import ./line { Stop }
 import ./rulebook { Rule }
 import ./wagon { Mark, Wagon }
+
+// Every rule is obeyed on every leg, by the wagons that haven't come off yet.
+pub spec fn is_fit(wagons: [Wagon]) -> Bool {
+  every leg: Stop {
+    every rule: Rule { obeys(remaining(wagons, leg), leg, rule) }
+  }
+}
+
+pub spec fn remaining(wagons: [Wagon], leg: Stop) -> [Wagon] {
+  wagons.filter(wagon => Int(wagon.stop) >= Int(leg))
+}
 
 pub spec fn obeys(wagons: [Wagon], leg: Stop, rule: Rule) -> Bool {
   match rule {
