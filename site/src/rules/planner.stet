@@ -49,6 +49,7 @@ pub fn plan(wagons: [Wagon], late: Wagon, on_hand: Spacers) -> Plan {
   claim every place: Placement {
     if works(wagons, late, place, on_hand) { result.best is not none }
   }
+
   claim every place: Placement {
     if works(wagons, late, place, on_hand) and result.best is some(best) {
       if shunting.measure(wagons, late, place).minutes() returns minutes { best.minutes <= minutes }

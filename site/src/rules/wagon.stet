@@ -1,3 +1,4 @@
+import json { Json }
 import ./line { Stop }
 
 pub const min_tonnes = 10
@@ -43,6 +44,8 @@ pub data Wagon {
   brakes: Brakes = :working,
   marks: List<Mark> = [],
 }
+
+pub Wagon is Json
 
 // How much of its own weight the wagon's brakes can hold.
 pub fn Wagon.braked_tonnes(self) -> Int {

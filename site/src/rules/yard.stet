@@ -1,0 +1,62 @@
+// All that the yard keeps track of: the day's trains, and the spacers on the siding.
+import json { Json }
+import ./placement { Placement, Spacers, is_insertion }
+import ./planner { works }
+import ./timetable { Departure }
+import ./train { Train }
+import ./wagon { Wagon }
+
+const first_late_number = 901
+
+pub data Yard { morning: Train, noon: Train, evening: Train, spacers: Spacers }
+
+pub Yard is Json
+
+// The yard as it stands when a shift begins.
+pub fn Yard.new() -> Yard {
+  Yard { morning: booked(:morning), noon: booked(:noon), evening: booked(:evening), spacers: 2 }
+}
+
+fn booked(departure: Departure) -> Train {
+  train.assemble(timetable.booked_wagons(departure)) else panic("a booked train breaks a rule")
+}
+
+pub fn Yard.wagons(self, departure: Departure) -> [Wagon] { @train(departure).wagons }
+
+fn Yard.train(self, departure: Departure) -> edit Train {
+  match departure {
+    :morning => @morning
+    :noon => @noon
+    :evening => @evening
+  }
+}
+
+// A number for the next late wagon, which no wagon in the yard has.
+pub fn Yard.next_number(self) -> Int {
+  var number = first_late_number
+  while Departure.all.any(departure => @wagons(departure).any(wagon => wagon.number == number)) {
+    number += 1
+  }
+
+  number
+}
+
+// Couples the late wagon into a train, and takes its spacers off the siding. Returns false, and
+// changes nothing, if that isn't permitted.
+pub fn Yard.couple(edit self, departure: Departure, late: Wagon, place: Placement) -> Bool {
+  spec before = old self
+  claim result == works(before.wagons(departure), late, place, before.spacers)
+  claim if not result { identical(self, before) }
+  claim if result {
+    is_insertion(@wagons(departure), before.wagons(departure), late, place)
+  }
+
+  claim if result { @spacers == before.spacers - place.spacers() }
+  claim every other: Departure { other == departure or @wagons(other) == before.wagons(other) }
+
+  if place.spacers() > @spacers { return false }
+  longer = @train(departure).with_wagon(late, place) else return false
+  @train(departure) = longer
+  @spacers -= place.spacers()
+  true
+}

@@ -1,0 +1,39 @@
+import ./helpers { marked, van }
+
+test "the booked trains are fit, and no two wagons share a number" {
+  yard = Yard()
+  numbers = Departure.all.flat_map(departure => yard.wagons(departure).map(wagon => wagon.number))
+  expect numbers.size == 28 and Set.of(numbers).size == 28
+}
+
+test "coupling uses up spacers, and the next late wagon gets a new number" {
+  var yard = Yard()
+  late = Wagon { ..marked(:toxic), number: yard.next_number() }
+  expect not yard.couple(:morning, late, Placement { gap: 10 })
+  expect not yard.couple(:morning, late, Placement { gap: 11, ahead: 1 })
+  expect yard == Yard()
+
+  expect yard.couple(:morning, late, Placement { gap: 10, ahead: 1 })
+  expect yard.wagons(:morning)[10..] == [placement.spacer_for(late), late]
+  expect (late.number, yard.next_number(), yard.spacers) == (901, 902, 1)
+}
+
+test "a saved yard reads back, unless a train in it breaks a rule" {
+  saved = json.encode(Yard())
+  expect json.try_decode<Yard>(saved) == Yard()
+  expect json.try_decode<Yard>(saved.replace(`"weak"`, `"working"`)) is not none
+  expect json.try_decode<Yard>(saved.replace(`"working"`, `"cut_out"`)) is none
+}
+
+test "whatever the planner picks can be coupled, wagon after wagon" (
+  arrivals: [(Departure, Wagon); 6],
+) {
+  var yard = Yard()
+  for (departure, wagon) in arrivals {
+    late = Wagon { ..wagon, number: yard.next_number() }
+    before: List<Wagon> = yard.wagons(departure)
+    best = planner.plan(before, late, yard.spacers).best else continue
+    expect yard.couple(departure, late, best.place)
+    expect yard.wagons(departure).filter(other => other.number != late.number) == before
+  }
+}
