@@ -1,0 +1,57 @@
+fn after(given: [Answer]) -> Answers {
+  var answers = Answers {}
+  for answer in given { answers.record(answer) }
+  answers
+}
+
+test "the load and its follow-ups come first, then the weight, the brakes and the stop" {
+  var answers = Answers {}
+  steps: List<(Question, Answer)> = [
+    (:load, :load(:chilled)),
+    (:follow_up(:has_motor), :reply(:has_motor, :yes)),
+    (:weight, :weight(44)),
+    (:brakes, :brakes(:weak)),
+    (:destination, :destination(:high_tor)),
+  ]
+  for (question, answer) in steps {
+    expect answers.next_question() == question and answers.wagon(901) is none
+    answers.record(answer)
+  }
+
+  expect answers.wagon(901) == Wagon {
+    number: 901,
+    kind: :chilled,
+    tonnes: 44,
+    stop: :high_tor,
+    brakes: :weak,
+    marks: [:flame, :food],
+  }
+}
+
+test "not sure counts as yes, and spares no question" {
+  answers = after([:load(:liquid), :reply(:burns, :no), :reply(:poisons, :unsure)])
+  expect answers.marks() == [:toxic]
+  expect answers.next_question() == some(:follow_up(:is_food))
+}
+
+test "nobody is asked whether poison is food, unless the load is mixed" {
+  mixed =
+    after([:load(:crates), :reply(:explodes, :no), :reply(:burns, :no), :reply(:poisons, :yes)])
+  expect mixed.next_question() == some(:follow_up(:is_food))
+  answers = after([:load(:liquid), :reply(:burns, :no), :reply(:poisons, :yes)])
+  expect answers.next_question() == some(:weight)
+}
+
+test "an empty tank is as dangerous as its last load, until it's washed" {
+  var answers = after([:load(:empty_tank), :reply(:unwashed, :unsure), :reply(:burns, :yes)])
+  expect answers.marks() == [:flammable]
+  answers.record(:reply(:unwashed, :no))
+  expect answers.marks().is_empty() and answers.next_question() == some(:weight)
+}
+
+test "another load is asked about afresh, but the same one keeps its replies" {
+  var answers = after([:load(:liquid), :reply(:burns, :no), :weight(50), :load(:liquid)])
+  expect answers.next_question() == some(:follow_up(:poisons))
+  answers.record(:load(:bulk))
+  expect answers.next_question() == some(:follow_up(:burns)) and answers.tonnes == 50
+}
