@@ -10,9 +10,10 @@
   --caution-amber: light-dark(#925c00, #f5c63c);
   --stop-red: light-dark(#c22d24, #ff8577);
   --page-width: 76rem;
+  --font-size: 15px;
 }
 
-body { background: var(--paper) }
+html, body { background: var(--paper) }
 
 /* A wagon is painted in the color of the stop that it's going to. */
 .to-millbrook { --paint: #e2b04a }
@@ -35,6 +36,52 @@ body { background: var(--paper) }
 .masthead [role="tab"] { color: #c3c8dc }
 .masthead [role="tab"][aria-selected="true"] { color: #fff }
 #trains-panel { padding: 0; margin: 0 }
+
+/* The question or the verdict, with the waybill beside it and the details below. */
+.desk {
+  display: grid;
+  grid-template-columns: minmax(0, 1fr) 21rem;
+  gap: 1rem;
+  max-width: var(--page-width);
+  margin-inline: auto;
+  padding: 1rem;
+}
+
+.sheet {
+  padding: 1.3rem 1.5rem;
+  border: 1px solid var(--border);
+  border-radius: 14px;
+  background: var(--sheet);
+  box-shadow: 0 1px 3px #0000000f;
+}
+
+.sheet p, .sheet h2, .sheet h3 { margin: 0 }
+.sheet h2 { font-family: var(--font-heading); font-size: 1.45rem }
+#prompt { font-size: clamp(1.5rem, 3vw, 2rem); line-height: 1.15; outline: none; scroll-margin: 3rem }
+
+.sheet .eyebrow {
+  font: 700 0.75rem/1.6 var(--font-sans);
+  letter-spacing: 0.09em;
+  text-transform: uppercase;
+  color: var(--muted-foreground);
+}
+
+.roundel {
+  display: inline-grid;
+  place-items: center;
+  flex: none;
+  width: 1.8em;
+  height: 1.8em;
+  border-radius: 50%;
+  background: var(--paint);
+  color: #14171d;
+  font: 700 0.85rem/1 var(--font-sans);
+}
+
+@media (width < 58rem) {
+  .desk { grid-template-columns: minmax(0, 1fr); padding: 0.7rem }
+  .sheet { padding: 1rem }
+}
 
 @media (prefers-reduced-motion: reduce) {
   *, ::before, ::after { animation: none !important; transition: none !important }

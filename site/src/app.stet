@@ -3,13 +3,19 @@ import widgets/tabs
 import widgets/tooltips
 import ./desk
 import ./rules/timetable { Departure }
+import ./views/asking { Asking }
 import ./views/scene { Scene }
+import ./views/waybill { Waybill }
 
 view Page() {
   <div>
     <Masthead/>
     <main>
       <tabs.Panel id="trains"><Scene/></tabs.Panel>
+      <div class="desk">
+        if desk.question is some(question) { <Asking question={question}/> }
+        if desk.answers.load is not none { <Waybill/> }
+      </div>
     </main>
     <tooltips.Tooltips/>
   </div>

@@ -1,14 +1,42 @@
-// The page's state: the yard, and the train that the foreman is looking at.
+// The page's state: the yard, the train that the foreman is looking at, and the interview.
 import storage
+import ./rules/interview { Answer, Answers }
+import ./rules/questions { Question }
 import ./rules/timetable { Departure }
 import ./rules/wagon { Wagon }
 import ./rules/yard { Yard }
 
+// Every tab shares the yard, but each has an interview of its own, which outlasts a reload.
 live saved_yard = storage.slot("yard", Yard())
+live saved_answers = storage.slot("answers", Answers {}, area: :session)
 
 pub var departure = Departure.morning
 
+// A question that has been answered, and that the foreman has gone back to.
+var reopened: Question? = none
+
 pub live yard = @saved_yard.value
 pub live wagons: List<Wagon> = @yard.wagons(@departure)
+pub live answers = @saved_answers.value
+pub live question = if @reopened is not none { @reopened } else { @answers.next_question() }
+pub live late_number = @yard.next_number()
 
 pub fn choose_train(chosen: Departure) { @departure = chosen }
+
+pub fn answer(given: Answer) {
+  @saved_answers.change(it => it.record(given))
+  ask(none)
+}
+
+pub fn reopen(earlier: Question) { ask(earlier) }
+
+pub fn start_interview(known: Answers) {
+  @saved_answers.set(known)
+  ask(none)
+}
+
+// The control that was pressed is about to go, so the focus moves to whatever the page says next.
+fn ask(earlier: Question?) {
+  @reopened = earlier
+  Window.focus("prompt")
+}

@@ -49,3 +49,25 @@ pub table follow_ups_for(load: Load) -> List<FollowUp> {
 }
 
 pub type Question = load | follow_up(FollowUp) | weight | brakes | destination
+
+// Reads a weight as someone would type it. Part of a tonne is rounded up, so that no limit is
+// passed unseen.
+pub fn read_tonnes(typed: Str) -> Tonnes? {
+  (whole, fraction) = typed.trim().replace(",", ".").cut('.')
+  digits = fraction else ""
+
+  // Three digits after the mark may well be kilograms, as in 40,000.
+  if digits.size > 2 or not digits.bytes.all(digit => digit.is_digit()) { return none }
+
+  tonnes = try Tonnes.of(try whole.to_int())
+  if digits.bytes.all(digit => digit == '0') { tonnes } else { Tonnes.of(tonnes + 1) }
+}
+
+test "a weight is rounded up, and has to be one that a wagon can have" {
+  expect ["10", " 90 ", "41.0", "41.01", "41,5", "41."].map(read_tonnes) == [10, 90, 41, 42, 42, 41]
+  for typed in [
+    "", "9.5", "90.1", "-40", "heavy", "4 0", "40.5.1", "1e1", "40,000", "99999999999999999999",
+  ] {
+    expect read_tonnes(typed) is none
+  }
+}

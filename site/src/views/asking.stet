@@ -1,0 +1,169 @@
+// One question of the interview, with the ways to answer it.
+import icons { Icon }
+import ../desk
+import ../prompts
+import ../rules/interview { Answer }
+import ../rules/line { Stop }
+import ../rules/questions { FollowUp, Load, Question, Reply }
+import ../rules/wagon { Brakes, Tonnes, max_tonnes, min_tonnes }
+import ./wagon_art { WagonArt }
+
+pub view Asking(question: Question) {
+  live all = desk.answers.questions()
+  live position = @all.find(question) else 0
+
+  <section class="sheet asking">
+    <p class="eyebrow">
+      if question is :follow_up(_) { "Follow-up" } else { {prompts.topic(question)} }
+    </p>
+    <h2 id="prompt" tabindex="-1">{prompts.prompt(question, desk.answers)}</h2>
+    <p class="muted">{prompts.reason(question)}</p>
+    match question {
+      :load => <Loads/>
+      :follow_up(follow_up) => <Replies follow_up={follow_up}/>
+      :weight => <Weighbridge/>
+      :brakes => <BrakeTest/>
+      :destination => <Destinations/>
+    }
+    if @position > 0 {
+      <button class="ghost back" on.click={desk.reopen(@all[@position - 1])}>
+        <Icon name={icons.arrow_left}/>"Back"
+      </button>
+    }
+  </section>
+}
+
+view Choice(title: Str, hint: Str, answer: Answer, is_chosen: Bool, children: view()) {
+  <button
+    class="plain choice"
+    aria-label={title}
+    aria-description={hint}
+    aria-pressed={is_chosen}
+    // The next question's buttons appear under the pointer, so a double click would answer it too.
+    on.click={if event.click_count < 2 { desk.answer(answer) }}
+  >
+    children()
+    <b>{title}</b>
+    <small>{hint}</small>
+  </button>
+}
+
+view Loads() {
+  <div class="choices four">
+    for load in Load.all {
+      <Choice
+        title={load.title}
+        hint={load.examples}
+        answer={:load(load)}
+        is_chosen={desk.answers.load == load}
+      >
+        <span class="picture" style.width="{load.kind.metres * 5}px">
+          <WagonArt kind={load.kind}/>
+        </span>
+      </Choice>
+    }
+  </div>
+}
+
+table reply_hint(reply: Reply) -> Str {
+  :yes    => "Take precautions"
+  :no     => "I've checked"
+  :unsure => "Counts as yes"
+}
+
+table reply_icon(reply: Reply) -> icons.Drawing {
+  :yes    => icons.check
+  :no     => icons.x
+  :unsure => icons.circle_question_mark
+}
+
+view Replies(follow_up: FollowUp) {
+  <div class="choices">
+    for reply in Reply.all {
+      <Choice
+        title={reply.title}
+        hint={reply_hint(reply)}
+        answer={:reply(follow_up, reply)}
+        is_chosen={desk.answers.replies.get(follow_up) == reply}
+      >
+        <Icon name={reply_icon(reply)}/>
+      </Choice>
+    }
+  </div>
+}
+
+view Weighbridge() {
+  var typed = "{desk.answers.tonnes else (desk.answers.load?.usual_tonnes else min_tonnes)}"
+  live tonnes = questions.read_tonnes(@typed)
+
+  <form class="weighbridge" on.submit={desk.answer(:weight(@tonnes else return))}>
+    <label>
+      "Weight in tonnes"
+      <input
+        inputmode="decimal"
+        autocomplete="off"
+        aria-invalid={@tonnes is none}
+        aria-describedby="weight-hint"
+        value={edit @typed}
+      />
+    </label>
+    <input
+      type="range"
+      aria-label="Weight slider"
+      min={min_tonnes}
+      max={max_tonnes}
+      value={Int(@tonnes else min_tonnes)}
+      on.input={@typed = "{value}"}
+    />
+    <button class="primary" disabled={@tonnes is none}>"Next"</button>
+    <p id="weight-hint" role="status" class={if @tonnes is none { "danger" } else { "muted" }}>
+      if @tonnes is none {
+        "Enter a weight from {min_tonnes} to {max_tonnes} t."
+      } else {
+        "Part of a tonne is rounded up."
+      }
+    </p>
+  </form>
+}
+
+table brakes_hint(brakes: Brakes) -> Str {
+  :working => "They hold all its weight"
+  :weak    => "They hold half of it"
+  :cut_out => "They hold nothing"
+}
+
+table brakes_icon(brakes: Brakes) -> icons.Drawing {
+  :working => icons.disc
+  :weak    => icons.contrast
+  :cut_out => icons.ban
+}
+
+view BrakeTest() {
+  <div class="choices">
+    for brakes in Brakes.all {
+      <Choice
+        title={brakes.title}
+        hint={brakes_hint(brakes)}
+        answer={:brakes(brakes)}
+        is_chosen={desk.answers.brakes == brakes}
+      >
+        <Icon name={brakes_icon(brakes)}/>
+      </Choice>
+    }
+  </div>
+}
+
+view Destinations() {
+  <div class="choices four">
+    for stop in Stop.all {
+      <Choice
+        title={stop.title}
+        hint="Past {stop.terrain}"
+        answer={:destination(stop)}
+        is_chosen={desk.answers.stop == stop}
+      >
+        <span class="roundel to-{stop.name}">{stop.title[..1]}</span>
+      </Choice>
+    }
+  </div>
+}

@@ -1,0 +1,45 @@
+// The late wagon's papers, which fill in as the interview goes on. Any line can be changed.
+import icons { Icon }
+import ../desk
+import ../prompts
+import ../rules/interview { Answers }
+import ../rules/questions { Question }
+import ./vehicles { Placards }
+import ./wagon_art { WagonArt }
+
+pub view Waybill() {
+  <aside class="sheet waybill" aria-label="Waybill">
+    <header>
+      <h2 class="eyebrow">"Waybill · wagon {desk.late_number}"</h2>
+      <button class="link" on.click={desk.start_interview(Answers {})}>"Start over"</button>
+    </header>
+    <Portrait answers={desk.answers}/>
+    <ul>
+      for at, question in desk.answers.questions() key at { <Line question={question}/> }
+    </ul>
+  </aside>
+}
+
+view Portrait(answers: Answers) {
+  load = answers.load else return
+
+  <div class="portrait to-{answers.stop?.name else "nowhere"}">
+    <div style.width="{load.kind.metres * 8}px">
+      <Placards marks={answers.marks()} brakes={answers.brakes else :working}/>
+      <WagonArt kind={load.kind} lettering="{desk.late_number}"/>
+    </div>
+  </div>
+}
+
+view Line(question: Question) {
+  live topic = prompts.topic(question)
+
+  <li class.follow-up={question is :follow_up(_)} class.current={desk.question == question}>
+    <span>{@topic}</span>
+    if prompts.entry(question, desk.answers) is some(entry) {
+      <button class="plain" aria-label="{@topic}: {entry}. Change" on.click={desk.reopen(question)}>
+        {entry}<Icon name={icons.pencil}/>
+      </button>
+    }
+  </li>
+}
