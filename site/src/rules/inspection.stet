@@ -15,6 +15,11 @@ pub fn tonnes(wagons: [Wagon]) -> Int { wagons.sum(wagon => wagon.tonnes) }
 
 pub fn braked_tonnes(wagons: [Wagon]) -> Int { wagons.sum(wagon => wagon.braked_tonnes()) }
 
+// This is rounded down, so a train that falls short never seems to meet its limit.
+pub fn braked_percent(wagons: [Wagon]) -> Int {
+  if wagons.is_empty() { 100 } else { 100 * braked_tonnes(wagons) / tonnes(wagons) }
+}
+
 // Finds the first place where the wagons break the rule, or returns none if they obey it.
 pub fn check(wagons: [Wagon], leg: Stop, rule: Rule) -> Fault? {
   claim (result is none) == obeys(wagons, leg, rule)
