@@ -1,7 +1,7 @@
 import test_tabs { BrowserTab, css }
 
 // Answers each question in turn. A number is typed as the weight, and anything else is pressed.
-pub fn answer(tab: BrowserTab, replies: [Str]) {
+pub fn answer(tab: BrowserTab, replies: [Text]) {
   for reply in replies {
     if reply.to_float() is none {
       tab.click(reply)
@@ -13,3 +13,19 @@ pub fn answer(tab: BrowserTab, replies: [Str]) {
 }
 
 pub fn prompt(tab: BrowserTab) -> Text { tab.texts(css("#prompt")).join("") }
+
+// A 38 t tank of poison for Saltmarsh, which the 06:10 can only take behind a spacer.
+pub const poison: List<Text> = ["Liquid", "No", "Yes", "38", "Working", "Saltmarsh"]
+
+// A 55 t tank of fuel for High Tor.
+pub const fuel: List<Text> = ["Liquid", "Yes", "No", "No", "55", "Working", "High Tor"]
+
+// A 78 t hopper for High Tor, which is too heavy for the 06:10.
+pub const ore: List<Text> = ["Loose bulk", "No", "No", "No", "78", "Working", "High Tor"]
+
+pub fn pick_gap(tab: BrowserTab, number: Int) {
+  tab.click(css("button.signal[aria-label^='Gap {number}:']"))
+}
+
+// The lettering on each wagon in the yard's picture, in which a spacer has none.
+pub fn drawn_train(tab: BrowserTab) -> Text { tab.texts(css(".scene .wagon")).join("|") }

@@ -1,4 +1,6 @@
 // How the page names wagons and puts them into sentences.
+import ./rules/placement { Placement }
+import ./rules/planner { Trial }
 import ./rules/wagon { Wagon }
 
 // Such as "tank 542", to go in the middle of a sentence.
@@ -16,6 +18,32 @@ pub fn description(wagon: Wagon) -> Text {
   for mark in wagon.marks { parts.push(mark.title) }
   if wagon.brakes != :working { parts.push("brakes {wagon.brakes.title.lower_ascii()}") }
   "{capitalized(name(wagon))}: {parts.join(", ")}"
+}
+
+// The page counts gaps from 1, which is right behind the engine.
+pub fn gap_number(gap: Size) -> Int { gap + 1 }
+
+// Such as "between van 214 and hopper 387".
+pub fn position(wagons: [Wagon], gap: Size) -> Text {
+  in_front: Text = if gap == 0 { "the engine" } else { name(wagons[gap - 1]) }
+  behind = wagons.get(gap) else return "at the tail, behind {in_front}"
+  "between {in_front} and {name(behind)}"
+}
+
+// Such as "1 spacer ahead and 2 behind".
+pub fn spacers(place: Placement) -> Text {
+  match (place.ahead, place.behind) {
+    (0, 0) => "no spacer"
+    (ahead, 0) => "{ahead.with_noun("spacer", "spacers")} ahead"
+    (0, behind) => "{behind.with_noun("spacer", "spacers")} behind"
+    (ahead, behind) => "{ahead.with_noun("spacer", "spacers")} ahead and {behind} behind"
+  }
+}
+
+pub fn outcome(trial: Trial) -> Text {
+  breach = trial.breaches.first()
+    else return "permitted with {spacers(trial.place)}, {trial.minutes} minutes"
+  "breaks {breach.fault.rule.code}, {breach.fault.rule.title.lower_ascii()}"
 }
 
 pub fn capitalized(words: Str) -> Text { words[..1].upper_ascii() + words[1..] }

@@ -1,0 +1,37 @@
+import test_tabs { css, open_tab }
+import ../helpers { answer, drawn_train, fuel, pick_gap, poison }
+
+with test_tabs
+
+test "each gap's signal gives its minutes, or a rule that it breaks" {
+  tab = open_tab("/")
+  expect tab.count(css("button.signal")) == 0
+  answer(tab, fuel)
+
+  // Gap 8 is safe in the yard, but the tank meets the chilled van's motor after Cinder Cross.
+  expect tab.texts(css(".signal small"))
+    == ["S1", "10 min", "12 min", "14 min", "S3", "S3", "S5", "S3", "9 min", "7 min", "5 min"]
+  expect tab.texts(css(".signal.clear .lamp")) == ["2", "3", "4", "9", "10", "11"]
+  expect tab.texts(css(".signal.stop .lamp")) == ["1", "5", "6", "7", "8"]
+  expect tab.texts(css(".signal:has(svg) .lamp")) == ["11"]
+}
+
+test "the wagon is drawn in the best gap with its spacer, and then in whichever is picked" {
+  tab = open_tab("/")
+  answer(tab, poison)
+  expect tab.texts(css(".signal.caution .lamp")) == ["9", "10", "11"]
+  expect drawn_train(tab) == "214 S|387 C|542 H|231 H|618 S|705 C|266 C|133 S|391 H|820 M||901 S"
+  expect tab.count(css(".scene .culprit")) == 0
+
+  pick_gap(tab, 2)
+  expect drawn_train(tab) == "214 S|901 S|387 C|542 H|231 H|618 S|705 C|266 C|133 S|391 H|820 M"
+  expect tab.texts(css(".scene .culprit")) == ["901 S"]
+}
+
+test "a picked gap is forgotten on another train, which may not have it" {
+  tab = open_tab("/")
+  answer(tab, fuel)
+  pick_gap(tab, 10)
+  tab.click("19:20 Night Market")
+  expect tab.texts(css(".signal[aria-pressed=true] .lamp")) == ["8"]
+}
