@@ -66,6 +66,16 @@ html, body { background: var(--paper) }
   color: var(--muted-foreground);
 }
 
+.rule-code {
+  flex: none;
+  padding: 0.05rem 0.4rem;
+  border-radius: 5px;
+  background: var(--code-color, var(--stop-red));
+  color: var(--sheet);
+  font-size: 0.8rem;
+  font-weight: 700;
+}
+
 .roundel {
   display: inline-grid;
   place-items: center;

@@ -5,6 +5,7 @@ import ./desk
 import ./rules/timetable { Departure }
 import ./views/asking { Asking }
 import ./views/scene { Scene }
+import ./views/verdict { Verdict }
 import ./views/waybill { Waybill }
 
 view Page() {
@@ -13,7 +14,7 @@ view Page() {
     <main>
       <tabs.Panel id="trains"><Scene/></tabs.Panel>
       <div class="desk">
-        if desk.question is some(question) { <Asking question={question}/> }
+        if desk.question is some(question) { <Asking question={question}/> } else { <Verdict/> }
         if desk.answers.load is not none { <Waybill/> }
       </div>
     </main>

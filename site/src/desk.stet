@@ -53,6 +53,18 @@ pub fn pick_gap(gap: Size?) {
   @reopened = none
 }
 
+// These two are for buttons away from the tabs and the signals, so they bring the verdict into
+// view.
+pub fn try_train(chosen: Departure) {
+  choose_train(chosen)
+  Window.focus("prompt")
+}
+
+pub fn show_gap(gap: Size?) {
+  pick_gap(gap)
+  Window.focus("prompt")
+}
+
 pub fn answer(given: Answer) {
   @saved_answers.change(it => it.record(given))
   ask(none)

@@ -1,6 +1,9 @@
 // Says what's wrong with a train, in the foreman's words.
+import ./rules/advice { Obstacle }
 import ./rules/inspection { Fault }
 import ./rules/line { Stop }
+import ./rules/placement
+import ./rules/planner { Plan }
 import ./rules/rulebook { Separation }
 import ./rules/trip { Breach }
 import ./rules/wagon { Mark, Wagon }
@@ -10,6 +13,25 @@ import ./wording { name }
 pub fn breach(found: Breach, wagons: [Wagon]) -> Text {
   when = if found.leg.previous() is some(stop) { "After {stop.title}" } else { "From the start" }
   "{when}, {fault(found.fault, trip.aboard(wagons, found.leg), found.leg)}."
+}
+
+// Says which gaps a rule closes, and what would go wrong in the first of them.
+pub fn obstacle(found: Obstacle, plan: Plan, wagons: [Wagon], late: Wagon) -> Text {
+  trial = plan.gaps[found.gaps[0]]
+  first = trial.breaches.first_where(it => it.fault.rule == found.rule) else panic("no such breach")
+  example = breach(first, placement.insert(wagons, late, trial.place))
+  numbers = found.gaps.map(gap => "{wording.gap_number(gap)}")
+
+  if numbers.size == 1 { return "That closes gap {numbers[0]}. {example}" }
+  closed: Text = if numbers.size == plan.gaps.size {
+    "every gap"
+  } else {
+    "gaps {wording.listed(numbers)}"
+  }
+
+  // A limit on the whole train is passed by the same amount wherever the wagon goes.
+  if first.fault.culprits.is_empty() { return "That closes {closed}. {example}" }
+  "That closes {closed}. Take gap {numbers[0]}: {example[..1].lower_ascii()}{example[1..]}"
 }
 
 // Returns a clause with no capital or full stop. `aboard` has just the wagons on this leg.

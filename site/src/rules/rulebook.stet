@@ -16,7 +16,7 @@ pub table Rule  | code: Str | title: Str {
   explosives    | "S2"      | "Explosives too near danger"
   fire          | "S3"      | "Flammable load by a flame"
   poison        | "S4"      | "Poison by food or animals"
-  shifting      | "S5"      | "Loose load by a fragile one"
+  shifting      | "S5"      | "Loose load by danger or animals"
 }
 
 // How many wagons have to stand between the engine and a load with this mark.

@@ -1,6 +1,7 @@
 .scene {
   --sky: 170px;
   --ground: 78px;
+  --stop-red: #ff6a5c;
   position: relative;
   color: #f3ecdc;
   background:

@@ -1,0 +1,156 @@
+// What the foreman is told, once the interview is over.
+import icons { Icon }
+import ../desk
+import ../explaining
+import ../orders
+import ../rules/advice
+import ../rules/placement { Placement }
+import ../rules/planner { Plan, Trial }
+import ../rules/rulebook { Rule }
+import ../rules/trip
+import ../rules/wagon { Wagon }
+import ../wording { gap_number }
+
+pub view Verdict() {
+  late = desk.late else return
+  plan = desk.plan else return
+
+  match desk.shown {
+    none => <Waiting late={late} plan={plan}/>
+    some(trial) if trial.is_permitted() => <Order
+      late={late}
+      trial={trial}
+      best={plan.best else trial}
+    />
+    some(trial) => <Refusal late={late} trial={trial} plan={plan}/>
+  }
+}
+
+view Order(late: Wagon, trial: Trial, best: Trial) {
+  live number = gap_number(trial.place.gap)
+  live has_spacers = trial.place.spacers() > 0
+  live with_spacers: Text = if @has_spacers { ", with {wording.spacers(trial.place)}" } else { "" }
+
+  <section class="sheet verdict" class.clear={not @has_spacers} class.caution={@has_spacers}>
+    if trial == best {
+      <p class="eyebrow">"Least shunting"</p>
+      <h2 id="prompt" tabindex="-1">"Put it in gap {@number}{@with_spacers}."</h2>
+    } else {
+      <p class="eyebrow">{comparison(trial, best)}</p>
+      <h2 id="prompt" tabindex="-1">"Gap {@number} works too{@with_spacers}."</h2>
+    }
+    if @has_spacers {
+      <WhySpacers late={late} gap={trial.place.gap}/>
+    } else {
+      <p class="muted">"It needs no spacer, and the train keeps every rule on every leg."</p>
+    }
+    <ol class="steps">
+      for at, step in orders.steps(desk.wagons, late, trial.place) key at {
+        <li><span>{step.words}</span><span class="minutes">"{step.minutes} min"</span></li>
+      }
+    </ol>
+    <p class="total">"{trial.minutes} minutes of shunting"</p>
+    <footer>
+      if trial != best {
+        <BackToVerdict label="Back to gap {gap_number(best.place.gap)}"/>
+      }
+    </footer>
+  </section>
+}
+
+fn comparison(trial: Trial, best: Trial) -> Text {
+  extra = trial.minutes - best.minutes
+  number = gap_number(best.place.gap)
+  if extra == 0 { return "As quick as gap {number}" }
+  "{extra.with_noun("minute", "minutes")} slower than gap {number}"
+}
+
+view WhySpacers(late: Wagon, gap: Size) {
+  <p class="muted">"With no spacer, it would break the rulebook here:"</p>
+  <Breaches late={late} place={Placement { gap }}/>
+}
+
+view Refusal(late: Wagon, trial: Trial, plan: Plan) {
+  live gap = trial.place.gap
+
+  <section class="sheet verdict stop">
+    <p class="eyebrow">"Rejected"</p>
+    <h2 id="prompt" tabindex="-1">"It can't go in gap {gap_number(@gap)}."</h2>
+    <p class="muted">"That's {wording.position(desk.wagons, @gap)}."</p>
+    <Breaches late={late} place={trial.place}/>
+    if advice.nearest_miss(desk.wagons, late, @gap, desk.yard.spacers) is some(miss) {
+      <p class="muted">
+        "The spacers on hand don't mend it. The nearest miss is {wording.spacers(miss.place)}:"
+      </p>
+      <Breaches late={late} place={miss.place}/>
+    } else {
+      <p class="muted">"There's no spacer on the siding to try."</p>
+    }
+    <footer>
+      <BackToVerdict
+        label={
+          if plan.best is some(best) {
+            "Back to gap {gap_number(best.place.gap)}"
+          } else {
+            "Back to why it must wait"
+          }
+        }
+      />
+    </footer>
+  </section>
+}
+
+view BackToVerdict(label: Str) {
+  <button on.click={desk.show_gap(none)}><Icon name={icons.arrow_left}/>{label}</button>
+}
+
+view Breaches(late: Wagon, place: Placement) {
+  live after = placement.insert(desk.wagons, late, place)
+
+  <ul class="reasons">
+    for at, breach in advice.first_of_each_rule(trip.breaches(@after)) key at {
+      <Reason rule={breach.fault.rule} words={explaining.breach(breach, @after)}/>
+    }
+  </ul>
+}
+
+view Reason(rule: Rule, words: Str) {
+  <li><span class="rule-code">{rule.code}</span><span><b>"{rule.title}. "</b>{words}</span></li>
+}
+
+view Waiting(late: Wagon, plan: Plan) {
+  live others = advice.trains_with_room(desk.yard, late)
+  live needed = advice.spacers_needed(desk.wagons, late)
+
+  <section class="sheet verdict stop">
+    <p class="eyebrow">"No gap is permitted"</p>
+    <h2 id="prompt" tabindex="-1">"It must wait. The {desk.departure.time} can't take it."</h2>
+    <ul class="reasons">
+      for obstacle in advice.obstacles(plan) key obstacle.rule {
+        <Reason
+          rule={obstacle.rule}
+          words={explaining.obstacle(obstacle, plan, desk.wagons, late)}
+        />
+      }
+    </ul>
+    <p class="remedy">
+      if @needed is some(count) {
+        "It could go with {count.with_noun("spacer", "spacers")}, but the siding has {desk.yard.spacers}. "
+      } else {
+        "More spacers wouldn't help: pick any signal to see why. "
+      }
+      if @others.is_empty() {
+        "No other train has a place for it either."
+      } else {
+        "There's a place for it on {wording.listed(@others.map(other => "the {other.time}"))}."
+      }
+    </p>
+    <footer>
+      for other in @others {
+        <button on.click={desk.try_train(other)}>
+          "Try the {other.time} {other.title}"<Icon name={icons.arrow_right}/>
+        </button>
+      }
+    </footer>
+  </section>
+}

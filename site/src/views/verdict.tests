@@ -1,0 +1,91 @@
+import test_tabs { BrowserTab, css, open_tab }
+import ../helpers { answer, fuel, ore, pick_gap, poison, prompt }
+
+with test_tabs
+
+fn steps(tab: BrowserTab) -> List<Text> { tab.texts(css(".steps li span")) }
+
+fn reasons(tab: BrowserTab) -> List<Text> { tab.texts(css(".reasons li span:last-child")) }
+
+test "the foreman is told where the wagon goes, and what shunting that takes" {
+  tab = open_tab("/")
+  answer(tab, ["Crates", "No", "No", "No", "No", "40", "Cut out", "Cinder Cross"])
+  expect prompt(tab) == "Put it in gap 2." and tab.is_focused(css("#prompt"))
+  expect steps(tab) == [
+    "Take the engine off, and draw the first wagon forward.",
+    "5 min",
+    "Couple van 901 between van 214 and hopper 387.",
+    "5 min",
+  ]
+  expect tab.is_visible("10 minutes of shunting")
+}
+
+test "a spacer comes with its reason, even one that only arises at the last stop" {
+  tab = open_tab("/")
+  answer(tab, poison)
+  expect prompt(tab) == "Put it in gap 11, with 1 spacer ahead."
+  expect reasons(tab) == [
+    "Poison by food or animals. After High Tor, tank 901 (toxic) would be next to stock wagon 133 (animals).",
+  ]
+  expect steps(tab) == [
+    "Make up tank 901 with 1 spacer ahead, all for Saltmarsh.",
+    "4 min",
+    "Couple them at the tail, behind empty van 820.",
+    "5 min",
+  ]
+}
+
+test "another permitted gap is compared with the best" {
+  tab = open_tab("/")
+  answer(tab, ["Long load", "No", "50", "Working", "Millbrook"])
+  pick_gap(tab, 8)
+  expect prompt(tab) == "Gap 8 works too." and tab.is_visible("12 minutes slower than gap 11")
+  expect steps(tab) == [
+    "Draw the last 3 wagons back.",
+    "6 min",
+    "Couple flat 901 between van 266 and stock wagon 133.",
+    "5 min",
+    "Warn the crew of 1 extra cut down the line, to get wagons out.",
+    "6 min",
+  ]
+  tab.click("Back to gap 11")
+  expect prompt(tab) == "Put it in gap 11."
+}
+
+test "a rejected gap names its rule, and says why spacers don't mend it" {
+  tab = open_tab("/")
+  answer(tab, fuel)
+  pick_gap(tab, 8)
+  expect prompt(tab) == "It can't go in gap 8."
+  expect tab.is_visible("The spacers on hand don't mend it. The nearest miss is 1 spacer ahead:")
+  expect reasons(tab) == [
+    "Flammable load by a flame. After Cinder Cross, tank 901 (flammable) would be next to chilled van 618 (live flame).",
+    "Train too heavy. After Cinder Cross, the wagons would weigh 373 t, and the limit for the long climb is 360 t.",
+  ]
+}
+
+test "a wagon that must wait is told why, and offered the trains that can take it" {
+  tab = open_tab("/")
+  answer(tab, ore)
+  expect prompt(tab) == "It must wait. The 06:10 can't take it."
+  expect reasons(tab) == [
+    "Train too heavy. That closes every gap. After Cinder Cross, the wagons would weigh 376 t, and the limit for the long climb is 360 t.",
+  ]
+  expect tab.texts(css(".remedy")) == [
+    "More spacers wouldn't help: pick any signal to see why. There's a place for it on the 11:45 and the 19:20.",
+  ]
+  expect tab.count(css(".scene .late")) == 0
+
+  tab.click("Try the 11:45 Quarry Goods")
+  expect prompt(tab) == "Put it in gap 11." and tab.count(css(".scene .late")) == 1
+}
+
+test "changing an answer changes the verdict" {
+  tab = open_tab("/")
+  answer(tab, ore)
+  pick_gap(tab, 3)
+  answer(tab, ["Weight: 78 t. Change", "62"])
+  expect prompt(tab) == "Put it in gap 11."
+  answer(tab, ["Weight: 62 t. Change", "62.1"])
+  expect prompt(tab) == "It must wait. The 06:10 can't take it."
+}
