@@ -10,6 +10,7 @@
   --caution-amber: light-dark(#925c00, #f5c63c);
   --stop-red: light-dark(#c22d24, #ff8577);
   --page-width: 76rem;
+  --page-margin: max(1rem, (100% - var(--page-width)) / 2 + 1rem);
   --font-size: 15px;
 }
 
@@ -26,7 +27,7 @@ html, body { background: var(--paper) }
   flex-wrap: wrap;
   align-items: center;
   gap: 0.25rem 1.5rem;
-  padding: 0.7rem max(1rem, (100% - var(--page-width)) / 2 + 1rem) 0.3rem;
+  padding: 0.7rem var(--page-margin) 0.3rem;
   color: #f3ecdc;
   background: #1c2540;
 }

@@ -1,9 +1,12 @@
 import icons { Icon }
+import widgets/dialog
 import widgets/tabs
+import widgets/toasts
 import widgets/tooltips
 import ./desk
 import ./rules/timetable { Departure }
 import ./views/asking { Asking }
+import ./views/ledger { Ledger }
 import ./views/scene { Scene }
 import ./views/verdict { Verdict }
 import ./views/waybill { Waybill }
@@ -12,12 +15,14 @@ view Page() {
   <div>
     <Masthead/>
     <main>
-      <tabs.Panel id="trains"><Scene/></tabs.Panel>
+      <tabs.Panel id="trains"><Scene/><Ledger/></tabs.Panel>
       <div class="desk">
         if desk.question is some(question) { <Asking question={question}/> } else { <Verdict/> }
         if desk.answers.load is not none { <Waybill/> }
       </div>
     </main>
+    <dialog.ConfirmDialog/>
+    <toasts.ToastList/>
     <tooltips.Tooltips/>
   </div>
 }

@@ -1,12 +1,15 @@
 // The page's state: the yard, the train that the foreman is looking at, and the interview.
 import storage
+import widgets/dialog
+import widgets/toasts
 import ./rules/interview { Answer, Answers }
-import ./rules/placement
+import ./rules/placement { Placement, Spacers }
 import ./rules/planner { Trial }
 import ./rules/questions { Question }
 import ./rules/timetable { Departure }
 import ./rules/wagon { Wagon }
 import ./rules/yard { Yard }
+import ./wording
 
 // Every tab shares the yard, but each has an interview of its own, which outlasts a reload.
 live saved_yard = storage.slot("yard", Yard(), on.outside_change: @picked_gap = none)
@@ -48,7 +51,7 @@ pub fn choose_train(chosen: Departure) {
 }
 
 // With none, the page goes back to its own verdict.
-pub fn pick_gap(gap: Size?) {
+pub fn look_at(gap: Size?) {
   @picked_gap = gap
   @reopened = none
 }
@@ -61,11 +64,11 @@ pub fn try_train(chosen: Departure) {
 }
 
 pub fn show_gap(gap: Size?) {
-  pick_gap(gap)
+  look_at(gap)
   Window.focus("prompt")
 }
 
-pub fn answer(given: Answer) {
+pub fn record(given: Answer) {
   @saved_answers.change(it => it.record(given))
   ask(none)
 }
@@ -75,6 +78,48 @@ pub fn reopen(earlier: Question) { ask(earlier) }
 pub fn start_interview(known: Answers) {
   @saved_answers.set(known)
   ask(none)
+}
+
+pub fn set_spacers(count: Spacers) { @saved_yard.change(it => it.spacers = count) }
+
+// Couples the late wagon in, and begins the next interview.
+pub action couple(place: Placement) {
+  overlap if running
+
+  wagon = @late else return
+  (before, chosen, its_answers) = (@yard, @departure, @answers)
+
+  // Another tab may have changed the yard a moment ago, and the gap would then be a different one.
+  if not @saved_yard.change(it => it == before and it.couple(chosen, wagon, place)) {
+    return toasts.show("The yard has just changed. Look at the gaps again.", kind: :warning)
+  }
+
+  after = @yard
+  start_interview(Answers {})
+  news = "{wording.capitalized(wording.name(wagon))} is coupled into the {chosen.time}."
+  if not await toasts.show_with_button(news, "Undo", kind: :success) { return }
+
+  if @saved_yard.change(it => it.restore(before, after)) {
+    choose_train(chosen)
+    start_interview(its_answers)
+  } else {
+    toasts.show("That can't be undone, since the yard has changed.", kind: :warning)
+  }
+}
+
+pub action start_shift() {
+  skip if running
+
+  detail = "The trains go back to how they were booked, without the wagons that you've coupled."
+  if await dialog.confirm(
+    "Start a new shift?",
+    detail: detail,
+    accept: "Start it",
+    is_destructive: true,
+  ) {
+    @saved_yard.set(Yard())
+    @picked_gap = none
+  }
 }
 
 // The control that was pressed is about to go, so the focus moves to whatever the page says next.

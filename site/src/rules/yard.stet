@@ -60,3 +60,10 @@ pub fn Yard.couple(edit self, departure: Departure, late: Wagon, place: Placemen
   @spacers -= place.spacers()
   true
 }
+
+// Undoes the change that led from `before` to `after`, unless that would erase a later one too.
+pub fn Yard.restore(edit self, before: Yard, after: Yard) -> Bool {
+  if self != after { return false }
+  self = before
+  true
+}

@@ -20,7 +20,9 @@ pub view Asking(question: Question) {
     <p class="muted">{prompts.reason(question)}</p>
     match question {
       :load => <Loads/>
-      :follow_up(follow_up) => <Replies follow_up={follow_up}/>
+      // Each follow-up gets new buttons, so the second half of a double click isn't taken as a
+      // reply.
+      :follow_up(follow_up) => <Replies key={follow_up} follow_up={follow_up}/>
       :weight => <Weighbridge/>
       :brakes => <BrakeTest/>
       :destination => <Destinations/>
@@ -39,8 +41,7 @@ view Choice(title: Str, hint: Str, answer: Answer, is_chosen: Bool, children: vi
     aria-label={title}
     aria-description={hint}
     aria-pressed={is_chosen}
-    // The next question's buttons appear under the pointer, so a double click would answer it too.
-    on.click={if event.click_count < 2 { desk.answer(answer) }}
+    on.click={desk.record(answer)}
   >
     children()
     <b>{title}</b>
@@ -96,7 +97,7 @@ view Weighbridge() {
   var typed = "{desk.answers.tonnes else (desk.answers.load?.usual_tonnes else min_tonnes)}"
   live tonnes = questions.read_tonnes(@typed)
 
-  <form class="weighbridge" on.submit={desk.answer(:weight(@tonnes else return))}>
+  <form class="weighbridge" on.submit={desk.record(:weight(@tonnes else return))}>
     <label>
       "Weight in tonnes"
       <input

@@ -82,7 +82,7 @@ view Signal(trial: Trial) {
     aria-label={@label}
     aria-pressed={@is_shown}
     data-tip={@label}
-    on.click={desk.pick_gap(trial.place.gap)}
+    on.click={desk.look_at(trial.place.gap)}
   >
     <span class="lamp">"{@number}"</span>
     <small>

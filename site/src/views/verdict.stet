@@ -51,6 +51,9 @@ view Order(late: Wagon, trial: Trial, best: Trial) {
     </ol>
     <p class="total">"{trial.minutes} minutes of shunting"</p>
     <footer>
+      <button class="primary" on.click={desk.couple(trial.place)}>
+        <Icon name={icons.link}/>"Couple it in gap {@number}"
+      </button>
       if trial != best {
         <BackToVerdict label="Back to gap {gap_number(best.place.gap)}"/>
       }

@@ -1,0 +1,90 @@
+import test_tabs { BrowserTab, css, open_tab }
+import ./helpers { answer, drawn_train, fuel, pick_gap, poison, prompt }
+
+with test_tabs
+
+const booked = "214 S|387 C|542 H|231 H|618 S|705 C|266 C|133 S|391 H|820 M"
+
+fn counts(tab: BrowserTab) -> List<Text> {
+  tab.texts(css(".ledger .count, .ledger li span:last-child, .ledger output"))
+}
+
+test "a coupled wagon and its spacer join the count, and are still there after a reload" {
+  tab = open_tab("/")
+  answer(tab, poison)
+  expect counts(tab)[0] == "10 wagons coupled"
+  tab.double_click("Couple it in gap 11")
+  expect prompt(tab) == "A wagon has come in late. What's it carrying?"
+
+  tab.reload()
+  expect drawn_train(tab) == "{booked}||901 S"
+  expect counts(tab) == [
+    "12 wagons coupled", "1 for Millbrook", "3 for Cinder Cross", "3 for High Tor",
+    "5 for Saltmarsh", "1 spacer on hand",
+  ]
+}
+
+test "the next wagon is planned for the train as it now stands" {
+  tab = open_tab("/")
+  answer(tab, fuel)
+  pick_gap(tab, 3)
+  tab.click("Couple it in gap 3")
+  expect drawn_train(tab) == booked.replace("387 C", "387 C|901 H")
+
+  answer(tab, fuel)
+  expect tab.texts(css(".waybill h2")) == ["Waybill · wagon 902"]
+  expect prompt(tab) == "It must wait. The 06:10 can't take it."
+}
+
+test "Undo takes the wagon out again, and brings back its waybill and its spacer" {
+  tab = open_tab("/")
+  answer(tab, poison + ["Couple it in gap 11", "19:20 Night Market", "Undo"])
+  expect prompt(tab) == "Put it in gap 11, with 1 spacer ahead."
+  expect counts(tab)[0] == "10 wagons coupled" and tab.is_visible("2 spacers on hand")
+}
+
+test "Undo doesn't erase a wagon that another tab has coupled since" {
+  (first, second) = (open_tab("/"), open_tab("/"))
+  answer(second, ["Empty van", "16", "Working", "Millbrook"])
+  answer(first, fuel + ["Couple it in gap 11"])
+  second.click("Couple it in gap 11")
+  first.click("Undo")
+  expect first.is_visible("That can't be undone, since the yard has changed.")
+  for tab in [first, second] { expect drawn_train(tab) == "{booked}|902 M|901 H" }
+}
+
+test "a wagon waits for a spacer, and goes once the siding has one" {
+  tab = open_tab("/")
+  answer(tab, ["One spacer fewer", "One spacer fewer"] + poison)
+  expect tab.is_disabled("One spacer fewer")
+  expect tab.has_text(css(".remedy"), "It could go with 1 spacer, but the siding has 0.")
+  expect tab.has_text(css(".remedy"), "No other train has a place for it either.")
+  tab.click("One spacer more")
+  expect prompt(tab) == "Put it in gap 11, with 1 spacer ahead."
+}
+
+test "a new shift asks before it puts the trains back" {
+  tab = open_tab("/")
+  expect tab.is_disabled("New shift")
+  answer(tab, fuel + ["Couple it in gap 11", "New shift"])
+  tab.press("escape")
+  expect drawn_train(tab) == "{booked}|901 H"
+  answer(tab, ["New shift", "Start it"])
+  expect drawn_train(tab) == booked
+}
+
+test "a saved train that breaks a rule is never shown" {
+  tab = open_tab("/")
+  answer(tab, poison + ["Couple it in gap 11"])
+  saved = tab.stored(:local, "yard") else panic("the yard wasn't saved")
+  tab.store(:local, "yard", saved.replace(`"toxic"`, `"toxic","explosive"`))
+  tab.reload()
+  expect drawn_train(tab) == booked
+}
+
+test "a wagon can still be coupled when the browser's storage is full" {
+  tab = open_tab("/")
+  tab.set_storage_full(true)
+  answer(tab, fuel + ["Couple it in gap 11"])
+  expect drawn_train(tab) == "{booked}|901 H"
+}

@@ -1,0 +1,47 @@
+// The strip under the track, which counts the train's wagons and the yard's spacers.
+import icons { Icon }
+import ../desk
+import ../rules/line { Stop }
+import ../rules/placement { max_spacers }
+import ../rules/trip
+import ../rules/yard { Yard }
+
+pub view Ledger() {
+  <div class="ledger dark">
+    <b class="count">"{desk.wagons.size.with_noun("wagon", "wagons")} coupled"</b>
+    <ul aria-label="Wagons for each stop">
+      for stop in Stop.all {
+        <li>
+          <span class="roundel to-{stop.name}" aria-hidden="true">{stop.title[..1]}</span>
+          <span>"{trip.set_down(desk.wagons, stop).size} for {stop.title}"</span>
+        </li>
+      }
+    </ul>
+    <SpacerSiding count={desk.yard.spacers}/>
+    <button class="ghost small" disabled={desk.yard == Yard()} on.click={desk.start_shift()}>
+      <Icon name={icons.rotate_ccw}/>"New shift"
+    </button>
+  </div>
+}
+
+view SpacerSiding(count: Int) {
+  <div class="siding" role="group" aria-label="Spacers on the siding">
+    <button
+      class="icon small"
+      aria-label="One spacer fewer"
+      disabled={count == 0}
+      on.click={desk.set_spacers(count - 1)}
+    >
+      <Icon name={icons.minus}/>
+    </button>
+    <output>"{count.with_noun("spacer", "spacers")} on hand"</output>
+    <button
+      class="icon small"
+      aria-label="One spacer more"
+      disabled={count == max_spacers}
+      on.click={desk.set_spacers(count + 1)}
+    >
+      <Icon name={icons.plus}/>
+    </button>
+  </div>
+}
