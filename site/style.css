@@ -48,6 +48,8 @@ html, body { background: var(--paper) }
   padding: 1rem;
 }
 
+.full-width { grid-column: 1 / -1 }
+
 .sheet {
   padding: 1.3rem 1.5rem;
   border: 1px solid var(--border);

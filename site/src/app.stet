@@ -6,6 +6,7 @@ import widgets/tooltips
 import ./desk
 import ./rules/timetable { Departure }
 import ./views/asking { Asking }
+import ./views/journey { Journey }
 import ./views/ledger { Ledger }
 import ./views/scene { Scene }
 import ./views/verdict { Verdict }
@@ -19,6 +20,7 @@ view Page() {
       <div class="desk">
         if desk.question is some(question) { <Asking question={question}/> } else { <Verdict/> }
         if desk.answers.load is not none { <Waybill/> }
+        <Journey/>
       </div>
     </main>
     <dialog.ConfirmDialog/>

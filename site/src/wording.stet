@@ -8,6 +8,10 @@ pub fn name(wagon: Wagon) -> Text {
   if wagon.kind == :spacer { "a spacer" } else { "{wagon.kind.noun} {wagon.number}" }
 }
 
+pub fn short_name(wagon: Wagon) -> Text {
+  if wagon.kind == :spacer { "spacer" } else { "{wagon.number}" }
+}
+
 // What's painted on a wagon's side. The stop's initial is there for those who can't go by color.
 pub fn lettering(wagon: Wagon) -> Text {
   if wagon.kind == :spacer { "" } else { "{wagon.number} {wagon.stop.title[..1]}" }
