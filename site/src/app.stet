@@ -5,6 +5,7 @@ import widgets/toasts
 import widgets/tooltips
 import ./desk
 import ./rules/timetable { Departure }
+import ./views/arrivals { Arrivals }
 import ./views/asking { Asking }
 import ./views/journey { Journey }
 import ./views/ledger { Ledger }
@@ -19,7 +20,7 @@ view Page() {
       <tabs.Panel id="trains"><Scene/><Ledger/></tabs.Panel>
       <div class="desk">
         if desk.question is some(question) { <Asking question={question}/> } else { <Verdict/> }
-        if desk.answers.load is not none { <Waybill/> }
+        if desk.answers.load is none { <Arrivals/> } else { <Waybill/> }
         <Journey/>
       </div>
     </main>
