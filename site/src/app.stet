@@ -7,6 +7,7 @@ import ./desk
 import ./rules/timetable { Departure }
 import ./views/arrivals { Arrivals }
 import ./views/asking { Asking }
+import ./views/gap_list { GapList }
 import ./views/journey { Journey }
 import ./views/ledger { Ledger }
 import ./views/scene { Scene }
@@ -22,6 +23,9 @@ view Page() {
         if desk.question is some(question) { <Asking question={question}/> } else { <Verdict/> }
         if desk.answers.load is none { <Arrivals/> } else { <Waybill/> }
         <Journey/>
+        if desk.plan is some(plan) and desk.late is some(late) {
+          <GapList plan={plan} late={late}/>
+        }
       </div>
     </main>
     <dialog.ConfirmDialog/>
