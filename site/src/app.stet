@@ -10,6 +10,7 @@ import ./views/asking { Asking }
 import ./views/gap_list { GapList }
 import ./views/journey { Journey }
 import ./views/ledger { Ledger }
+import ./views/rulebook_sheet { RulebookSheet }
 import ./views/scene { Scene }
 import ./views/verdict { Verdict }
 import ./views/waybill { Waybill }
@@ -35,6 +36,8 @@ view Page() {
 }
 
 view Masthead() {
+  var is_rulebook_open = false
+
   <header class="masthead dark">
     <h1><Icon name={icons.train_track}/>"Where This Wagon Can Go"</h1>
     <tabs.Tabs
@@ -49,5 +52,9 @@ view Masthead() {
         <span class="wide-only">" {departure.title}"</span>
       }
     </tabs.Tabs>
+    <button class="ghost" on.click={@is_rulebook_open = true}>
+      <Icon name={icons.book_open}/>"Rulebook"
+    </button>
   </header>
+  if @is_rulebook_open { <RulebookSheet on.close={@is_rulebook_open = false}/> }
 }

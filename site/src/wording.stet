@@ -53,9 +53,9 @@ pub fn outcome(trial: Trial) -> Text {
 pub fn capitalized(words: Str) -> Text { words[..1].upper_ascii() + words[1..] }
 
 // Such as "1, 2 and 5".
-pub fn listed(items: [Text]) -> Text {
+pub fn listed(items: [Text], last_link: Str = "and") -> Text {
   [.., last] = items else return ""
-  if items.size == 1 { last } else { "{items[..items.size - 1].join(", ")} and {last}" }
+  if items.size == 1 { last } else { "{items[..items.size - 1].join(", ")} {last_link} {last}" }
 }
 
 expect listed(["1"]) == "1"
