@@ -4,8 +4,9 @@
 
 :root {
   --font-heading: "Iowan Old Style", Charter, Georgia, "Liberation Serif", serif;
-  --paper: light-dark(#f5efe2, #191b21);
-  --sheet: light-dark(#fffdf8, #22252d);
+  --paper: light-dark(#f5efe2, #1a1917);
+  --sheet: light-dark(#fffdf8, #2b2926);
+  --border: light-dark(#e4ddcd, #423f3a);
   --go-green: light-dark(#1d7a46, #5fd394);
   --caution-amber: light-dark(#925c00, #f5c63c);
   --stop-red: light-dark(#c22d24, #ff8577);
@@ -69,6 +70,9 @@ html, body { background: var(--paper) }
   color: var(--muted-foreground);
 }
 
+/* A table takes the color of the sheet that it lies on. */
+:is(.sheet, .rulebook) :is(table, thead, tr, th, td, div:has(> table)) { background: none }
+
 .rule-code {
   flex: none;
   padding: 0.05rem 0.4rem;
@@ -94,6 +98,8 @@ html, body { background: var(--paper) }
 @media (width < 58rem) {
   .desk { grid-template-columns: minmax(0, 1fr); padding: 0.7rem }
   .sheet { padding: 1rem }
+  .masthead { justify-content: space-between }
+  .masthead h1 { width: 100% }
 }
 
 @media (prefers-reduced-motion: reduce) {

@@ -26,7 +26,7 @@ fn Arrival.answers(self) -> Answers {
 
 pub view Arrivals() {
   <aside class="sheet">
-    <h2 class="eyebrow">"Or take one from the arrival siding"</h2>
+    <h2 class="eyebrow">"Or try one of these"</h2>
     for arrival in Arrival.all {
       <button
         class="plain"

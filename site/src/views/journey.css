@@ -50,5 +50,9 @@ dl { display: grid; grid-template-columns: repeat(3, minmax(0, 11.5rem)); gap: 1
 @media (width < 40rem) {
   .leg { padding-left: 0.8rem }
   dl { grid-template-columns: repeat(3, minmax(0, 1fr)); width: 100%; gap: 0.6rem }
-  .gauge { flex-direction: column; justify-content: start; font-size: 0.76rem }
+  .gauge { flex-direction: column; justify-content: start; font-size: 0.72rem }
+
+  /* A phone shows the whole train in rows, so that no wagon at fault is out of sight. */
+  .leg .track { --metre: 3.9px; flex-wrap: wrap; row-gap: 28px; width: auto; margin-block: 28px 4px; border: 0; rotate: none }
+  .track > :global(*) { border-bottom: 2px solid #8b919c }
 }

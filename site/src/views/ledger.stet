@@ -25,7 +25,7 @@ pub view Ledger() {
 }
 
 view SpacerSiding(count: Int) {
-  <div class="siding" role="group" aria-label="Spacers on the siding">
+  <div class="siding" role="group" aria-label="Spacers">
     <button
       class="icon small"
       aria-label="One spacer fewer"

@@ -1,4 +1,4 @@
-.rulebook { --code-color: var(--primary-text); width: min(38rem, 100vw); max-width: none; --background: var(--sheet); background: var(--sheet) }
+.rulebook { --code-color: var(--primary-text); width: min(38rem, 100vw); max-width: none; background: var(--sheet) }
 header { display: flex; align-items: center; justify-content: space-between }
 h2, h3 { font-family: var(--font-heading) }
 h2 { font-size: 1.7rem }

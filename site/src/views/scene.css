@@ -110,3 +110,7 @@ button .lamp {
 
 .signal small { display: flex; align-items: center; gap: 1px; color: inherit; font-size: 12px; font-weight: 600 }
 .signal small :global(svg) { width: 11px; height: 11px; fill: currentColor }
+
+@media (width < 40rem) {
+  .scene { --sky: 124px }
+}

@@ -87,7 +87,7 @@ view Refusal(late: Wagon, trial: Trial, plan: Plan) {
       </p>
       <Breaches late={late} place={miss.place}/>
     } else {
-      <p class="muted">"There's no spacer on the siding to try."</p>
+      <p class="muted">"There's no spacer on hand to try."</p>
     }
     <footer>
       <BackToVerdict
@@ -138,7 +138,7 @@ view Waiting(late: Wagon, plan: Plan) {
     </ul>
     <p class="remedy">
       if @needed is some(count) {
-        "It could go with {count.with_noun("spacer", "spacers")}, but the siding has {desk.yard.spacers}. "
+        "It could go with {count.with_noun("spacer", "spacers")}, but the yard has {desk.yard.spacers} on hand. "
       } else {
         "More spacers wouldn't help: pick any signal to see why. "
       }

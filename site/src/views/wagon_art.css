@@ -3,7 +3,7 @@ text { font: 700 20px var(--font-sans); text-anchor: middle; fill: #fff8ea }
 
 .paint { fill: var(--paint, #9aa3ad); transition: fill 0.4s }
 .livery { fill: #2f6b4f }
-.iron { fill: #22262e }
+.iron { fill: light-dark(#22262e, #0d0f13) }
 .roof { fill: #59606c }
 .cream { fill: #f6eedb }
 .lit { fill: #ffdf85 }
