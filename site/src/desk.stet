@@ -11,11 +11,10 @@ import ./rules/wagon { Wagon }
 import ./rules/yard { Yard }
 import ./wording
 
-// Every tab shares the yard, but each has an interview of its own, which outlasts a reload.
+// Every tab shares the yard, but each has its own interview and train, which outlast a reload.
 live saved_yard = storage.slot("yard", Yard(), on.outside_change: @picked_gap = none)
 live saved_answers = storage.slot("answers", Answers {}, area: :session)
-
-pub var departure = Departure.morning
+live saved_departure = storage.slot("departure", Departure.morning, area: :session)
 
 // A question that has been answered, and that the foreman has gone back to.
 var reopened: Question? = none
@@ -24,6 +23,7 @@ var reopened: Question? = none
 var picked_gap: Size? = none
 
 pub live yard = @saved_yard.value
+pub live departure = @saved_departure.value
 pub live wagons: List<Wagon> = @yard.wagons(@departure)
 pub live answers = @saved_answers.value
 pub live question = if @reopened is not none { @reopened } else { @answers.next_question() }
@@ -46,7 +46,7 @@ pub live shown_wagons = if @late is some(late) and @shown is some(trial) {
 }
 
 pub fn choose_train(chosen: Departure) {
-  @departure = chosen
+  @saved_departure.set(chosen)
   @picked_gap = none
 }
 

@@ -63,6 +63,13 @@ test "a wagon waits for a spacer, and goes once the siding has one" {
   expect prompt(tab) == "Put it in gap 11, with 1 spacer ahead."
 }
 
+test "after a reload, the verdict is still about the same train" {
+  tab = open_tab("/")
+  answer(tab, ["19:20 Night Market"] + fuel)
+  tab.reload()
+  expect prompt(tab) == "Put it in gap 8, with 1 spacer ahead."
+}
+
 test "a new shift asks before it puts the trains back" {
   tab = open_tab("/")
   expect tab.is_disabled("New shift")

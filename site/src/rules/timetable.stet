@@ -1,4 +1,5 @@
 // The day's three trains, as they stand when a shift begins.
+import json { Json }
 import ./wagon { Wagon }
 
 pub table Departure | time: Str | title: Str {
@@ -6,6 +7,8 @@ pub table Departure | time: Str | title: Str {
   noon              | "11:45"   | "Quarry Goods"
   evening           | "19:20"   | "Night Market"
 }
+
+pub Departure is Json
 
 pub fn booked_wagons(departure: Departure) -> List<Wagon> {
   match departure {
