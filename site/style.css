@@ -71,7 +71,10 @@ html, body { background: var(--paper) }
 }
 
 /* A table takes the color of the sheet that it lies on. */
-:is(.sheet, .rulebook) :is(table, thead, tr, th, td, div:has(> table)) { background: none }
+:is(.sheet, .rulebook) :is(table, thead, tr, th, td, div:has(> table)) {
+  --row-background: var(--sheet);
+  background: none;
+}
 
 .rule-code {
   flex: none;

@@ -55,3 +55,24 @@ test "another load is asked about afresh, but the same one keeps its replies" {
   answers.record(:load(:bulk))
   expect answers.next_question() == some(:follow_up(:burns)) and answers.tonnes == 50
 }
+
+test "each load is asked about everything that could restrict its neighbors" {
+  cases: List<(Load, List<Mark>)> = [
+    (:crates, [:explosive, :flammable, :toxic, :food]),
+    (:liquid, [:flammable, :toxic, :food]),
+    (:chilled, [:flame, :food]),
+    (:livestock, [:flame, :animals]),
+    (:bulk, [:flammable, :toxic, :food]),
+    (:long, [:shifting]),
+    (:empty_van, []),
+    (:empty_tank, [:flammable, :toxic]),
+  ]
+  for (load, marks) in cases {
+    var answers = after([:load(load)])
+    while answers.next_question() is some(:follow_up(asked)) {
+      answers.record(:reply(asked, :unsure))
+    }
+
+    expect answers.marks() == marks
+  }
+}

@@ -27,8 +27,8 @@ fn row_for(trial: Trial, wagons: [Wagon], late: Wagon) -> GapRow {
 pub view GapList(plan: Plan, late: Wagon) {
   live rows = plan.gaps.map(trial => row_for(trial, desk.wagons, late))
   live columns = [
-    data_table.column("number", "Gap", width: 90),
-    data_table.column("position", "Where", sortable: false, width: 330),
+    data_table.column("number", "Gap", width: 80),
+    data_table.column("position", "Where", sortable: false, width: 370),
     data_table.column("verdict", "Verdict", sortable: false),
     data_table.column("minutes", "Shunting", width: 110, numeric: true),
   ]

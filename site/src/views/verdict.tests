@@ -1,5 +1,5 @@
 import test_tabs { BrowserTab, css, open_tab }
-import ../helpers { answer, fuel, ore, pick_gap, poison, prompt }
+import ../helpers { answer, drawn_train, fuel, ore, pick_gap, poison, prompt }
 
 with test_tabs
 
@@ -88,4 +88,29 @@ test "changing an answer changes the verdict" {
   expect prompt(tab) == "Put it in gap 11."
   answer(tab, ["Weight: 62 t. Change", "62.1"])
   expect prompt(tab) == "It must wait. The 06:10 can't take it."
+}
+
+test "when several rules stand in the way, each is given with the gaps that it closes" {
+  tab = open_tab("/")
+  answer(tab, poison + ["Weight: 38 t. Change", "58"])
+  expect reasons(tab) == [
+    "Poison by food or animals. That closes every gap. Take gap 1: from the start, tank 901 (toxic) would be next to van 214 (food).",
+    "Loose load by danger or animals. That closes gaps 6 and 7. Take gap 6: from the start, flat 705 (may shift) would be next to tank 901 (toxic).",
+    "Too near the engine. That closes gap 1. From the start, tank 901 (toxic) would be next to the engine.",
+  ]
+  pick_gap(tab, 11)
+  tab.click("Back to why it must wait")
+  expect prompt(tab) == "It must wait. The 06:10 can't take it."
+}
+
+test "spacers on both sides are described, drawn and coupled on both sides" {
+  tab = open_tab("/")
+  answer(tab, ["19:20 Night Market"] + poison)
+  pick_gap(tab, 3)
+  expect prompt(tab) == "Gap 3 works too, with 1 spacer ahead and 1 behind."
+  expect tab.is_visible("20 minutes of shunting")
+  expected = "625 S|631 S||901 S||508 S|141 H|147 H|207 M|853 M"
+  expect drawn_train(tab) == expected
+  tab.click("Couple it in gap 3")
+  expect drawn_train(tab) == expected and tab.is_visible("0 spacers on hand")
 }
