@@ -95,3 +95,11 @@ test "a wagon can still be coupled when the browser's storage is full" {
   answer(tab, fuel + ["Couple it in gap 11"])
   expect drawn_train(tab) == "{booked}|901 H"
 }
+
+test "a picked gap is forgotten when another tab changes the train, since the numbers have moved" {
+  (first, second) = (open_tab("/"), open_tab("/"))
+  second.click("Petrol")
+  pick_gap(second, 3)
+  answer(first, ["Tools, no brakes", "Couple it in gap 2"])
+  expect prompt(second) == "Put it in gap 12."
+}

@@ -53,3 +53,15 @@ test "a gauge that's past its limit is marked, and its bar runs past the notch" 
   style = tab.attribute(css(".gauge.over"), "style") else ""
   expect style.contains("--filled: 94%") and style.contains("--limit: 90%")
 }
+
+test "the length and the brakes are marked when they're the limits that are passed" {
+  tab = open_tab("/")
+  answer(tab, ["Long load", "No", "40", "Cut out", "Saltmarsh"])
+  pick_gap(tab, 2)
+  expect tab.texts(css(".gauge.over dd")) == ["75%, needs 80%"]
+  expect tab.texts(css(".journey .late")) == List.filled(4, "901 S")
+
+  answer(tab, ["Start over", "Weedkiller", "Couple it in gap 11", "Tools, no brakes"])
+  pick_gap(tab, 2)
+  expect tab.texts(css(".gauge.over dd")) == ["186 of 175 m"]
+}

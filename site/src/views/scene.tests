@@ -35,3 +35,11 @@ test "a picked gap is forgotten on another train, which may not have it" {
   tab.click("19:20 Night Market")
   expect tab.texts(css(".signal[aria-pressed=true] .lamp")) == ["8"]
 }
+
+test "each wagon has its stop's paint, and a placard for each thing that restricts it" {
+  tab = open_tab("/")
+  expect tab.texts(css(".scene .to-high_tor")) == ["542 H", "231 H", "391 H"]
+  expect tab.texts(css(".scene .wagon:has(.is-food)")) == ["214 S", "618 S"]
+  expect tab.texts(css(".scene .wagon:has(.is-flame)")) == ["618 S"]
+  expect tab.texts(css(".scene .wagon:has(.is-faulty)")) == ["266 C", "391 H"]
+}

@@ -114,3 +114,16 @@ test "spacers on both sides are described, drawn and coupled on both sides" {
   tab.click("Couple it in gap 3")
   expect drawn_train(tab) == expected and tab.is_visible("0 spacers on hand")
 }
+
+test "an unbraked wagon at the tail is given a spacer behind it" {
+  tab = open_tab("/")
+  tab.click("Tools, no brakes")
+  pick_gap(tab, 11)
+  expect prompt(tab) == "Gap 11 works too, with 1 spacer behind."
+}
+
+test "a gap is only called as quick as the best if it is" {
+  best = Trial { place: Placement { gap: 4 }, minutes: 9, breaches: [] }
+  expect comparison(best, best) == "As quick as gap 5"
+  expect comparison(Trial { ..best, minutes: 10 }, best) == "1 minute slower than gap 5"
+}
