@@ -37,7 +37,10 @@ The brief left these open:
 - A rejected gap is named for the first rule that the wagon would break there with no spacer.
 - Shunting is counted in minutes, for drawing wagons aside, fetching spacers and any extra cuts at the
   stops. A tie goes to the fewest spacers, and then to the gap nearest the rear.
-- "Not sure" counts as yes. A wagon weighs 10 to 90 t, and part of a tonne is rounded up.
+- An empty tank is asked about its last load unless it has no residue. A liquid or a bulk load
+  that's known to be poison isn't asked whether it's food. No other reply spares a question.
+- "Not sure" counts as yes, and never spares a question.
+- A wagon weighs 10 to 90 t, and part of a tonne is rounded up.
 - Undo is offered for a few seconds after a coupling, and is refused if the yard has changed since.
 
 ## What's proved
@@ -61,8 +64,10 @@ The claims hold for any train and any wagon, on calls that return.
   number carried on. None is left after the last stop.
 - On any leg of a fit train, the piece behind any coupling has a wagon with brakes, poison is never
   beside food, and explosives are never beside the engine, a flame or a load that may shift.
-- There's no verdict until every question that applies is answered, and a danger that was asked about
-  is only left off the wagon if the reply was no. Which questions apply is only tested.
+- The interview asks just the follow-ups that papers.stet calls for, and gives a wagon exactly when
+  they and the four main questions are answered. That wagon has the kind, weight, brakes and stop
+  that were given, and each danger that its load could have, unless the reply was no.
+- An answer changes only its own line of the waybill, except that a new load clears the replies.
 
 ## What's only tested
 

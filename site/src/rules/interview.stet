@@ -2,6 +2,7 @@
 // describe.
 import json { Json }
 import ./line { Stop }
+import ./papers { is_complete, must_ask, must_carry }
 import ./questions { FollowUp, Load, Question, Reply }
 import ./wagon { Brakes, Mark, Tonnes, Wagon }
 
@@ -23,6 +24,23 @@ pub type Answer =
   | destination(Stop)
 
 pub fn Answers.record(edit self, answer: Answer) {
+  spec before = old self
+
+  // Each answer goes on its own line of the waybill, and no other line changes.
+  claim @load == if answer is :load(load) { some(load) } else { before.load }
+  claim @tonnes == if answer is :weight(tonnes) { some(tonnes) } else { before.tonnes }
+  claim @brakes == if answer is :brakes(brakes) { some(brakes) } else { before.brakes }
+  claim @stop == if answer is :destination(stop) { some(stop) } else { before.stop }
+
+  // A reply stands until it's changed, or the load is.
+  claim every follow_up: FollowUp {
+    @replies.get(follow_up) == match answer {
+      :reply(asked, reply) if asked == follow_up => some(reply)
+      :load(load) if before.load != load => none
+      else => before.replies.get(follow_up)
+    }
+  }
+
   match answer {
     :load(load) => {
       // The replies were about another load, so they can't stand for this one.
@@ -38,6 +56,8 @@ pub fn Answers.record(edit self, answer: Answer) {
 
 // The follow-ups that apply, given the load and the replies so far.
 pub fn Answers.follow_ups(self) -> List<FollowUp> {
+  claim every follow_up: FollowUp { result.has(follow_up) == must_ask(self, follow_up) }
+
   load = @load else return []
   questions.follow_ups_for(load).filter(follow_up => not @makes_needless(follow_up))
 }
@@ -68,6 +88,9 @@ pub fn Answers.has(self, question: Question) -> Bool {
 }
 
 pub fn Answers.next_question(self) -> Question? {
+  claim (result is none) == is_complete(self)
+  claim if result is some(:follow_up(asked)) { must_ask(self, asked) and not @replies.has(asked) }
+
   @questions().first_where(question => not @has(question))
 }
 
@@ -85,6 +108,21 @@ pub fn Answers.marks(self) -> List<Mark> {
 // Returns none until every question that applies has been answered.
 pub fn Answers.wagon(self, number: Int) -> Wagon? {
   claim (result is none) == (@next_question() is not none)
+  claim (result is not none) == is_complete(self)
+
+  // The wagon is the one that the foreman described.
+  claim if result is some(late) {
+    late.number == number
+      and @load is some(load)
+      and late.kind == papers.kind_for(load)
+      and @tonnes == late.tonnes
+      and @brakes == late.brakes
+      and @stop == late.stop
+  }
+
+  claim every mark: Mark {
+    if result is some(late) { late.marks.has(mark) == must_carry(self, mark) }
+  }
 
   // A danger is only left off the wagon if someone has said that it isn't there.
   claim every follow_up in @follow_ups() {
@@ -102,4 +140,26 @@ pub fn Answers.wagon(self, number: Int) -> Wagon? {
     brakes: try @brakes,
     marks: @marks(),
   }
+}
+
+// What the interview must never do to a wagon, said without the help of its questions' tables.
+pub proof fn hides_no_danger(answers: Answers, number: Int, late: Wagon) {
+  spec denied = FollowUp.all.filter(follow_up => answers.replies.get(follow_up) == some(:no))
+
+  require answers.wagon(number) == late
+
+  // A tank is never taken for harmless on a guess, whether it's full or has been drained.
+  claim if late.kind is :tank | :empty_tank {
+    (late.kind == :empty_tank and denied.has(:unwashed))
+      or ((late.marks.has(:flammable) or denied.has(:burns))
+        and (late.marks.has(:toxic) or denied.has(:poisons)))
+  }
+
+  // What might be eaten is kept from poison, unless it's poison itself.
+  claim if late.kind is :van | :tank | :hopper and not denied.has(:is_food) {
+    late.marks.has(:food) or late.marks.has(:toxic)
+  }
+
+  // A late wagon is never mistaken for a spacer, which the page doesn't name or number.
+  claim late.kind != :spacer
 }

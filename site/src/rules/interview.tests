@@ -76,3 +76,18 @@ test "each load is asked about everything that could restrict its neighbors" {
     expect answers.marks() == marks
   }
 }
+
+test "a tank with residue is asked about its last load" {
+  var answers = after([:load(:empty_tank), :reply(:unwashed, :yes)])
+  expect answers.next_question() == some(:follow_up(:burns))
+  answers.record(:reply(:burns, :yes))
+  expect answers.next_question() == some(:follow_up(:poisons))
+  expect answers.marks() == [:flammable]
+}
+
+test "grain is still food when it's flammable" {
+  var answers = after([:load(:bulk), :reply(:burns, :yes), :reply(:poisons, :no)])
+  expect answers.next_question() == some(:follow_up(:is_food))
+  answers.record(:reply(:is_food, :yes))
+  expect answers.marks() == [:flammable, :food]
+}

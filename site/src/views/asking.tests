@@ -59,3 +59,43 @@ test "a half-filled interview outlasts a reload, until it's started over" {
   tab.click("Start over")
   expect prompt(tab) == "A wagon has come in late. What's it carrying?"
 }
+
+// The proofs know a follow-up by its name, so only this ties its words to the danger that it adds.
+test "a yes to a question puts up the placard that its words ask about" {
+  cases: List<(Text, List<(Text, Text)>)> = [
+    (
+      "Crates",
+      [
+        ("Could any of it explode?", "explosive"),
+        ("Does any of it catch fire easily?", "flammable"),
+        ("Is any of it poisonous?", "toxic"),
+        ("Is any of it food or drink?", "food"),
+      ],
+    ),
+    ("Chilled food", [("Does the cooling run on a diesel motor?", "flame")]),
+    ("Livestock", [("Is there a heater burning for the animals?", "flame")]),
+    ("Long load", [("Could the load slide off the end?", "shifting")]),
+  ]
+  tab = open_tab("/")
+  for (load, asked) in cases {
+    tab.click(load)
+    for (words, mark) in asked {
+      expect prompt(tab) == words and tab.count(css(".waybill .is-{mark}")) == 0
+      tab.click("Yes")
+      expect tab.count(css(".waybill .is-{mark}")) == 1
+    }
+
+    expect prompt(tab) == "What does it weigh, with its load?"
+    tab.click("Start over")
+  }
+}
+
+test "an unwashed petrol tank is kept from the engine and from a flame" {
+  tab = open_tab("/")
+  answer(tab, ["Empty tank", "Yes"])
+  expect prompt(tab) == "Was its last load flammable?"
+  tab.click("Yes")
+  expect prompt(tab) == "Was its last load poisonous?"
+  answer(tab, ["No", "55", "Working", "High Tor"])
+  expect tab.texts(css(".gap-list .rule-code")) == ["S1", "S3", "S3", "S5", "S3"]
+}
