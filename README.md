@@ -57,7 +57,11 @@ The claims hold for any train and any wagon, on calls that return.
   than the chosen one. Working out those minutes, and breaking a tie, are only tested.
 - Coupling keeps every existing wagon in its order, adds just the late wagon and its spacers, takes
   those spacers off the siding, and leaves the other trains alone. It's refused exactly when the
-  placement isn't permitted, and then nothing changes.
+  placement isn't permitted or the yard isn't the one that was shown, and then nothing changes. So
+  the wagon goes between the two that the foreman saw. That the page hands over the yard that it
+  drew is only tested.
+- Undo puts the yard back exactly when it's still as the coupling left it.
+- The next late wagon's number is one that no wagon in the yard has.
 - The yard never holds an unfit train. That's also checked whenever a train is made or read from the
   browser's storage, and a saved yard that fails the check gives way to the booked one.
 - Every wagon leaves the yard, and at each stop the number that arrive is the number set down plus the

@@ -89,8 +89,7 @@ pub action couple(place: Placement) {
   wagon = @late else return
   (before, chosen, its_answers) = (@yard, @departure, @answers)
 
-  // Another tab may have changed the yard a moment ago, and the gap would then be a different one.
-  if not @saved_yard.change(it => it == before and it.couple(chosen, wagon, place)) {
+  if not @saved_yard.change(it => it.couple_as_shown(before, chosen, wagon, place)) {
     return toasts.show("The yard has just changed. Look at the gaps again.", kind: :warning)
   }
 

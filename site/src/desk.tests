@@ -1,4 +1,4 @@
-import test_tabs { BrowserTab, css, open_tab }
+import test_tabs { BrowserTab, css, open_tab, wait }
 import ./helpers { answer, drawn_train, fuel, pick_gap, poison, prompt }
 
 with test_tabs
@@ -7,6 +7,15 @@ const booked = "214 S|387 C|542 H|231 H|618 S|705 C|266 C|133 S|391 H|820 M"
 
 fn counts(tab: BrowserTab) -> List<Text> {
   tab.texts(css(".ledger .count, .ledger li span:last-child, .ledger output"))
+}
+
+// Takes the steps in another browser, and saves the yard that they leave before `tab` has heard of
+// it, as happens when two tabs act at the same moment.
+fn change_unheard(tab: BrowserTab, steps: [Text]) {
+  other = open_tab("/", browser: "other")
+  answer(other, steps)
+  saved = other.stored(:local, "yard") else panic("the yard wasn't saved")
+  tab.store(:local, "yard", saved, is_heard: false)
 }
 
 test "a coupled wagon and its spacer join the count, and are still there after a reload" {
@@ -102,4 +111,48 @@ test "a picked gap is forgotten when another tab changes the train, since the nu
   pick_gap(second, 3)
   answer(first, ["Tools, no brakes", "Couple it in gap 2"])
   expect prompt(second) == "Put it in gap 12."
+}
+
+test "a wagon isn't coupled into a gap that another tab has just moved" {
+  tab = open_tab("/")
+  answer(tab, fuel)
+  pick_gap(tab, 3)
+  expect tab.is_visible("Couple tank 901 between hopper 387 and tank 542.")
+
+  // Gap 3 is still permitted after this, but it's on the other side of hopper 387.
+  change_unheard(tab, ["Tools, no brakes", "Couple it in gap 2"])
+  tab.click("Couple it in gap 3")
+  expect tab.is_visible("The yard has just changed. Look at the gaps again.")
+  expect counts(tab)[0] == "11 wagons coupled" and prompt(tab) == "Put it in gap 12."
+
+  pick_gap(tab, 4)
+  tab.click("Couple it in gap 4")
+  expect drawn_train(tab) == booked.replace("387 C", "901 C|387 C|902 H")
+}
+
+test "a wagon doesn't take the number that another tab has just used on another train" {
+  tab = open_tab("/")
+  answer(tab, fuel)
+  change_unheard(tab, ["11:45 Quarry Goods", "Iron ore", "Couple it in gap 11"])
+  tab.click("Couple it in gap 11")
+  expect counts(tab)[0] == "10 wagons coupled"
+  tab.click("Couple it in gap 11")
+  expect drawn_train(tab) == "{booked}|902 H"
+}
+
+test "Undo doesn't erase a change that this tab hasn't heard of yet" {
+  tab = open_tab("/")
+  answer(tab, fuel + ["Couple it in gap 11"])
+  change_unheard(tab, fuel + ["Couple it in gap 11", "One spacer more"])
+  tab.click("Undo")
+  expect tab.is_visible("That can't be undone, since the yard has changed.")
+  expect drawn_train(tab) == "{booked}|901 H" and tab.is_visible("3 spacers on hand")
+}
+
+test "the wagon stays coupled when the offer of Undo runs out" {
+  tab = open_tab("/")
+  answer(tab, fuel + ["Couple it in gap 11"])
+  expect tab.is_visible("Undo") and tab.is_visible("Tank 901 is coupled into the 06:10.")
+  wait(11s)
+  expect not tab.is_visible("Undo") and drawn_train(tab) == "{booked}|901 H"
 }

@@ -21,7 +21,15 @@ fn booked(departure: Departure) -> Train {
   train.assemble(timetable.booked_wagons(departure)) else panic("a booked train breaks a rule")
 }
 
-pub fn Yard.wagons(self, departure: Departure) -> [Wagon] { @train(departure).wagons }
+pub fn Yard.wagons(self, departure: Departure) -> [Wagon] {
+  claim result == match departure {
+    :morning => @morning.wagons
+    :noon => @noon.wagons
+    :evening => @evening.wagons
+  }
+
+  @train(departure).wagons
+}
 
 fn Yard.train(self, departure: Departure) -> edit Train {
   match departure {
@@ -33,6 +41,10 @@ fn Yard.train(self, departure: Departure) -> edit Train {
 
 // A number for the next late wagon, which no wagon in the yard has.
 pub fn Yard.next_number(self) -> Int {
+  claim every departure: Departure {
+    every wagon in @wagons(departure) { wagon.number != result }
+  }
+
   var number = first_late_number
   while Departure.all.any(departure => @wagons(departure).any(wagon => wagon.number == number)) {
     number += 1
@@ -41,9 +53,34 @@ pub fn Yard.next_number(self) -> Int {
   number
 }
 
+// Couples the late wagon in, unless the yard is no longer the one that the foreman was shown.
+// Another tab may have changed it a moment ago, and the gap would then be a different one.
+pub fn Yard.couple_as_shown(
+  edit self,
+  shown: Yard,
+  departure: Departure,
+  late: Wagon,
+  place: Placement,
+) -> Bool {
+  claim result == (old self == shown and works(shown.wagons(departure), late, place, shown.spacers))
+  claim if not result { identical(self, old self) }
+
+  // The wagon goes between the two that the foreman saw on each side of the gap.
+  claim if result {
+    is_insertion(@wagons(departure), shown.wagons(departure), late, place)
+  }
+
+  claim if result { @spacers == shown.spacers - place.spacers() }
+  claim every other: Departure {
+    other == departure or @wagons(other) == (old self).wagons(other)
+  }
+
+  self == shown and @couple(departure, late, place)
+}
+
 // Couples the late wagon into a train, and takes its spacers off the siding. Returns false, and
 // changes nothing, if that isn't permitted.
-pub fn Yard.couple(edit self, departure: Departure, late: Wagon, place: Placement) -> Bool {
+fn Yard.couple(edit self, departure: Departure, late: Wagon, place: Placement) -> Bool {
   spec before = old self
   claim result == works(before.wagons(departure), late, place, before.spacers)
   claim if not result { identical(self, before) }
@@ -63,6 +100,9 @@ pub fn Yard.couple(edit self, departure: Departure, late: Wagon, place: Placemen
 
 // Undoes the change that led from `before` to `after`, unless that would erase a later one too.
 pub fn Yard.restore(edit self, before: Yard, after: Yard) -> Bool {
+  claim result == (old self == after)
+  claim self == if result { before } else { old self }
+
   if self != after { return false }
   self = before
   true
