@@ -60,6 +60,9 @@ The claims hold for any train and any wagon, on calls that return.
   placement isn't permitted or the yard isn't the one that was shown, and then nothing changes. So
   the wagon goes between the two that the foreman saw. That the page hands over the yard that it
   drew is only tested.
+- Only Undo and a new shift can take a wagon out of a train. Every other change to a yard keeps each
+  train's wagons in their order.
+- Adding or removing a spacer changes the siding's count by one, within 0 to 4, and no train.
 - Undo puts the yard back exactly when it's still as the coupling left it.
 - The next late wagon's number is one that no wagon in the yard has.
 - The yard never holds an unfit train. That's also checked whenever a train is made or read from the

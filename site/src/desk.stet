@@ -3,12 +3,12 @@ import storage
 import widgets/dialog
 import widgets/toasts
 import ./rules/interview { Answer, Answers }
-import ./rules/placement { Placement, Spacers }
+import ./rules/placement { Placement }
 import ./rules/planner { Trial }
 import ./rules/questions { Question }
 import ./rules/timetable { Departure }
 import ./rules/wagon { Wagon }
-import ./rules/yard { Yard }
+import ./rules/yard { SpacerChange, Yard }
 import ./wording
 
 // Every tab shares the yard, but each has its own interview and train, which outlast a reload.
@@ -80,7 +80,7 @@ pub fn start_interview(known: Answers) {
   ask(none)
 }
 
-pub fn set_spacers(count: Spacers) { @saved_yard.change(it => it.spacers = count) }
+pub fn adjust_spacers(change: SpacerChange) { @saved_yard.change(it => it.adjust_spacers(change)) }
 
 // Couples the late wagon in, and begins the next interview.
 pub action couple(place: Placement) {

@@ -156,3 +156,10 @@ test "the wagon stays coupled when the offer of Undo runs out" {
   wait(11s)
   expect not tab.is_visible("Undo") and drawn_train(tab) == "{booked}|901 H"
 }
+
+test "one spacer more doesn't bring back the one that another tab has just used" {
+  tab = open_tab("/")
+  change_unheard(tab, poison + ["Couple it in gap 11"])
+  tab.click("One spacer more")
+  expect counts(tab)[0] == "12 wagons coupled" and tab.is_visible("2 spacers on hand")
+}

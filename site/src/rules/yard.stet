@@ -1,6 +1,6 @@
 // All that the yard keeps track of: the day's trains, and the spacers on the siding.
 import json { Json }
-import ./placement { Placement, Spacers, is_insertion }
+import ./placement { Placement, Spacers, is_insertion, max_spacers }
 import ./planner { works }
 import ./timetable { Departure }
 import ./train { Train }
@@ -8,7 +8,25 @@ import ./wagon { Wagon }
 
 const first_late_number = 901
 
-pub data Yard { morning: Train, noon: Train, evening: Train, spacers: Spacers }
+pub type SpacerChange = one_more | one_fewer
+
+// Other files can't swap a train for another, so only the methods here can change one.
+pub type Yard { morning: Train, noon: Train, evening: Train, pub readonly spacers: Spacers }
+  // Short of Undo, nothing takes a wagon out of a train or moves it past another. `train` only
+  // finds a train for the other methods, and is private.
+  claim every method except [restore, train] {
+    every departure: Departure {
+      keeps_order((old self).wagons(departure), @wagons(departure))
+    }
+  }
+
+// Whether all the wagons are still there in their order, with anything new in a single gap.
+spec fn keeps_order(before: [Wagon], after: [Wagon]) -> Bool {
+  added = after.size - before.size
+  added >= 0 and any gap in 0..=before.size {
+    after[..gap] == before[..gap] and after[gap + added..] == before[gap..]
+  }
+}
 
 pub Yard is Json
 
@@ -51,6 +69,20 @@ pub fn Yard.next_number(self) -> Int {
   }
 
   number
+}
+
+// Puts a spacer on the siding or takes one off, unless it's full or empty. This goes by the count
+// as it stands, since another tab may have just used some.
+pub fn Yard.adjust_spacers(edit self, change: SpacerChange) {
+  spec before = old self
+  claim if change == :one_more { @spacers == min(before.spacers + 1, 4) }
+  claim if change == :one_fewer { @spacers == max(before.spacers - 1, 0) }
+  claim every departure: Departure { @wagons(departure) == before.wagons(departure) }
+
+  match change {
+    :one_more => if @spacers < max_spacers { @spacers += 1 }
+    :one_fewer => if @spacers > 0 { @spacers -= 1 }
+  }
 }
 
 // Couples the late wagon in, unless the yard is no longer the one that the foreman was shown.

@@ -37,3 +37,11 @@ test "whatever the planner picks can be coupled, wagon after wagon" (
     expect yard.wagons(departure).filter(other => other.number != late.number) == before
   }
 }
+
+test "a saved yard is refused if the siding couldn't hold its spacers" {
+  saved = json.encode(Yard())
+  for count in -1..=5 {
+    found = json.try_decode<Yard>(saved.replace(`"spacers":2`, "\"spacers\":{count}"))
+    expect (found is not none) == (0 <= count <= 4)
+  }
+}

@@ -30,7 +30,7 @@ view SpacerSiding(count: Int) {
       class="icon small"
       aria-label="One spacer fewer"
       disabled={count == 0}
-      on.click={desk.set_spacers(count - 1)}
+      on.click={desk.adjust_spacers(:one_fewer)}
     >
       <Icon name={icons.minus}/>
     </button>
@@ -39,7 +39,7 @@ view SpacerSiding(count: Int) {
       class="icon small"
       aria-label="One spacer more"
       disabled={count == max_spacers}
-      on.click={desk.set_spacers(count + 1)}
+      on.click={desk.adjust_spacers(:one_more)}
     >
       <Icon name={icons.plus}/>
     </button>
