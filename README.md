@@ -35,8 +35,10 @@ The brief left these open:
 - A spacer is an 11 m, 20 t wagon with working brakes. It stands next to the late wagon, counts toward
   every limit, and comes off at the same stop. The yard has from 0 to 4, and begins with 2.
 - A rejected gap is named for the first rule that the wagon would break there with no spacer.
-- Shunting is counted in minutes, for drawing wagons aside, fetching spacers and any extra cuts at the
-  stops. A tie goes to the fewest spacers, and then to the gap nearest the rear.
+- Shunting is counted in minutes: 5 to couple, 2 for each wagon drawn aside from the quicker end, 3
+  more if that's the front, 4 for each spacer, and 6 for each extra cut at a stop. Each unbroken run
+  of wagons that comes off takes one cut.
+- A tie goes to the fewest spacers, and then to the gap nearest the rear.
 - An empty tank is asked about its last load unless it has no residue. A liquid or a bulk load
   that's known to be poison isn't asked whether it's food. No other reply spares a question.
 - "Not sure" counts as yes, and never spares a question.
@@ -54,7 +56,9 @@ The claims hold for any train and any wagon, on calls that return.
 - A rejected gap names at least one rule. Each rule that it names is really broken on the leg that it
   names, and by the wagons that it points at.
 - The wagon waits only if no gap is permitted. Otherwise no permitted placement takes fewer minutes
-  than the chosen one. Working out those minutes, and breaking a tie, are only tested.
+  than the chosen one. Breaking a tie is only tested.
+- The minutes are those that timing.stet gives, which counts the cuts in the train with its spacers.
+  Spacers never change the number of cuts, and no placement saves one.
 - Coupling keeps every existing wagon in its order, adds just the late wagon and its spacers, takes
   those spacers off the siding, and leaves the other trains alone. It's refused exactly when the
   placement isn't permitted or the yard isn't the one that was shown, and then nothing changes. So

@@ -20,10 +20,21 @@ pub fn spacer_for(late: Wagon) -> Wagon {
 pub fn insert(wagons: [Wagon], late: Wagon, placement: Placement) -> List<Wagon> {
   require placement.gap <= wagons.size
   claim is_insertion(result, wagons, late, placement)
+  claim result == inserted(wagons, late, placement)
 
   ahead = List.filled(placement.ahead, spacer_for(late))
   behind = List.filled(placement.behind, spacer_for(late))
   wagons[..placement.gap] + ahead + [late] + behind + wagons[placement.gap..]
+}
+
+// The train as the placement would leave it, for claims about placements that were never tried.
+pub spec fn inserted(wagons: [Wagon], late: Wagon, placement: Placement) -> [Wagon] {
+  require placement.gap <= wagons.size
+  claim is_insertion(result, wagons, late, placement)
+
+  added = range_list(-placement.ahead, placement.behind + 1)
+    .map(offset => if offset == 0 { late } else { spacer_for(late) })
+  wagons[..placement.gap] + added + wagons[placement.gap..]
 }
 
 // The old wagons are all there in their order, and between them are just the late wagon and the

@@ -1,7 +1,9 @@
 // Tries a late wagon in every gap, and picks the permitted one that takes the least shunting.
+import ./cutting
 import ./fitness { is_fit }
-import ./placement { Placement, Spacers }
+import ./placement { Placement, Spacers, inserted }
 import ./shunting
+import ./timing
 import ./trip { Breach }
 import ./wagon { Wagon }
 
@@ -15,16 +17,14 @@ pub data Plan { gaps: List<Trial>, best: Trial? }
 
 // Whether the placement is one that the yard can make, and leaves the train fit for every leg.
 pub spec fn works(wagons: [Wagon], late: Wagon, place: Placement, on_hand: Spacers) -> Bool {
-  place.gap <= wagons.size
-    and place.spacers() <= on_hand
-    and is_fit(placement.insert(wagons, late, place))
+  place.gap <= wagons.size and place.spacers() <= on_hand and is_fit(inserted(wagons, late, place))
 }
 
 // Whether a trial's minutes and broken rules are truly those of its placement.
 pub spec fn is_truthful(trial: Trial, wagons: [Wagon], late: Wagon) -> Bool {
   if trial.place.gap > wagons.size { return false }
-  after = placement.insert(wagons, late, trial.place)
-  trial.minutes == shunting.measure(wagons, late, trial.place).minutes()
+  after = inserted(wagons, late, trial.place)
+  trial.minutes == timing.minutes_for(wagons, late, trial.place)
     and trial.breaches.is_empty() == is_fit(after)
     and every breach in trial.breaches { trip.is_real(breach, after) }
 }
@@ -52,8 +52,18 @@ pub fn plan(wagons: [Wagon], late: Wagon, on_hand: Spacers) -> Plan {
 
   claim every place: Placement {
     if works(wagons, late, place, on_hand) and result.best is some(best) {
-      if shunting.measure(wagons, late, place).minutes() returns minutes { best.minutes <= minutes }
+      best.minutes <= timing.minutes_for(wagons, late, place)
     }
+  }
+
+  // At any one gap, each spacer only adds its own four minutes.
+  prove every place: Placement {
+    if place.gap <= wagons.size {
+      timing.minutes_for(wagons, late, place)
+        == timing.minutes_for(wagons, late, Placement { gap: place.gap }) + 4 * place.spacers()
+    }
+  } by {
+    if place.gap <= wagons.size { cutting.spacers_add_no_cut(wagons, late, place) }
   }
 
   gaps = List.filled_by(wagons.size + 1, gap => try_gap(wagons, late, gap, on_hand))

@@ -1,6 +1,8 @@
 // Measures the shunting that a placement takes, in minutes, in the yard and down the line.
+import ./cutting
 import ./line { Stop }
-import ./placement { Placement }
+import ./placement { Placement, inserted }
+import ./timing
 import ./trip
 import ./wagon { Wagon }
 
@@ -17,6 +19,17 @@ pub data Shunt { end: End, wagons_drawn: Int, spacers: Int, extra_cuts: Int }
 
 pub fn measure(wagons: [Wagon], late: Wagon, place: Placement) -> Shunt {
   require place.gap <= wagons.size
+  spec after = inserted(wagons, late, place)
+  claim result.minutes() == timing.minutes_for(wagons, late, place)
+
+  // Each figure that the foreman's steps give is the true one.
+  claim result.wagons_drawn
+    == if result.end == :front { place.gap } else { wagons.size - place.gap }
+  claim opening_minutes(result.end, result.wagons_drawn) == timing.opening(wagons, place.gap)
+  claim result.spacers == place.ahead + place.behind
+  claim result.extra_cuts == timing.cuts(after) - timing.cuts(wagons) >= 0
+
+  proof cutting.spacers_add_no_cut(wagons, late, place)
 
   (in_front, behind) = (place.gap, wagons.size - place.gap)
   is_front_quicker = opening_minutes(:front, in_front) < opening_minutes(:rear, behind)
@@ -43,6 +56,7 @@ pub fn opening_minutes(end: End, wagons_drawn: Int) -> Int {
 // Spacers leave in the same cut as their wagon, so they make no difference here.
 fn extra_cuts(wagons: [Wagon], late: Wagon, gap: Size) -> Int {
   require gap <= wagons.size
+  claim result == timing.cuts(inserted(wagons, late, Placement { gap })) - timing.cuts(wagons)
 
   after = placement.insert(wagons, late, Placement { gap })
   Stop.all.sum(stop => cuts_at(after, stop) - cuts_at(wagons, stop))
@@ -50,9 +64,13 @@ fn extra_cuts(wagons: [Wagon], late: Wagon, gap: Size) -> Int {
 
 // Each unbroken run of wagons that comes off at a stop takes one cut.
 fn cuts_at(wagons: [Wagon], stop: Stop) -> Int {
+  claim result == timing.cuts_at(wagons, stop)
+
   arriving = trip.aboard(wagons, stop)
   var cuts = 0
   for at, wagon in arriving {
+    invariant cuts == timing.runs(arriving[..at], stop)
+
     if wagon.stop == stop and (at == 0 or arriving[at - 1].stop != stop) { cuts += 1 }
   }
 

@@ -1,6 +1,6 @@
 import json { Json }
 import ./fitness { is_fit }
-import ./placement { Placement, is_insertion }
+import ./placement { Placement, inserted, is_insertion }
 import ./trip
 import ./wagon { Wagon }
 
@@ -22,7 +22,7 @@ pub fn assemble(wagons: [Wagon]) -> Train? {
 // Returns the train with the late wagon in it, or none if that isn't permitted.
 pub fn Train.with_wagon(self, late: Wagon, place: Placement) -> Train? {
   claim (result is not none)
-    == (place.gap <= @wagons.size and is_fit(placement.insert(@wagons, late, place)))
+    == (place.gap <= @wagons.size and is_fit(inserted(@wagons, late, place)))
   claim if result is some(train) { is_insertion(train.wagons, @wagons, late, place) }
 
   if place.gap > @wagons.size { return none }
