@@ -39,6 +39,8 @@ The brief left these open:
   more if that's the front, 4 for each spacer, and 6 for each extra cut at a stop. Each unbroken run
   of wagons that comes off takes one cut.
 - A tie goes to the fewest spacers, and then to the gap nearest the rear.
+- A gap is offered with the fewest spacers that will do. If either side would do, they go ahead of
+  the wagon, toward the engine.
 - An empty tank is asked about its last load unless it has no residue. A liquid or a bulk load
   that's known to be poison isn't asked whether it's food. No other reply spares a question.
 - "Not sure" counts as yes, and never spares a question.
@@ -56,7 +58,7 @@ The claims hold for any train and any wagon, on calls that return.
 - A rejected gap names at least one rule. Each rule that it names is really broken on the leg that it
   names, and by the wagons that it points at.
 - The wagon waits only if no gap is permitted. Otherwise no permitted placement takes fewer minutes
-  than the chosen one. Breaking a tie is only tested.
+  than the chosen one. Ties are broken, and spacers set out, as it says above.
 - The minutes are those that timing.stet gives, which counts the cuts in the train with its spacers.
   Spacers never change the number of cuts, and no placement saves one.
 - Coupling keeps every existing wagon in its order, adds just the late wagon and its spacers, takes

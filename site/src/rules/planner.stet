@@ -29,6 +29,13 @@ pub spec fn is_truthful(trial: Trial, wagons: [Wagon], late: Wagon) -> Bool {
     and every breach in trial.breaches { trip.is_real(breach, after) }
 }
 
+// Whether `a` is at least as good a choice as `b`, if they take the same time. The fewest spacers
+// win, then the gap nearest the rear, and then the most spacers ahead of the wagon.
+spec fn wins_tie(a: Placement, b: Placement) -> Bool {
+  if a.ahead + a.behind != b.ahead + b.behind { return a.ahead + a.behind < b.ahead + b.behind }
+  if a.gap != b.gap { a.gap > b.gap } else { a.ahead >= b.ahead }
+}
+
 pub fn plan(wagons: [Wagon], late: Wagon, on_hand: Spacers) -> Plan {
   // Every gap is answered, and one that's rejected can't be made to work with the spacers on hand.
   claim result.gaps.size == wagons.size + 1
@@ -44,6 +51,15 @@ pub fn plan(wagons: [Wagon], late: Wagon, on_hand: Spacers) -> Plan {
     if works(wagons, late, place, on_hand) { result.gaps[place.gap].is_permitted() }
   }
 
+  // A permitted gap is offered with no spacer to spare, and a rejected one is judged with none.
+  claim every place: Placement {
+    if works(wagons, late, place, on_hand) { wins_tie(result.gaps[place.gap].place, place) }
+  }
+
+  claim every trial in result.gaps {
+    trial.is_permitted() or trial.place.ahead == trial.place.behind == 0
+  }
+
   // The choice works, nothing that works is quicker, and the wagon waits only if nothing works.
   claim if result.best is some(best) { result.gaps.has(best) and best.is_permitted() }
   claim every place: Placement {
@@ -53,6 +69,12 @@ pub fn plan(wagons: [Wagon], late: Wagon, on_hand: Spacers) -> Plan {
   claim every place: Placement {
     if works(wagons, late, place, on_hand) and result.best is some(best) {
       best.minutes <= timing.minutes_for(wagons, late, place)
+    }
+  }
+
+  claim every place: Placement {
+    if works(wagons, late, place, on_hand) and result.best is some(best) {
+      best.minutes < timing.minutes_for(wagons, late, place) or wins_tie(best.place, place)
     }
   }
 
@@ -77,6 +99,13 @@ fn quickest(gaps: [Trial]) -> Trial? {
     if trial.is_permitted() { result is some(best) and best.minutes <= trial.minutes }
   }
 
+  claim every trial in gaps {
+    if trial.is_permitted() and result is some(best) and best.minutes == trial.minutes {
+      best.place.spacers() < trial.place.spacers()
+        or (best.place.spacers() == trial.place.spacers() and best.place.gap >= trial.place.gap)
+    }
+  }
+
   gaps
     .filter(trial => trial.is_permitted())
     .min_by(trial => (trial.minutes, trial.place.spacers(), -trial.place.gap))
@@ -88,9 +117,10 @@ fn try_gap(wagons: [Wagon], late: Wagon, gap: Size, on_hand: Spacers) -> Trial {
   require gap <= wagons.size
   claim result.place.gap == gap and result.place.spacers() <= on_hand
   claim is_truthful(result, wagons, late)
+  claim result.is_permitted() or result.place.spacers() == 0
   claim every place: Placement {
     if place.gap == gap and works(wagons, late, place, on_hand) {
-      result.is_permitted() and result.place.spacers() <= place.spacers()
+      result.is_permitted() and wins_tie(result.place, place)
     }
   }
 
@@ -113,14 +143,15 @@ pub fn try_placement(wagons: [Wagon], late: Wagon, place: Placement) -> Trial {
   }
 }
 
-// Every way to set out the spacers on hand at a gap, beginning with those that take the fewest.
+// Every way to set out the spacers on hand at a gap, beginning with those that take the fewest,
+// and among those, with the most ahead.
 pub fn arrangements(gap: Size, on_hand: Spacers) -> List<Placement> {
   claim every place: Placement {
     result.has(place) == (place.gap == gap and place.spacers() <= on_hand)
   }
 
   claim every later in 0..result.size {
-    every earlier in 0..later { result[earlier].spacers() <= result[later].spacers() }
+    every earlier in 0..later { wins_tie(result[earlier], result[later]) }
   }
 
   var places = List<Placement>()

@@ -49,3 +49,20 @@ test "a tie goes to the fewest spacers, and then to the rear" {
   with_spacer = Trial { ..trial, place: Placement { gap: 3, ahead: 1 } }
   expect quickest([trial, further_back, with_spacer]) == further_back
 }
+
+test "a spacer that would do on either side goes ahead" {
+  // The wagon is short of braking for the descent, wherever the spacer's brakes are.
+  found = plan([van(tonnes: 20)], van(tonnes: 20, brakes: :weak), 4)
+  expect found.gaps.map(trial => trial.place)
+    == [Placement { gap: 0, ahead: 1 }, Placement { gap: 1, ahead: 1 }]
+  expect try_placement([van(tonnes: 20)], van(tonnes: 20, brakes: :weak), Placement {
+    gap: 1,
+    behind: 1,
+  }).is_permitted()
+}
+
+test "a gap that needs no spacer wins a tie with one further back that does" {
+  found = plan([van(), van(), marked(:food)], marked(:toxic), 2)
+  expect found.gaps[1..].map(trial => trial.minutes) == [9, 11, 9]
+  expect found.best?.place == Placement { gap: 1 }
+}
