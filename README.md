@@ -34,7 +34,8 @@ The brief left these open:
 
 - A spacer is an 11 m, 20 t wagon with working brakes. It stands next to the late wagon, counts toward
   every limit, and comes off at the same stop. The yard has from 0 to 4, and begins with 2.
-- A rejected gap is named for the first rule that the wagon would break there with no spacer.
+- A rejected gap is named for the first rule that the wagon would break there with no spacer: the
+  first in the rulebook, on the earliest leg.
 - Shunting is counted in minutes: 5 to couple, 2 for each wagon drawn aside from the quicker end, 3
   more if that's the front, 4 for each spacer, and 6 for each extra cut at a stop. Each unbroken run
   of wagons that comes off takes one cut.
@@ -55,8 +56,8 @@ The claims hold for any train and any wagon, on calls that return.
 
 - A gap is permitted exactly when some arrangement of the spacers on hand, next to the wagon, leaves
   the train fit for every leg. The arrangement that's offered is such a one.
-- A rejected gap names at least one rule. Each rule that it names is really broken on the leg that it
-  names, and by the wagons that it points at.
+- A rejected gap lists just the rules that the wagon would break there with no spacer, and there's at
+  least one. They come leg by leg, in the rulebook's order, each with wagons that really break it.
 - The wagon waits only if no gap is permitted. Otherwise no permitted placement takes fewer minutes
   than the chosen one. Ties are broken, and spacers set out, as it says above.
 - The minutes are those that timing.stet gives, which counts the cuts in the train with its spacers.

@@ -1,4 +1,5 @@
 import ./helpers { marked, van }
+import ./wagon { Kind }
 
 fn broken(wagons: [Wagon], leg: Stop = :millbrook) -> List<Text> {
   Rule.all.filter(rule => check(wagons, leg, rule) is not none).map(rule => "{rule.code}")
@@ -68,4 +69,21 @@ test "explosives need two wagons between, and the fault names the hazard first" 
 
 test "a wagon isn't its own neighbor" {
   expect broken([van(), van(marks: [:toxic, :food])]).is_empty()
+}
+
+// The claims read these two tables just as the code does, so no proof would notice a slip in one.
+test "each leg has the limits that were agreed" {
+  expect Stop.all.map(leg => (leg, leg.max_metres, leg.max_tonnes, leg.min_braked_percent)) == [
+    (:millbrook, 240, 720, 60),
+    (:cinder_cross, 175, 620, 65),
+    (:high_tor, 175, 360, 65),
+    (:saltmarsh, 150, 360, 80),
+  ]
+}
+
+test "each kind of wagon adds its own length to the engine's 18 m" {
+  expect Kind.all.map(kind => (kind, metres([Wagon { ..van(), kind }]) - 18)) == [
+    (:van, 14), (:chilled, 16), (:livestock, 14), (:tank, 14), (:hopper, 12), (:flat, 19),
+    (:empty_van, 14), (:empty_tank, 14), (:spacer, 11),
+  ]
 }

@@ -14,6 +14,11 @@ pub fn Placement.spacers(self) -> Int { @ahead + @behind }
 
 // A spacer is booked under its wagon's number, and comes off at the same stop.
 pub fn spacer_for(late: Wagon) -> Wagon {
+  // The claims about trains take their spacers from here, so this says again what one is.
+  claim result.kind == :spacer and result.kind.metres == 11 and result.tonnes == 20
+  claim result.brakes == :working and result.marks.is_empty()
+  claim result.stop == late.stop and result.number == late.number
+
   Wagon { number: late.number, kind: :spacer, tonnes: spacer_tonnes, stop: late.stop }
 }
 

@@ -1,6 +1,7 @@
 // Tries a late wagon in every gap, and picks the permitted one that takes the least shunting.
 import ./cutting
 import ./fitness { is_fit }
+import ./line { Stop }
 import ./placement { Placement, Spacers, inserted }
 import ./shunting
 import ./timing
@@ -26,6 +27,8 @@ pub spec fn is_truthful(trial: Trial, wagons: [Wagon], late: Wagon) -> Bool {
   after = inserted(wagons, late, trial.place)
   trial.minutes == timing.minutes_for(wagons, late, trial.place)
     and trial.breaches.is_empty() == is_fit(after)
+    and trip.is_in_order(trial.breaches)
+    and (every leg: Stop { trip.names_all(trial.breaches, after, leg) })
     and every breach in trial.breaches { trip.is_real(breach, after) }
 }
 

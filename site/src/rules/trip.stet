@@ -35,17 +35,39 @@ pub spec fn is_real(breach: Breach, wagons: [Wagon]) -> Bool {
     and are_to_blame(on_leg, breach.fault.culprits, breach.fault.rule)
 }
 
+// Whether each rule that's broken on this leg is among the breaches.
+pub spec fn names_all(found: [Breach], wagons: [Wagon], leg: Stop) -> Bool {
+  every rule: Rule {
+    obeys(remaining(wagons, leg), leg, rule)
+      or any breach in found { breach.leg == leg and breach.fault.rule == rule }
+  }
+}
+
+// Whether the breaches go leg by leg, and in the rulebook's order on each, with none repeated.
+pub spec fn is_in_order(found: [Breach]) -> Bool {
+  every later in 0..found.size {
+    every earlier in 0..later { comes_before(found[earlier], found[later]) }
+  }
+}
+
+spec fn comes_before(a: Breach, b: Breach) -> Bool {
+  Int(a.leg) < Int(b.leg) or (a.leg == b.leg and Int(a.fault.rule) < Int(b.fault.rule))
+}
+
 // Lists each rule that's broken on each leg, in the order of the trip.
 pub fn breaches(wagons: [Wagon]) -> List<Breach> {
   claim result.is_empty() == is_fit(wagons)
   claim every breach in result { is_real(breach, wagons) }
+  claim every leg: Stop { names_all(result, wagons, leg) }
+  claim is_in_order(result)
 
   Stop.all.flat_map(leg => breaches_on(wagons, leg))
 }
 
 pub fn breaches_on(wagons: [Wagon], leg: Stop) -> List<Breach> {
   claim result.is_empty() == (every rule: Rule { obeys(remaining(wagons, leg), leg, rule) })
-  claim every breach in result { is_real(breach, wagons) }
+  claim every breach in result { breach.leg == leg and is_real(breach, wagons) }
+  claim names_all(result, wagons, leg) and is_in_order(result)
 
   on_leg = aboard(wagons, leg)
   Rule.all.filter_map(rule => inspection.check(on_leg, leg, rule)
