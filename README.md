@@ -62,6 +62,9 @@ The claims hold for any train and any wagon, on calls that return.
   than the chosen one. Ties are broken, and spacers set out, as it says above.
 - The minutes are those that timing.stet gives, which counts the cuts in the train with its spacers.
   Spacers never change the number of cuts, and no placement saves one.
+- The reasons to wait are just the rules that some gap breaks, each with just the gaps that it closes.
+  The spacers that the wagon is said to need are the fewest that would do, and the trains that are
+  offered are exactly those with a place for it.
 - Coupling keeps every existing wagon in its order, adds just the late wagon and its spacers, takes
   those spacers off the siding, and leaves the other trains alone. It's refused exactly when the
   placement isn't permitted or the yard isn't the one that was shown, and then nothing changes. So

@@ -1,6 +1,6 @@
 // Works out why a wagon has to wait, and what would get it moving.
-import ./placement { Spacers, max_spacers }
-import ./planner { Plan, Trial }
+import ./placement { Placement, Spacers, max_spacers }
+import ./planner { Plan, Trial, works }
 import ./rulebook { Rule }
 import ./timetable { Departure }
 import ./trip { Breach }
@@ -12,13 +12,35 @@ pub data Obstacle { rule: Rule, gaps: List<Size> }
 
 // Those that close the most gaps come first.
 pub fn obstacles(plan: Plan) -> List<Obstacle> {
+  // Every rule that a gap breaks is given as a reason, and each reason lists just the gaps it
+  // closes.
+  claim every rule: Rule {
+    (any obstacle in result { obstacle.rule == rule })
+      == any trial in plan.gaps { breaks(trial, rule) }
+  }
+
+  claim every obstacle in result {
+    every gap: Size { obstacle.gaps.has(gap) == closes(plan, obstacle.rule, gap) }
+  }
+
   Rule.all
     .map(rule => Obstacle { rule, gaps: gaps_closed_by(plan, rule) })
     .filter(obstacle => not obstacle.gaps.is_empty())
     .sorted_by(obstacle => -obstacle.gaps.size)
 }
 
+spec fn breaks(trial: Trial, rule: Rule) -> Bool {
+  any breach in trial.breaches { breach.fault.rule == rule }
+}
+
+spec fn closes(plan: Plan, rule: Rule, gap: Size) -> Bool {
+  any trial in plan.gaps { trial.place.gap == gap and breaks(trial, rule) }
+}
+
 fn gaps_closed_by(plan: Plan, rule: Rule) -> List<Size> {
+  claim every gap: Size { result.has(gap) == closes(plan, rule, gap) }
+  claim result.is_empty() == every trial in plan.gaps { not breaks(trial, rule) }
+
   plan.gaps
     .filter(trial => trial.breaches.any(breach => breach.fault.rule == rule))
     .map(trial => trial.place.gap)
@@ -26,6 +48,11 @@ fn gaps_closed_by(plan: Plan, rule: Rule) -> List<Size> {
 
 // A rule is often broken on several legs in a row. This keeps just the first time for each.
 pub fn first_of_each_rule(breaches: [Breach]) -> List<Breach> {
+  claim every first in result { breaches.has(first) }
+  claim every breach in breaches {
+    any first in result { first.fault.rule == breach.fault.rule }
+  }
+
   var firsts = List<Breach>()
   for breach in breaches {
     if not firsts.any(first => first.fault.rule == breach.fault.rule) { firsts.push(breach) }
@@ -44,12 +71,29 @@ pub fn nearest_miss(wagons: [Wagon], late: Wagon, gap: Size, on_hand: Spacers) -
 
 // The fewest spacers that would get the wagon into the train, if the siding can hold that many.
 pub fn spacers_needed(wagons: [Wagon], late: Wagon) -> Int? {
+  claim every place: Placement {
+    if works(wagons, late, place, max_spacers) {
+      result is some(count) and count <= place.spacers()
+    }
+  }
+
+  claim if result is some(count) {
+    any place: Placement {
+      works(wagons, late, place, max_spacers) and place.spacers() == count
+    }
+  }
+
   permitted = planner.plan(wagons, late, max_spacers).gaps.filter(trial => trial.is_permitted())
   permitted.map(trial => trial.place.spacers()).min()
 }
 
 // The trains that can take the wagon with the spacers on hand.
 pub fn trains_with_room(yard: Yard, late: Wagon) -> List<Departure> {
+  claim every departure: Departure {
+    result.has(departure)
+      == any place: Placement { works(yard.wagons(departure), late, place, yard.spacers) }
+  }
+
   Departure.all.filter(
     departure => planner.plan(yard.wagons(departure), late, yard.spacers).best is not none
   )

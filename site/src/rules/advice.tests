@@ -29,3 +29,10 @@ test "the spacers that are asked for are enough, and no fewer are" (
 test "a heavy wagon for High Tor only fits the lighter trains" {
   expect trains_with_room(Yard(), van(tonnes: 80, stop: :high_tor)) == [:noon, :evening]
 }
+
+test "a rule that's broken on several legs is given once, for the first of them" {
+  breaches = trip.breaches([van(stop: :millbrook), marked(:toxic), marked(:food)])
+  expect breaches.size == 7
+  expect first_of_each_rule(breaches).map(breach => (breach.fault.rule, breach.leg))
+    == [(:poison, :millbrook), (:engine, :cinder_cross)]
+}
