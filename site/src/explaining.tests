@@ -34,3 +34,10 @@ test "the wagons at fault are named from those that are still aboard" {
 test "any breach can be put into words" (wagons: List<Wagon>) {
   for found in trip.breaches(wagons) { expect not breach(found, wagons).contains("()") }
 }
+
+test "each separation is told with its own marks, and the wagons between" {
+  expect first_reason([van(marks: [:flame, :food]), van(), van(marks: [:explosive])])
+    == "From the start, van 3 (explosive) would be only 1 wagon from van 1 (live flame)."
+  expect first_reason([van(marks: [:food, :animals]), van(marks: [:shifting])])
+    == "From the start, van 2 (may shift) would be next to van 1 (animals)."
+}

@@ -36,3 +36,10 @@ test "a rule that's broken on several legs is given once, for the first of them"
   expect first_of_each_rule(breaches).map(breach => (breach.fault.rule, breach.leg))
     == [(:poison, :millbrook), (:engine, :cinder_cross)]
 }
+
+test "the nearest miss breaks the fewest rules, even if it takes more spacers" {
+  wagons = List.filled(4, van(marks: [:food], tonnes: 80))
+  late = van(marks: [:toxic], tonnes: 30)
+  expect nearest_miss(wagons, late, 2, 2)?.place == Placement { gap: 2, ahead: 1, behind: 1 }
+  expect nearest_miss(wagons, late, 2, 1)?.place == Placement { gap: 2, ahead: 1 }
+}

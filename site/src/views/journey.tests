@@ -65,3 +65,11 @@ test "the length and the brakes are marked when they're the limits that are pass
   pick_gap(tab, 2)
   expect tab.texts(css(".gauge.over dd")) == ["186 of 175 m"]
 }
+
+test "the wagon behind the engine is marked on each leg where it's at fault" {
+  tab = open_tab("/")
+  answer(tab, fuel)
+  pick_gap(tab, 1)
+  expect tab.texts(css(".journey .culprit")) == List.filled(3, "901 H")
+  expect tab.count(css(".leg-saltmarsh.broken")) == 0
+}

@@ -1,5 +1,7 @@
 import test_tabs { css, open_tab }
 import ../helpers { answer, drawn_train, fuel, pick_gap, poison }
+import ../rules/timetable { Departure }
+import ../rules/wagon { Wagon }
 
 with test_tabs
 
@@ -42,4 +44,56 @@ test "each wagon has its stop's paint, and a placard for each thing that restric
   expect tab.texts(css(".scene .wagon:has(.is-food)")) == ["214 S", "618 S"]
   expect tab.texts(css(".scene .wagon:has(.is-flame)")) == ["618 S"]
   expect tab.texts(css(".scene .wagon:has(.is-faulty)")) == ["266 C", "391 H"]
+}
+
+test "a signal is read out with the first rule that it breaks, or with its spacers" {
+  tab = open_tab("/")
+  answer(tab, poison)
+
+  // Gap 1 breaks S4 too, which comes later in the rulebook.
+  expect tab.is_visible("Gap 1: breaks S1, too near the engine")
+  expect tab.is_visible("Gap 10: permitted with 1 spacer ahead, 11 minutes")
+}
+
+// The planner is proved, so this is about what the page passes to it and does with its answer.
+test "on every train, the signals and the table give the planner's verdict on the wagon described" {
+  set_time_limit(120s)
+  arrivals: List<(Text, Wagon)> = [
+    (
+      "Petrol",
+      Wagon { number: 901, kind: :tank, tonnes: 55, stop: :high_tor, marks: [:flammable] },
+    ),
+    (
+      "Weedkiller",
+      Wagon { number: 901, kind: :tank, tonnes: 38, stop: :saltmarsh, marks: [:toxic] },
+    ),
+    (
+      "Tools, no brakes",
+      Wagon { number: 901, kind: :van, tonnes: 40, stop: :cinder_cross, brakes: :cut_out },
+    ),
+    (
+      "Blasting charges",
+      Wagon { number: 901, kind: :van, tonnes: 30, stop: :saltmarsh, marks: [:explosive] },
+    ),
+    ("Iron ore", Wagon { number: 901, kind: :hopper, tonnes: 78, stop: :high_tor }),
+  ]
+  tab = open_tab("/")
+  for (title, late) in arrivals {
+    tab.click(title)
+    for departure in Departure.all {
+      tab.click("{departure.time} {departure.title}")
+      plan = planner.plan(timetable.booked_wagons(departure), late, 2)
+      codes =
+        plan.gaps.filter_map(trial => trial.breaches.first().map(it => "{it.fault.rule.code}"))
+      minutes = plan.gaps.filter(trial => trial.is_permitted()).map(trial => "{trial.minutes} min")
+      expect tab.texts(css(".signal.stop small")) == codes
+      expect tab.texts(css(".gap-list .rule-code")) == codes
+      expect tab.texts(css(".signal:is(.clear, .caution) small")) == minutes
+      expect tab.texts(css(".gap-list tr:has(.permitted) td:last-child")) == minutes
+      expect tab.texts(css(".signal:has(svg) .lamp")).first()
+        == plan.best.map(best => "{best.place.gap + 1}")
+    }
+
+    tab.click("Start over")
+  }
 }

@@ -127,3 +127,15 @@ test "a gap is only called as quick as the best if it is" {
   expect comparison(best, best) == "As quick as gap 5"
   expect comparison(Trial { ..best, minutes: 10 }, best) == "1 minute slower than gap 5"
 }
+
+test "a rejected gap says where it is, and tries only the spacers that the yard has" {
+  tab = open_tab("/")
+  answer(tab, ["19:20 Night Market", "One spacer fewer"] + poison)
+  pick_gap(tab, 3)
+  expect tab.texts(css(".verdict .muted")) == [
+    "That's between chilled van 631 and tank 508.",
+    "The spacers on hand don't mend it. The nearest miss is 1 spacer ahead:",
+  ]
+  tab.click("One spacer fewer")
+  expect tab.texts(css(".verdict .muted"))[1] == "There's no spacer on hand to try."
+}
