@@ -39,6 +39,9 @@ pub live plan = if @late is some(late) {
 // The trial that the page is showing, and the train as that would leave it.
 pub live shown: Trial? = if @picked_gap is some(gap) { @plan?.gaps.get(gap) } else { @plan?.best }
 
+// With no trial to show, the page says that the wagon must wait, so a picked gap has to be real.
+tested claim if @plan?.best is not none { @shown is not none }
+
 pub live shown_wagons = if @late is some(late) and @shown is some(trial) {
   placement.insert(@wagons, late, trial.place)
 } else {

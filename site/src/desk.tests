@@ -163,3 +163,42 @@ test "one spacer more doesn't bring back the one that another tab has just used"
   tab.click("One spacer more")
   expect counts(tab)[0] == "12 wagons coupled" and tab.is_visible("2 spacers on hand")
 }
+
+test "a new shift forgets a picked gap, which the booked train may not have" {
+  tab = open_tab("/")
+  answer(tab, fuel + ["Couple it in gap 11", "Empty van", "16", "Working", "Millbrook"])
+  pick_gap(tab, 12)
+  answer(tab, ["New shift", "Start it"])
+  expect prompt(tab) == "Put it in gap 11."
+}
+
+test "a new shift can be started from any train, and puts the spacers back too" {
+  tab = open_tab("/")
+  answer(tab, poison + ["Couple it in gap 11", "19:20 Night Market", "New shift", "Start it"])
+  expect tab.is_visible("2 spacers on hand") and tab.is_disabled("New shift")
+  tab.click("06:10 Early Mixed")
+  expect drawn_train(tab) == booked
+}
+
+test "each tab keeps its own train and its own interview" {
+  (first, second) = (open_tab("/"), open_tab("/"))
+  answer(second, ["19:20 Night Market", "Liquid"])
+  first.reload()
+  expect drawn_train(first) == booked
+  expect prompt(first) == "A wagon has come in late. What's it carrying?"
+}
+
+test "pressing a signal leaves a question that was reopened, and keeps its answer" {
+  tab = open_tab("/")
+  answer(tab, fuel + ["Weight: 55 t. Change"])
+  pick_gap(tab, 3)
+  expect prompt(tab) == "Gap 3 works too." and tab.is_visible("Weight: 55 t. Change")
+}
+
+test "a second wagon joins the first when neither could be saved" {
+  tab = open_tab("/")
+  tab.set_storage_full(true)
+  answer(tab, fuel + ["Couple it in gap 11", "Empty van", "16", "Working", "Millbrook"])
+  tab.click("Couple it in gap 11")
+  expect drawn_train(tab) == "{booked}|902 M|901 H"
+}

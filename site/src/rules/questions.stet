@@ -71,3 +71,12 @@ test "a weight is rounded up, and has to be one that a wagon can have" {
     expect read_tonnes(typed) is none
   }
 }
+
+test "every weight to two places is read as the next whole tonne, or refused if it's out of range" {
+  for hundredths in 0..=10_000 {
+    (whole, fraction) = (hundredths / 100, hundredths % 100)
+    expected = if 1000 <= hundredths <= 9000 { Tonnes.of((hundredths + 99) / 100) } else { none }
+    expect read_tonnes("{whole}.{fraction.zero_pad(2)}") == expected
+    if fraction % 10 == 0 { expect read_tonnes("{whole},{fraction / 10}") == expected }
+  }
+}

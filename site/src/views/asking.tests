@@ -99,3 +99,19 @@ test "an unwashed petrol tank is kept from the engine and from a flame" {
   answer(tab, ["No", "55", "Working", "High Tor"])
   expect tab.texts(css(".gap-list .rule-code")) == ["S1", "S3", "S3", "S5", "S3"]
 }
+
+test "each reply and each state of the brakes says what it will be taken to mean" {
+  tab = open_tab("/")
+  tab.click("Long load")
+  expect tab.texts(css(".choice :is(b, small)"))
+    == ["Yes", "Take precautions", "No", "I've checked", "Not sure", "Counts as yes"]
+  answer(tab, ["No", "50"])
+  expect tab.texts(css(".choice :is(b, small)")) == [
+    "Working",
+    "They hold all its weight",
+    "Weak",
+    "They hold half of it",
+    "Cut out",
+    "They hold nothing",
+  ]
+}

@@ -16,3 +16,30 @@ test "the rulebook states every rule and each leg's limits" {
   tab.press("escape")
   expect tab.count(css(".rules")) == 0
 }
+
+test "the rulebook gives the figures and marks that the wagons are judged by" {
+  tab = open_tab("/")
+  tab.click("Rulebook")
+  rules = tab.texts(css(".rules li span:last-child"))
+  expect rules[..6] == [
+    "The train, with its 18 m engine, is no longer than the leg allows.",
+    "The wagons weigh no more than the leg allows.",
+    "A wagon under 20 t has at most 250 t behind it.",
+    "The brakes hold the leg's share of the wagons' weight. Weak brakes hold half of their wagon, rounded down.",
+    "The last wagon's brakes aren't cut out.",
+    "No two wagons with their brakes cut out are side by side.",
+  ]
+  expect rules[8..] == [
+    "A load marked “flammable” has at least 1 wagon between it and any marked “live flame”.",
+    "A load marked “toxic” has at least 1 wagon between it and any marked “food” or “animals”.",
+    "A load marked “may shift” has at least 1 wagon between it and any marked “explosive”, “flammable”, “toxic” or “animals”.",
+  ]
+  for figures in [
+    "a ballasted flat of 11 m and 20 t",
+    "Coupling takes 5 minutes, and each spacer 4.",
+    "at 2 minutes for each wagon that's drawn aside, and 3 more at the front",
+    "each cut that the late wagon adds costs 6 minutes",
+  ] {
+    expect tab.has_text(css(".rulebook"), figures)
+  }
+}
