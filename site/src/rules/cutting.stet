@@ -46,15 +46,14 @@ proof fn cuts_after_insertion(
       }
     )
 
+  // With the spacers or without, the newcomers are one block that's all for one stop.
   added = after[place.gap..place.gap + 1 + place.ahead + place.behind]
-  prove before == before[..place.gap] + before[place.gap..]
-  prove after == before[..place.gap] + added + before[place.gap..]
   prove every wagon in added { wagon.stop == late.stop }
-  prove remaining(before, stop) == front + back
+
+  // On this leg, the block stands between what's left of the front and of the back.
   prove remaining(after, stop) == front + remaining(added, stop) + back
   runs_of_joined(front, back, stop)
   if Int(late.stop) >= Int(stop) {
-    prove remaining(added, stop) == added
     runs_of_block(added, late.stop, stop)
     runs_of_joined(front, added, stop)
     runs_of_joined(front + added, back, stop)
@@ -68,10 +67,7 @@ proof fn runs_of_joined(front: [Wagon], back: [Wagon], stop: Stop) {
   claim runs(front + back, stop)
     == runs(front, stop) + runs(back, stop) - Int(ends_for(front, stop) and begins_for(back, stop))
 
-  if back.size > 0 {
-    prove (front + back)[..front.size + back.size - 1] == front + back[..back.size - 1]
-    runs_of_joined(front, back[..back.size - 1], stop)
-  }
+  if back.size > 0 { runs_of_joined(front, back[..back.size - 1], stop) }
 }
 
 // Wagons that are all for one stop make one run there, and none elsewhere.

@@ -69,8 +69,6 @@ fn cuts_at(wagons: [Wagon], stop: Stop) -> Int {
   arriving = trip.aboard(wagons, stop)
   var cuts = 0
   for at, wagon in arriving {
-    invariant cuts == timing.runs(arriving[..at], stop)
-
     if wagon.stop == stop and (at == 0 or arriving[at - 1].stop != stop) { cuts += 1 }
   }
 
