@@ -50,52 +50,80 @@ The brief left these open:
 
 ## What's proved
 
-The claims are in site/src/rules. They're proved against fitness.stet, which states the rulebook a
-second time and never runs. Both read the same tables of each leg's limits and each wagon's length.
-The claims hold for any train and any wagon, on calls that return.
+The claims are in site/src/rules, and hold for any train and any wagon, on calls that return. They're
+proved against three files that say things a second time and never run: fitness.stet has the rulebook,
+timing.stet the minutes, and papers.stet what the interview has to ask and conclude.
+
+The interview:
+
+- It asks just the follow-ups that the load and the replies call for, and gives a wagon exactly when
+  those and the four main questions are answered.
+- That wagon has the kind, weight, brakes and stop that were given. It has just the marks that its
+  load could have and that no reply has ruled out.
+- A tank, full or drained, counts as flammable and as poison until someone says no. A load that might
+  be food counts as food until someone says no, or it counts as poison.
+- An answer changes only its own line of the waybill, except that a new load clears the replies.
+
+The verdict:
 
 - A gap is permitted exactly when some arrangement of the spacers on hand, next to the wagon, leaves
-  the train fit for every leg. The arrangement that's offered is such a one.
+  the train fit for every leg. The one that's offered is such a one, with the fewest spacers, and of
+  those, the most ahead.
 - A rejected gap lists just the rules that the wagon would break there with no spacer, and there's at
   least one. They come leg by leg, in the rulebook's order, each with wagons that really break it.
 - The wagon waits only if no gap is permitted. Otherwise no permitted placement takes fewer minutes
-  than the chosen one. Ties are broken, and spacers set out, as it says above.
-- The minutes are those that timing.stet gives, which counts the cuts in the train with its spacers.
-  Spacers never change the number of cuts, and no placement saves one.
-- The reasons to wait are just the rules that some gap breaks, each with just the gaps that it closes.
-  The spacers that the wagon is said to need are the fewest that would do, and the trains that are
-  offered are exactly those with a place for it.
+  than the chosen one, and a tie is broken as it says above.
+- The minutes are as it says above, with the cuts counted in the train that has its spacers. Spacers
+  never change the number of cuts, and no placement saves one.
+- The reasons to wait are just the rules that the rejected gaps list, each with just the gaps that it
+  closes. The spacers that the wagon is said to need are the fewest that would do, up to 4. The trains
+  that are offered are exactly those with a place for it.
+
+The yard and the trip:
+
 - Coupling keeps every existing wagon in its order, adds just the late wagon and its spacers, takes
   those spacers off the siding, and leaves the other trains alone. It's refused exactly when the
-  placement isn't permitted or the yard isn't the one that was shown, and then nothing changes. So
-  the wagon goes between the two that the foreman saw. That the page hands over the yard that it
-  drew is only tested.
-- Only Undo and a new shift can take a wagon out of a train. Every other change to a yard keeps each
-  train's wagons in their order.
-- Adding or removing a spacer changes the siding's count by one, within 0 to 4, and no train.
-- Undo puts the yard back exactly when it's still as the coupling left it.
+  placement isn't permitted or the yard isn't the one that was shown, and then nothing changes.
+- Every method of the yard but Undo's keeps each train's wagons in their order, and no other file can
+  change a train in it. Undo goes through exactly when the yard is still as the coupling left it.
+- Adding or removing a spacer changes the siding's count by one, within 0 to 4, and changes no train.
 - The next late wagon's number is one that no wagon in the yard has.
-- The yard never holds an unfit train. That's also checked whenever a train is made or read from the
-  browser's storage, and a saved yard that fails the check gives way to the booked one.
+- The yard never holds an unfit train.
 - Every wagon leaves the yard, and at each stop the number that arrive is the number set down plus the
   number carried on. None is left after the last stop.
 - On any leg of a fit train, the piece behind any coupling has a wagon with brakes, poison is never
   beside food, and explosives are never beside the engine, a flame or a load that may shift.
-- The interview asks just the follow-ups that papers.stet calls for, and gives a wagon exactly when
-  they and the four main questions are answered. That wagon has the kind, weight, brakes and stop
-  that were given, and each danger that its load could have, unless the reply was no.
-- An answer changes only its own line of the waybill, except that a new load clears the replies.
+
+## What's checked as it runs
+
+A train is inspected whenever one is made or read from the browser's storage. A saved yard with an
+unfit train, or with a weight or a count of spacers that's out of range, gives way to the booked one.
 
 ## What's only tested
 
-All that the page draws and says: the signals, the pictures of the train, the gauges, the shunting
-steps and the sentences that explain a rule. So are the advice for a waiting wagon, reading a typed
-weight, Undo, reloads, two tabs at once and fitting a phone.
+The proofs stop at site/src/rules. These have tests alone:
+
+- Each leg's limits and each kind of wagon's length, since the claims and the code read the same two
+  tables.
+- What the page hands to the rules: the chosen train, the reply that was pressed, the yard that it
+  drew when the wagon is coupled, and the yards from before and after for Undo.
+- That the page replaces the whole yard only for Undo, or for a new shift that's been confirmed.
+- All that the page draws and says: the questions' words, the signals, the pictures of the train, the
+  table, the gauges, the shunting steps and the sentences that explain a rule.
+- That a picked gap never makes the page say to wait when there's a place. It's checked after every
+  event in every page test.
+- The order of the questions and of the reasons to wait, and a rejected gap's nearest miss.
+- Reading a typed weight, reloads, fitting a phone, and two tabs, even when one hasn't yet heard of
+  the other's change.
+
+One thing is neither proved nor tested. A browser has no lock on its storage, so if two tabs save
+within a few milliseconds of each other, one's change may be lost.
 
 ## The code
 
 - site/src/rules has no vars or views. Read it in the order line, wagon, rulebook, fitness,
-  inspection, trip, placement, shunting, planner, train and yard. questions and interview stand apart.
+  inspection, trip, placement, timing, shunting, planner, advice, train and yard. questions, papers and
+  interview stand apart, and cutting has the proof that spacers add no cut.
 - site/src/desk.stet has the page's state, and the files beside it put the rules' answers into words.
 - site/src/views draws it, with each view's styles and page tests beside it.
 
