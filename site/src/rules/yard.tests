@@ -45,3 +45,9 @@ test "a saved yard is refused if the siding couldn't hold its spacers" {
     expect (found is not none) == (0 <= count <= 4)
   }
 }
+
+test "a saved yard is refused if a wagon has a weight that none can have" {
+  saved = json.encode(Yard())
+  expect json.try_decode<Yard>(saved.replace(`"tonnes":16`, `"tonnes":10`)) is not none
+  expect json.try_decode<Yard>(saved.replace(`"tonnes":16`, `"tonnes":9`)) is none
+}
