@@ -32,6 +32,15 @@ test "a weight that no wagon has is refused, with a reason" {
   expect tab.texts(css(".waybill li button")) == ["Empty van", "23 t"]
 }
 
+test "a weight can be given to the kilogram, as a weighbridge prints it" {
+  tab = open_tab("/")
+  tab.click("Empty van")
+  tab.type("Weight in tonnes", "16.125")
+  expect tab.is_enabled("Next")
+  tab.click("Next")
+  expect tab.texts(css(".waybill li button")) == ["Empty van", "16.125 t"]
+}
+
 test "going back changes one answer, and then carries on from where the interview was" {
   tab = open_tab("/")
   answer(tab, ["Long load", "Yes", "50", "Back"])
