@@ -45,7 +45,8 @@ The brief left these open:
 - An empty tank is asked about its last load unless it has no residue. A liquid or a bulk load
   that's known to be poison isn't asked whether it's food. No other reply spares a question.
 - "Not sure" counts as yes, and never spares a question.
-- A wagon weighs 10 to 90 t, and part of a tonne is rounded up.
+- A wagon weighs 10 to 90 t, to the kilogram, and its weight is never rounded. Weak brakes hold half
+  of it, rounded down to a whole tonne.
 - Undo is offered for a few seconds after a coupling, and is refused if the yard has changed since.
 
 ## What's proved
@@ -113,7 +114,8 @@ The proofs stop at site/src/rules. These have tests alone:
 - That a picked gap never makes the page say to wait when there's a place. It's checked after every
   event in every page test.
 - The order of the questions and of the reasons to wait, and a rejected gap's nearest miss.
-- Reading a typed weight, reloads, fitting a phone, and two tabs, even when one hasn't yet heard of
+- That a weight is read just as it was typed, and that what was saved in whole tonnes is still read.
+- Reloads, fitting a phone, and two tabs, even when one hasn't yet heard of
   the other's change.
 
 One thing is neither proved nor tested. A browser has no lock on its storage, so if two tabs save

@@ -1,4 +1,4 @@
-import test_tabs { BrowserTab, css, open_tab, wait }
+import test_tabs { BrowserTab, css, open_tab, role, wait }
 import ./helpers { answer, drawn_train, fuel, pick_gap, poison, prompt }
 
 with test_tabs
@@ -201,4 +201,31 @@ test "a second wagon joins the first when neither could be saved" {
   answer(tab, fuel + ["Couple it in gap 11", "Empty van", "16", "Working", "Millbrook"])
   tab.click("Couple it in gap 11")
   expect drawn_train(tab) == "{booked}|902 M|901 H"
+}
+
+test "a yard and a waybill that were saved in whole tonnes are still read" {
+  tab = open_tab("/")
+  van = `{"number":901,"kind":"van","tonnes":42,"stop":"high_tor","brakes":"weak","marks":["food"]}`
+  hopper =
+    `{"number":387,"kind":"hopper","tonnes":74,"stop":"saltmarsh","brakes":"working","marks":[]}`
+  trains = `"morning":{"wagons":[VAN,HOPPER]},"noon":{"wagons":[]},"evening":{"wagons":[]}`
+  tab.store(
+    :local,
+    "yard",
+    "\{{trains.replace("VAN", van).replace("HOPPER", hopper)},\"spacers\":1\}",
+  )
+  tab.store(
+    :session,
+    "answers",
+    `{"load":"long","replies":[["slides","yes"]],"tonnes":38,"brakes":"weak","stop":"millbrook"}`,
+  )
+  tab.reload()
+  expect tab.is_visible(role(:img, "Van 901: 42 t for High Tor, food, brakes weak"))
+  expect tab.texts(css(".waybill li button")) == ["Long load", "Yes", "38 t", "Weak", "Millbrook"]
+
+  // Once it's saved again, the old wagons and a new one's kilograms are all kept.
+  answer(tab, ["Weight: 38 t. Change", "38.25", "Couple it in gap 3"])
+  tab.reload()
+  expect drawn_train(tab) == "901 H|387 S|902 M"
+  expect tab.texts(css(".leg-millbrook dd"))[1] == "154.25 of 720 t"
 }

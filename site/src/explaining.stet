@@ -7,7 +7,7 @@ import ./rules/planner { Plan }
 import ./rules/rulebook { Separation }
 import ./rules/trip { Breach }
 import ./rules/wagon { Mark, Wagon }
-import ./wording { name }
+import ./wording { name, weight }
 
 // `wagons` is the whole train as it would leave the yard.
 pub fn breach(found: Breach, wagons: [Wagon]) -> Text {
@@ -39,7 +39,7 @@ pub fn fault(found: Fault, aboard: [Wagon], leg: Stop) -> Text {
   culprits = found.culprits.map(at => aboard[at])
   match found.rule {
     :length => "the train would be {inspection.metres(aboard)} m long, and the limit for {leg.terrain} is {leg.max_metres} m"
-    :weight => "the wagons would weigh {inspection.tonnes(aboard)} t, and the limit for {leg.terrain} is {leg.max_tonnes} t"
+    :weight => "the wagons would weigh {weight(inspection.tonnes(aboard))}, and the limit for {leg.terrain} is {leg.max_tonnes} t"
     :light_wagon => overloaded(aboard, found.culprits[0])
     :brake_share => "the brakes would hold {inspection.braked_percent(aboard)}% of the weight, and the least for {leg.terrain} is {leg.min_braked_percent}%"
     :last_wagon => "{name(culprits[0])} would be last, with its brakes cut out"
@@ -54,7 +54,7 @@ pub fn fault(found: Fault, aboard: [Wagon], leg: Stop) -> Text {
 
 fn overloaded(aboard: [Wagon], at: Int) -> Text {
   behind = inspection.tonnes(aboard[at + 1..])
-  "{name(aboard[at])} would have {behind} t behind it, and at {aboard[at].tonnes} t it may only have {rulebook.max_tonnes_behind_light} t"
+  "{name(aboard[at])} would have {weight(behind)} behind it, and at {weight(aboard[at].tonnes)} it may only have {rulebook.max_tonnes_behind_light} t"
 }
 
 fn near_engine(aboard: [Wagon], at: Int) -> Text {

@@ -1,6 +1,7 @@
 // The interview's words.
 import ./rules/interview { Answers }
 import ./rules/questions { FollowUp, Question }
+import ./wording
 
 pub fn prompt(question: Question, answers: Answers) -> Str {
   match question {
@@ -57,7 +58,7 @@ pub fn entry(question: Question, answers: Answers) -> Text? {
   match question {
     :load => (try answers.load).title
     :follow_up(follow_up) => (try answers.replies.get(follow_up)).title
-    :weight => "{try answers.tonnes} t"
+    :weight => wording.weight(try answers.tonnes)
     :brakes => (try answers.brakes).title
     :destination => (try answers.stop).title
   }

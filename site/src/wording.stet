@@ -1,7 +1,7 @@
 // How the page names wagons and puts them into sentences.
 import ./rules/placement { Placement }
 import ./rules/planner { Trial }
-import ./rules/wagon { Wagon }
+import ./rules/wagon { Wagon, Weight }
 
 // Such as "tank 542", to go in the middle of a sentence.
 pub fn name(wagon: Wagon) -> Text {
@@ -17,8 +17,13 @@ pub fn lettering(wagon: Wagon) -> Text {
   if wagon.kind == :spacer { "" } else { "{wagon.number} {wagon.stop.title[..1]}" }
 }
 
+// Such as "19.5" or "40".
+pub fn figure(tonnes: Weight) -> Text { tonnes.text().without_trailing_zeros() }
+
+pub fn weight(tonnes: Weight) -> Text { "{figure(tonnes)} t" }
+
 pub fn description(wagon: Wagon) -> Text {
-  var parts: List<Text> = ["{wagon.tonnes} t for {wagon.stop.title}"]
+  var parts: List<Text> = ["{weight(wagon.tonnes)} for {wagon.stop.title}"]
   for mark in wagon.marks { parts.push(mark.title) }
   if wagon.brakes != :working { parts.push("brakes {wagon.brakes.title.lower_ascii()}") }
   "{capitalized(name(wagon))}: {parts.join(", ")}"

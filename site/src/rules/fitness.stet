@@ -2,7 +2,7 @@
 // None of it runs, and it shares no function with the code that's proved against it.
 import ./line { Stop }
 import ./rulebook { Rule }
-import ./wagon { Mark, Wagon }
+import ./wagon { Mark, Wagon, Weight }
 
 // Every rule is obeyed on every leg, by the wagons that haven't come off yet.
 pub spec fn is_fit(wagons: [Wagon]) -> Bool {
@@ -18,7 +18,7 @@ pub spec fn remaining(wagons: [Wagon], leg: Stop) -> [Wagon] {
 pub spec fn obeys(wagons: [Wagon], leg: Stop, rule: Rule) -> Bool {
   match rule {
     :length => 18 + wagons.sum(wagon => wagon.kind.metres) <= leg.max_metres
-    :weight => weight(wagons) <= leg.max_tonnes
+    :weight => weight(wagons) <= Weight(leg.max_tonnes)
     :light_wagon => every at in 0..wagons.size { not is_overloaded(wagons, at) }
     :brake_share => 100 * wagons.sum(held) >= leg.min_braked_percent * weight(wagons)
     :last_wagon => wagons.is_empty() or wagons[wagons.size - 1].brakes != :cut_out
@@ -45,13 +45,13 @@ pub spec fn are_to_blame(wagons: [Wagon], culprits: [Int], rule: Rule) -> Bool {
   }
 }
 
-spec fn weight(wagons: [Wagon]) -> Int { wagons.sum(wagon => wagon.tonnes) }
+spec fn weight(wagons: [Wagon]) -> Weight { wagons.sum(wagon => wagon.tonnes) }
 
-spec fn held(wagon: Wagon) -> Int {
+spec fn held(wagon: Wagon) -> Weight {
   if wagon.brakes == :working {
     wagon.tonnes
   } else if wagon.brakes == :weak {
-    wagon.tonnes / 2
+    Weight(wagon.tonnes.units / 2000)
   } else {
     0
   }

@@ -2,7 +2,7 @@
 import ./fitness { are_to_blame, endangers, obeys }
 import ./line { Stop }
 import ./rulebook { Rule, Separation }
-import ./wagon { Wagon }
+import ./wagon { Wagon, Weight }
 
 // A broken rule, with the positions of the wagons that break it.
 pub data Fault { rule: Rule, culprits: List<Int> = [] }
@@ -11,13 +11,20 @@ pub fn metres(wagons: [Wagon]) -> Int {
   rulebook.engine_metres + wagons.sum(wagon => wagon.kind.metres)
 }
 
-pub fn tonnes(wagons: [Wagon]) -> Int { wagons.sum(wagon => wagon.tonnes) }
+pub fn tonnes(wagons: [Wagon]) -> Weight { wagons.sum(wagon => wagon.tonnes) }
 
-pub fn braked_tonnes(wagons: [Wagon]) -> Int { wagons.sum(wagon => wagon.braked_tonnes()) }
+// A saved train may be of any length, and inspecting it mustn't overflow.
+fn kilos(wagons: [Wagon]) -> i128 { wagons.sum(wagon => i128(wagon.tonnes.units)) }
+
+fn braked_kilos(wagons: [Wagon]) -> i128 { wagons.sum(wagon => i128(wagon.braked_tonnes().units)) }
+
+fn weighs_over(wagons: [Wagon], limit_tonnes: Int) -> Bool {
+  kilos(wagons) > 1000 * i128(limit_tonnes)
+}
 
 // This is rounded down, so a train that falls short never seems to meet its limit.
 pub fn braked_percent(wagons: [Wagon]) -> Int {
-  if wagons.is_empty() { 100 } else { 100 * braked_tonnes(wagons) / tonnes(wagons) }
+  if wagons.is_empty() { 100 } else { Int(100 * braked_kilos(wagons) / kilos(wagons)) }
 }
 
 // Finds the first place where the wagons break the rule, or returns none if they obey it.
@@ -29,10 +36,9 @@ pub fn check(wagons: [Wagon], leg: Stop, rule: Rule) -> Fault? {
 
   culprits = try match rule {
     :length => whole_train(metres(wagons) > leg.max_metres)
-    :weight => whole_train(tonnes(wagons) > leg.max_tonnes)
+    :weight => whole_train(weighs_over(wagons, leg.max_tonnes))
     :light_wagon => overloaded_light_wagon(wagons)
-    :brake_share =>
-      whole_train(100 * braked_tonnes(wagons) < leg.min_braked_percent * tonnes(wagons))
+    :brake_share => whole_train(100 * braked_kilos(wagons) < leg.min_braked_percent * kilos(wagons))
     :last_wagon => unbraked_tail(wagons)
     :unbraked_pair => unbraked_pair(wagons)
     :engine => too_near_engine(wagons)
@@ -61,7 +67,7 @@ fn overloaded_light_wagon(wagons: [Wagon]) -> List<Int>? {
 
   for at, wagon in wagons {
     is_light = wagon.tonnes < rulebook.light_under_tonnes
-    if is_light and tonnes(wagons[at + 1..]) > rulebook.max_tonnes_behind_light { return [at] }
+    if is_light and weighs_over(wagons[at + 1..], rulebook.max_tonnes_behind_light) { return [at] }
   }
 
   none

@@ -4,7 +4,7 @@ import json { Json }
 import ./line { Stop }
 import ./papers { is_complete, must_ask, must_carry }
 import ./questions { FollowUp, Load, Question, Reply }
-import ./wagon { Brakes, Mark, Tonnes, Wagon }
+import ./wagon { Brakes, Mark, Tonnes, Wagon, Weight, WholeTonnes }
 
 pub data Answers {
   load: Load? = none,
@@ -14,7 +14,25 @@ pub data Answers {
   stop: Stop? = none,
 }
 
-pub Answers is Json
+pub Answers is Json {
+  is_saved = true
+  version = 2
+  fn upgrade(take old: AnswersV1) -> Answers {
+    AnswersV1 { load, replies, tonnes, brakes, stop } = take old
+    Answers { load, replies, tonnes: tonnes.map(whole => Weight(whole)), brakes, stop }
+  }
+}
+
+// A tab may still hold answers that were saved in whole tonnes.
+data AnswersV1 {
+  load: Load? = none,
+  replies: Map<FollowUp, Reply> = Map(),
+  tonnes: WholeTonnes? = none,
+  brakes: Brakes? = none,
+  stop: Stop? = none,
+}
+
+pub AnswersV1 is Json
 
 pub type Answer =
   | load(Load)

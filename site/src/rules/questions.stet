@@ -1,5 +1,5 @@
 // What the interview can ask. Each follow-up is worded so that yes is the cautious answer.
-import ./wagon { Kind, Mark, Tonnes }
+import ./wagon { Kind, Mark, Tonnes, Weight }
 
 pub table Load | title: Str     | examples: Str           | kind: Kind  | usual_tonnes: Tonnes {
   crates       | "Crates"       | "Boxes, sacks, drums"   | :van        | 40
@@ -50,33 +50,12 @@ pub table follow_ups_for(load: Load) -> List<FollowUp> {
 
 pub type Question = load | follow_up(FollowUp) | weight | brakes | destination
 
-// Reads a weight as someone would type it. Part of a tonne is rounded up, so that no limit is
-// passed unseen.
+// Reads a weight as someone would type it. One in kilograms, such as 40,500, is the same weight if
+// its comma is taken for a point.
 pub fn read_tonnes(typed: Str) -> Tonnes? {
-  (whole, fraction) = typed.trim().replace(",", ".").cut('.')
-  digits = fraction else ""
+  number = typed.trim().replace(",", ".")
 
-  // Three digits after the mark may well be kilograms, as in 40,000.
-  if digits.size > 2 or not digits.bytes.all(digit => digit.is_digit()) { return none }
-
-  tonnes = try Tonnes.of(try whole.to_int())
-  if digits.bytes.all(digit => digit == '0') { tonnes } else { Tonnes.of(tonnes + 1) }
-}
-
-test "a weight is rounded up, and has to be one that a wagon can have" {
-  expect ["10", " 90 ", "41.0", "41.01", "41,5", "41."].map(read_tonnes) == [10, 90, 41, 42, 42, 41]
-  for typed in [
-    "", "9.5", "90.1", "-40", "heavy", "4 0", "40.5.1", "1e1", "40,000", "99999999999999999999",
-  ] {
-    expect read_tonnes(typed) is none
-  }
-}
-
-test "every weight to two places is read as the next whole tonne, or refused if it's out of range" {
-  for hundredths in 0..=10_000 {
-    (whole, fraction) = (hundredths / 100, hundredths % 100)
-    expected = if 1000 <= hundredths <= 9000 { Tonnes.of((hundredths + 99) / 100) } else { none }
-    expect read_tonnes("{whole}.{fraction.zero_pad(2)}") == expected
-    if fraction % 10 == 0 { expect read_tonnes("{whole},{fraction / 10}") == expected }
-  }
+  // An exponent, as in 4e1, is likelier to be a slip of the finger.
+  if not number.bytes.all(byte => byte.is_digit() or byte == '.') { return none }
+  Tonnes.of(try Weight.read(number))
 }

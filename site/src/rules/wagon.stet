@@ -4,8 +4,12 @@ import ./line { Stop }
 pub const min_tonnes = 10
 pub const max_tonnes = 90
 
+// In tonnes, to the kilogram. A weight is never rounded, since neither way is safe: more may hide a
+// light wagon or flatter its brakes, and less may hide an overload.
+pub type Weight = Decimal(3)
+
 // A wagon's weight together with its load.
-pub type Tonnes = Int where min_tonnes <= it <= max_tonnes
+pub type Tonnes = Weight where min_tonnes <= it <= max_tonnes
 
 pub table Kind | noun: Str     | metres: Int {
   van          | "van"         | 14
@@ -45,16 +49,36 @@ pub data Wagon {
   marks: List<Mark> = [],
 }
 
-pub Wagon is Json
+pub Wagon is Json {
+  version = 2
+  fn upgrade(take old: WagonV1) -> Wagon {
+    WagonV1 { number, kind, tonnes, stop, brakes, marks } = take old
+    Wagon { number, kind, tonnes: Weight(tonnes), stop, brakes, marks }
+  }
+}
+
+// A browser may still hold wagons that were saved in whole tonnes.
+pub type WholeTonnes = Int where 10 <= it <= 90
+
+data WagonV1 {
+  number: Int,
+  kind: Kind,
+  tonnes: WholeTonnes,
+  stop: Stop,
+  brakes: Brakes = :working,
+  marks: List<Mark> = [],
+}
+
+pub WagonV1 is Json
 
 // How much of its own weight the wagon's brakes can hold.
-pub fn Wagon.braked_tonnes(self) -> Int {
+pub fn Wagon.braked_tonnes(self) -> Weight {
   claim 0 <= result <= @tonnes
   claim (result == 0) == (@brakes == :cut_out)
 
   match @brakes {
     :working => @tonnes
-    :weak => @tonnes / 2
+    :weak => Weight(@tonnes.to_int(:down) / 2)
     :cut_out => 0
   }
 }

@@ -28,7 +28,7 @@ spec fn keeps_order(before: [Wagon], after: [Wagon]) -> Bool {
   }
 }
 
-pub Yard is Json
+pub Yard is Json { is_saved = true }
 
 // The yard as it stands when a shift begins.
 pub fn Yard.new() -> Yard {

@@ -4,6 +4,7 @@ import ../rules/interview { Answers }
 import ../rules/line { Stop }
 import ../rules/questions { FollowUp, Load, Reply }
 import ../rules/wagon { Brakes, Tonnes }
+import ../wording
 import ./wagon_art { WagonArt }
 
 // `yes_to` is the one follow-up that's answered with yes.
@@ -35,7 +36,8 @@ pub view Arrivals() {
       >
         <span class="picture to-{arrival.stop.name}"><WagonArt kind={arrival.load.kind}/></span>
         <span>
-          <b>{arrival.title}</b><small>"{arrival.tonnes} t for {arrival.stop.title}"</small>
+          <b>{arrival.title}</b>
+          <small>"{wording.weight(arrival.tonnes)} for {arrival.stop.title}"</small>
         </span>
       </button>
     }

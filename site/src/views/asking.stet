@@ -6,6 +6,7 @@ import ../rules/interview { Answer }
 import ../rules/line { Stop }
 import ../rules/questions { FollowUp, Load, Question, Reply }
 import ../rules/wagon { Brakes, Tonnes, max_tonnes, min_tonnes }
+import ../wording
 import ./wagon_art { WagonArt }
 
 pub view Asking(question: Question) {
@@ -94,7 +95,8 @@ view Replies(follow_up: FollowUp) {
 }
 
 view Weighbridge() {
-  var typed = "{desk.answers.tonnes else (desk.answers.load?.usual_tonnes else min_tonnes)}"
+  var typed =
+    wording.figure(desk.answers.tonnes else (desk.answers.load?.usual_tonnes else min_tonnes))
   live tonnes = questions.read_tonnes(@typed)
 
   <form class="weighbridge" on.submit={desk.record(:weight(@tonnes else return))}>
@@ -113,15 +115,15 @@ view Weighbridge() {
       aria-label="Weight slider"
       min={min_tonnes}
       max={max_tonnes}
-      value={Int(@tonnes else min_tonnes)}
+      value={@tonnes?.to_int(:half_up) else min_tonnes}
       on.input={@typed = "{value}"}
     />
     <button class="primary" disabled={@tonnes is none}>"Next"</button>
     <p id="weight-hint" role="status" class={if @tonnes is none { "danger" } else { "muted" }}>
       if @tonnes is none {
-        "Enter a weight from {min_tonnes} to {max_tonnes} t."
+        "Enter a weight from {min_tonnes} to {max_tonnes} t, with at most three decimal places."
       } else {
-        "Part of a tonne is rounded up."
+        "Part of a tonne counts, to the kilogram."
       }
     </p>
   </form>

@@ -13,7 +13,7 @@ test "the follow-ups suit the load, and the waybill keeps the answers" {
   answer(tab, ["No", "Yes", "18.2", "Weak"])
   expect prompt(tab) == "Where is it going?"
   expect tab.texts(css(".waybill li button"))
-    == ["Empty tank", "Not sure", "No", "Yes", "19 t", "Weak"]
+    == ["Empty tank", "Not sure", "No", "Yes", "18.2 t", "Weak"]
   expect tab.count(css(".waybill .placard")) == 2 and tab.count(css(".waybill .is-toxic")) == 1
 }
 
@@ -21,10 +21,11 @@ test "a weight that no wagon has is refused, with a reason" {
   tab = open_tab("/")
   tab.click("Empty van")
   expect tab.value("Weight in tonnes") == "16"
-  for typed in ["", "9", "91", "lots"] {
+  for typed in ["", "9", "91", "16.0005", "lots"] {
     tab.type("Weight in tonnes", typed)
     tab.press("enter")
-    expect tab.is_disabled("Next") and tab.is_visible("Enter a weight from 10 to 90 t.")
+    expect tab.is_disabled("Next")
+      and tab.is_visible("Enter a weight from 10 to 90 t, with at most three decimal places.")
   }
 
   tab.type("Weight slider", "23")

@@ -82,8 +82,13 @@ view Gauges(aboard: [Wagon], leg: Stop, broken: [Rule]) {
     <Gauge title="Length" value={@metres} limit={leg.max_metres} is_broken={broken.has(:length)}>
       "{@metres} of {leg.max_metres} m"
     </Gauge>
-    <Gauge title="Weight" value={@tonnes} limit={leg.max_tonnes} is_broken={broken.has(:weight)}>
-      "{@tonnes} of {leg.max_tonnes} t"
+    <Gauge
+      title="Weight"
+      value={@tonnes.to_int(:up)}
+      limit={leg.max_tonnes}
+      is_broken={broken.has(:weight)}
+    >
+      "{wording.figure(@tonnes)} of {leg.max_tonnes} t"
     </Gauge>
     <Gauge
       title="Brakes"

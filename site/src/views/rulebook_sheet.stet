@@ -48,7 +48,7 @@ fn wording_of(rule: Rule) -> Text {
       "The train, with its {rulebook.engine_metres} m engine, is no longer than the leg allows."
     :weight => "The wagons weigh no more than the leg allows."
     :light_wagon => "A wagon under {rulebook.light_under_tonnes} t has at most {rulebook.max_tonnes_behind_light} t behind it."
-    :brake_share => "The brakes hold the leg's share of the wagons' weight. Weak brakes hold half of their wagon, rounded down."
+    :brake_share => "The brakes hold the leg's share of the wagons' weight. Weak brakes hold half of their wagon, rounded down to a whole tonne."
     :last_wagon => "The last wagon's brakes aren't cut out."
     :unbraked_pair => "No two wagons with their brakes cut out are side by side."
     :engine => "Wagons needed between the engine and a load: {engine_clearances()}."

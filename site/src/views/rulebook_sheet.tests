@@ -25,7 +25,7 @@ test "the rulebook gives the figures and marks that the wagons are judged by" {
     "The train, with its 18 m engine, is no longer than the leg allows.",
     "The wagons weigh no more than the leg allows.",
     "A wagon under 20 t has at most 250 t behind it.",
-    "The brakes hold the leg's share of the wagons' weight. Weak brakes hold half of their wagon, rounded down.",
+    "The brakes hold the leg's share of the wagons' weight. Weak brakes hold half of their wagon, rounded down to a whole tonne.",
     "The last wagon's brakes aren't cut out.",
     "No two wagons with their brakes cut out are side by side.",
   ]

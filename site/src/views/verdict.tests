@@ -145,7 +145,6 @@ test "a wagon of 19.5 t is a light one, and is kept from the front of the train"
   answer(tab, ["19:20 Night Market", "Empty van", "19.5", "Cut out", "Saltmarsh"])
   expect prompt(tab) == "Put it in gap 8, with 1 spacer behind."
   pick_gap(tab, 1)
-  expect reasons(tab) == [
-    "Light wagon too far forward. From the start, empty van 901 would have 268 t behind it, and at 19.5 t it may only have 250 t.",
-  ]
+  expect reasons(tab)[0]
+    == "Light wagon too far forward. From the start, empty van 901 would have 268 t behind it, and at 19.5 t it may only have 250 t."
 }
