@@ -148,3 +148,12 @@ test "a wagon of 19.5 t is a light one, and is kept from the front of the train"
   expect reasons(tab)[0]
     == "Light wagon too far forward. From the start, empty van 901 would have 268 t behind it, and at 19.5 t it may only have 250 t."
 }
+
+test "a wagon isn't left waiting when one spacer would get it onto another train" {
+  tab = open_tab("/")
+  answer(tab, ["One spacer fewer", "One spacer fewer"] + poison + ["Weight: 38 t. Change", "70"])
+  expect tab.has_text(css(".remedy"), "The 19:20 could take it with 1 spacer")
+  expect not tab.has_text(css(".remedy"), "More spacers wouldn't help")
+  answer(tab, ["One spacer more", "Try the 19:20 Night Market"])
+  expect prompt(tab) == "Put it in gap 8, with 1 spacer ahead."
+}
