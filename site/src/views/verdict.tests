@@ -1,5 +1,6 @@
 import test_tabs { BrowserTab, css, open_tab }
 import ../helpers { answer, drawn_train, fuel, ore, pick_gap, poison, prompt }
+import ../rules/timetable { Departure }
 
 with test_tabs
 
@@ -156,4 +157,52 @@ test "a wagon isn't left waiting when one spacer would get it onto another train
   expect not tab.has_text(css(".remedy"), "More spacers wouldn't help")
   answer(tab, ["One spacer more", "Try the 19:20 Night Market"])
   expect prompt(tab) == "Put it in gap 8, with 1 spacer ahead."
+}
+
+// What the page says about one train, with so many spacers on the siding.
+data Told { departure: Departure, on_hand: Int, must_wait: Bool, remedy: Text }
+
+fn try_every_train_and_siding(tab: BrowserTab) -> List<Told> {
+  var told = List<Told>()
+  answer(tab, ["One spacer fewer", "One spacer fewer"])
+  for on_hand in 0..=4 {
+    if on_hand > 0 { tab.click("One spacer more") }
+    for departure in Departure.all {
+      tab.click("{departure.time} {departure.title}")
+      must_wait = prompt(tab).starts_with("It must wait.")
+      told.push(Told { departure, on_hand, must_wait, remedy: tab.texts(css(".remedy")).join("") })
+    }
+  }
+
+  told
+}
+
+const hard_to_place: List<List<Text>> = [
+  poison,
+  ore,
+  ["Liquid", "No", "Yes", "70", "Working", "Saltmarsh"],
+  ["Crates", "Yes", "No", "No", "No", "30", "Working", "Saltmarsh"],
+  ["Crates", "No", "No", "No", "No", "48", "Cut out", "Saltmarsh"],
+  ["Crates", "No", "No", "No", "No", "90", "Cut out", "Saltmarsh"],
+]
+
+test "a waiting wagon is told of just the trains and the spacers that turn out to work" {
+  set_time_limit(120s)
+  tab = open_tab("/")
+  answer(tab, hard_to_place[each(0..hard_to_place.size)])
+  told = try_every_train_and_siding(tab)
+  expect told.any(it => it.must_wait)
+
+  for waiting in told.filter(it => it.must_wait) {
+    for train in Departure.all {
+      is_this_train = train == waiting.departure
+      opening = told.first_where(it => it.departure == train and not it.must_wait)
+      mention: Text = if is_this_train { "It could go" } else { train.time }
+      expect waiting.remedy.contains(mention) == (opening is not none)
+
+      needed = opening?.on_hand else continue
+      offer: Text = if is_this_train { mention } else { "The {train.time} could take it" }
+      expect waiting.remedy.contains("{offer} with {needed} spacer") == (needed > waiting.on_hand)
+    }
+  }
 }
