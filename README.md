@@ -77,8 +77,8 @@ The verdict:
 - The minutes are as it says above, with the cuts counted in the train that has its spacers. Spacers
   never change the number of cuts, and no placement saves one.
 - The reasons to wait are just the rules that the rejected gaps list, each with just the gaps that it
-  closes. The spacers that the wagon is said to need are the fewest that would do, up to 4. The trains
-  that are offered are exactly those with a place for it.
+  closes. The spacers that a train is said to need are the fewest that would do, up to 4. The trains
+  that are offered are exactly those with a place for it with the spacers on hand.
 
 The yard and the trip:
 
@@ -113,6 +113,7 @@ The proofs stop at site/src/rules. These have tests alone:
   table, the gauges, the shunting steps and the sentences that explain a rule.
 - That a picked gap never makes the page say to wait when there's a place. It's checked after every
   event in every page test.
+- That a waiting wagon is told of every train that more spacers would open.
 - The order of the questions and of the reasons to wait, and a rejected gap's nearest miss.
 - That a weight is read just as it was typed, and that what was saved in whole tonnes is still read.
 - Reloads, fitting a phone, and two tabs, even when one hasn't yet heard of

@@ -67,7 +67,7 @@ test "a wagon waits for a spacer, and goes once the siding has one" {
   answer(tab, ["One spacer fewer", "One spacer fewer"] + poison)
   expect tab.is_disabled("One spacer fewer")
   expect tab.has_text(css(".remedy"), "It could go with 1 spacer, but the yard has 0 on hand.")
-  expect tab.has_text(css(".remedy"), "No other train has a place for it either.")
+  expect tab.has_text(css(".remedy"), "The 19:20 could take it with 1 spacer.")
   tab.click("One spacer more")
   expect prompt(tab) == "Put it in gap 11, with 1 spacer ahead."
 }

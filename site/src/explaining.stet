@@ -2,11 +2,13 @@
 import ./rules/advice { Obstacle }
 import ./rules/inspection { Fault }
 import ./rules/line { Stop }
-import ./rules/placement
+import ./rules/placement { max_spacers }
 import ./rules/planner { Plan }
 import ./rules/rulebook { Separation }
+import ./rules/timetable { Departure }
 import ./rules/trip { Breach }
 import ./rules/wagon { Mark, Wagon }
+import ./rules/yard { Yard }
 import ./wording { name, weight }
 
 // `wagons` is the whole train as it would leave the yard.
@@ -32,6 +34,38 @@ pub fn obstacle(found: Obstacle, plan: Plan, wagons: [Wagon], late: Wagon) -> Te
   // A limit on the whole train is passed by the same amount wherever the wagon goes.
   if first.fault.culprits.is_empty() { return "That closes {closed}. {example}" }
   "That closes {closed}. Take gap {numbers[0]}: {example[..1].lower_ascii()}{example[1..]}"
+}
+
+// Says what would get a wagon moving, when the `chosen` train can't take it.
+pub fn remedy(yard: Yard, chosen: Departure, late: Wagon) -> Text {
+  here: Text = if advice.spacers_needed(yard.wagons(chosen), late) is some(count) {
+    "It could go with {count.with_noun("spacer", "spacers")}, but the yard has {yard.spacers} on hand."
+  } else {
+    "Even {max_spacers} spacers wouldn't get it into this train: pick any signal to see why."
+  }
+
+  "{here} {other_trains(yard, chosen, late)}"
+}
+
+fn other_trains(yard: Yard, chosen: Departure, late: Wagon) -> Text {
+  ready = advice.trains_with_room(yard, late)
+  var sentences = List<Text>()
+  if not ready.is_empty() {
+    sentences.push(
+      "There's a place for it on {wording.listed(ready.map(other => "the {other.time}"))}."
+    )
+  }
+
+  for other in Departure.all.filter(other => other != chosen and not ready.has(other)) {
+    count = advice.spacers_needed(yard.wagons(other), late) else continue
+    sentences.push("The {other.time} could take it with {count.with_noun("spacer", "spacers")}.")
+  }
+
+  if sentences.is_empty() {
+    "No other train has a place for it either."
+  } else {
+    sentences.join(" ")
+  }
 }
 
 // Returns a clause with no capital or full stop. `aboard` has just the wagons on this leg.

@@ -123,7 +123,6 @@ view Reason(rule: Rule, words: Str) {
 
 view Waiting(late: Wagon, plan: Plan) {
   live others = advice.trains_with_room(desk.yard, late)
-  live needed = advice.spacers_needed(desk.wagons, late)
 
   <section class="sheet verdict stop">
     <p class="eyebrow">"No gap is permitted"</p>
@@ -136,18 +135,7 @@ view Waiting(late: Wagon, plan: Plan) {
         />
       }
     </ul>
-    <p class="remedy">
-      if @needed is some(count) {
-        "It could go with {count.with_noun("spacer", "spacers")}, but the yard has {desk.yard.spacers} on hand. "
-      } else {
-        "More spacers wouldn't help: pick any signal to see why. "
-      }
-      if @others.is_empty() {
-        "No other train has a place for it either."
-      } else {
-        "There's a place for it on {wording.listed(@others.map(other => "the {other.time}"))}."
-      }
-    </p>
+    <p class="remedy">{explaining.remedy(desk.yard, desk.departure, late)}</p>
     <footer>
       for other in @others {
         <button on.click={desk.try_train(other)}>

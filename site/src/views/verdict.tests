@@ -73,7 +73,7 @@ test "a wagon that must wait is told why, and offered the trains that can take i
     "Train too heavy. That closes every gap. After Cinder Cross, the wagons would weigh 376 t, and the limit for the long climb is 360 t.",
   ]
   expect tab.texts(css(".remedy")) == [
-    "More spacers wouldn't help: pick any signal to see why. There's a place for it on the 11:45 and the 19:20.",
+    "Even 4 spacers wouldn't get it into this train: pick any signal to see why. There's a place for it on the 11:45 and the 19:20.",
   ]
   expect tab.count(css(".scene .late")) == 0
 
@@ -153,8 +153,9 @@ test "a wagon of 19.5 t is a light one, and is kept from the front of the train"
 test "a wagon isn't left waiting when one spacer would get it onto another train" {
   tab = open_tab("/")
   answer(tab, ["One spacer fewer", "One spacer fewer"] + poison + ["Weight: 38 t. Change", "70"])
-  expect tab.has_text(css(".remedy"), "The 19:20 could take it with 1 spacer")
-  expect not tab.has_text(css(".remedy"), "More spacers wouldn't help")
+  expect tab.texts(css(".remedy")) == [
+    "Even 4 spacers wouldn't get it into this train: pick any signal to see why. The 19:20 could take it with 1 spacer.",
+  ]
   answer(tab, ["One spacer more", "Try the 19:20 Night Market"])
   expect prompt(tab) == "Put it in gap 8, with 1 spacer ahead."
 }
@@ -194,6 +195,8 @@ test "a waiting wagon is told of just the trains and the spacers that turn out t
   expect told.any(it => it.must_wait)
 
   for waiting in told.filter(it => it.must_wait) {
+    expect waiting.remedy.contains("No other train")
+      == told.all(it => it.departure == waiting.departure or it.must_wait)
     for train in Departure.all {
       is_this_train = train == waiting.departure
       opening = told.first_where(it => it.departure == train and not it.must_wait)
