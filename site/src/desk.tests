@@ -229,3 +229,14 @@ test "a yard and a waybill that were saved in whole tonnes are still read" {
   expect drawn_train(tab) == "901 H|387 S|902 M"
   expect tab.texts(css(".leg-millbrook dd"))[1] == "154.25 of 720 t"
 }
+
+fn waybill(tab: BrowserTab) -> List<Text> { tab.texts(css(".waybill li button")) }
+
+test "Undo asks before it replaces the next wagon's waybill" {
+  tab = open_tab("/")
+  answer(tab, fuel + ["Couple it in gap 11", "Crates", "Yes", "Undo"])
+  expect waybill(tab) == ["Crates", "Yes"] and tab.is_visible("Take tank 901 out again?")
+  tab.click("Take it out")
+  expect prompt(tab) == "Put it in gap 11." and counts(tab)[0] == "10 wagons coupled"
+  expect waybill(tab) == ["Liquid", "Yes", "No", "No", "55 t", "Working", "High Tor"]
+}
