@@ -240,3 +240,25 @@ test "Undo asks before it replaces the next wagon's waybill" {
   expect prompt(tab) == "Put it in gap 11." and counts(tab)[0] == "10 wagons coupled"
   expect waybill(tab) == ["Liquid", "Yes", "No", "No", "55 t", "Working", "High Tor"]
 }
+
+// Each of these is about the yard or the view, and not about the wagon that's being described.
+const errands: List<List<Text>> = [
+  ["Undo"],
+  ["19:20 Night Market"],
+  ["One spacer more"],
+  ["One spacer more", "Undo"],
+  ["New shift", "Start it"],
+  ["Rulebook", "Close"],
+]
+
+test "nothing that's done to the yard costs an answer, unless the foreman agrees" {
+  set_time_limit(120s)
+  tab = open_tab("/")
+  answer(tab, ["Petrol", "Couple it in gap 11"] + poison[..each(1, 3, poison.size)])
+  begun = waybill(tab)
+  answer(tab, errands[each(0..errands.size)])
+  tab.press("escape")
+  expect waybill(tab) == begun
+  tab.reload()
+  expect waybill(tab) == begun and not begun.is_empty()
+}
