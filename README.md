@@ -48,6 +48,7 @@ The brief left these open:
 - A wagon weighs 10 to 90 t, to the kilogram, and its weight is never rounded. Weak brakes hold half
   of it, rounded down to a whole tonne.
 - Undo is offered for a few seconds after a coupling, and is refused if the yard has changed since.
+  It brings back the wagon's waybill, so it asks first if you've begun the next one.
 
 ## What's proved
 
@@ -86,7 +87,7 @@ The yard and the trip:
   those spacers off the siding, and leaves the other trains alone. It's refused exactly when the
   placement isn't permitted or the yard isn't the one that was shown, and then nothing changes.
 - Every method of the yard but Undo's keeps each train's wagons in their order, and no other file can
-  change a train in it. Undo goes through exactly when the yard is still as the coupling left it.
+  change a train in it. The yard accepts an Undo exactly when it's still as the coupling left it.
 - Adding or removing a spacer changes the siding's count by one, within 0 to 4, and changes no train.
 - The next late wagon's number is one that no wagon in the yard has.
 - The yard never holds an unfit train.
@@ -108,7 +109,8 @@ The proofs stop at site/src/rules. These have tests alone:
   tables.
 - What the page hands to the rules: the chosen train, the reply that was pressed, the yard that it
   drew when the wagon is coupled, and the yards from before and after for Undo.
-- That the page replaces the whole yard only for Undo, or for a new shift that's been confirmed.
+- That the page replaces the whole yard only for Undo, or for a new shift that's been confirmed, and
+  that Undo asks before it replaces a waybill.
 - All that the page draws and says: the questions' words, the signals, the pictures of the train, the
   table, the gauges, the shunting steps and the sentences that explain a rule.
 - That a picked gap never makes the page say to wait when there's a place. It's checked after every

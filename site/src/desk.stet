@@ -100,6 +100,7 @@ pub action couple(place: Placement) {
   start_interview(Answers {})
   news = "{wording.capitalized(wording.name(wagon))} is coupled into the {chosen.time}."
   if not await toasts.show_with_button(news, "Undo", kind: :success) { return }
+  if not await may_replace_waybill(wagon) { return }
 
   if @saved_yard.change(it => it.restore(before, after)) {
     choose_train(chosen)
@@ -107,6 +108,17 @@ pub action couple(place: Placement) {
   } else {
     toasts.show("That can't be undone, since the yard has changed.", kind: :warning)
   }
+}
+
+// Undo brings back the wagon's waybill, and the desk has room for only one.
+fn may_replace_waybill(returning: Wagon) -> Bool {
+  if @answers == Answers {} { return true }
+  await dialog.confirm(
+    "Take {wording.name(returning)} out again?",
+    detail: "Its waybill will replace the one that you've begun for the next wagon.",
+    accept: "Take it out",
+    is_destructive: true,
+  )
 }
 
 pub action start_shift() {

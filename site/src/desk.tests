@@ -237,8 +237,23 @@ test "Undo asks before it replaces the next wagon's waybill" {
   answer(tab, fuel + ["Couple it in gap 11", "Crates", "Yes", "Undo"])
   expect waybill(tab) == ["Crates", "Yes"] and tab.is_visible("Take tank 901 out again?")
   tab.click("Take it out")
+  expect tab.is_focused(css("#prompt"))
   expect prompt(tab) == "Put it in gap 11." and counts(tab)[0] == "10 wagons coupled"
   expect waybill(tab) == ["Liquid", "Yes", "No", "No", "55 t", "Working", "High Tor"]
+}
+
+test "an Undo that's declined, or overtaken while it asks, leaves the wagon and the waybill alone" {
+  tab = open_tab("/")
+  answer(tab, fuel + ["Couple it in gap 11", "Crates", "Undo"])
+  if each(false, true) {
+    open_tab("/").click("One spacer more")
+    tab.click("Take it out")
+    expect tab.is_visible("That can't be undone, since the yard has changed.")
+  } else {
+    tab.click("Cancel")
+  }
+
+  expect drawn_train(tab) == "{booked}|901 H" and waybill(tab) == ["Crates"]
 }
 
 // Each of these is about the yard or the view, and not about the wagon that's being described.
