@@ -277,3 +277,18 @@ test "nothing that's done to the yard costs an answer, unless the foreman agrees
   tab.reload()
   expect waybill(tab) == begun and not begun.is_empty()
 }
+
+const yard_lost = "The saved yard couldn't be read, so these trains are as they were booked. Any wagons that were coupled since are missing from them."
+
+test "the foreman is warned when the saved yard is cut short, until the yard is next saved" {
+  tab = open_tab("/")
+  answer(tab, fuel + ["Couple it in gap 11"])
+  saved = tab.stored(:local, "yard") else panic("the yard wasn't saved")
+  tab.store(:local, "yard", saved[..200])
+  tab.reload()
+  expect drawn_train(tab) == booked and tab.has_text(css("main"), yard_lost)
+
+  answer(tab, fuel + ["Couple it in gap 11"])
+  expect not tab.has_text(css("main"), yard_lost)
+  expect tab.stored(:local, "yard.unread") == saved[..200]
+}
