@@ -292,3 +292,33 @@ test "the foreman is warned when the saved yard is cut short, until the yard is 
   expect not tab.has_text(css("main"), yard_lost)
   expect tab.stored(:local, "yard.unread") == saved[..200]
 }
+
+test "whatever has happened to the saved yard, its wagons are shown or the foreman is warned" {
+  set_time_limit(120s)
+  tab = open_tab("/")
+  answer(tab, ["Weedkiller", "Couple it in gap 11"])
+  saved = tab.stored(:local, "yard") else panic("the yard wasn't saved")
+  versions: List<Text> = [
+    "",
+    "null",
+    saved[..saved.size - 1],
+    saved.replace(`"evening"`, `"night"`),
+    saved.replace(`"hopper"`, `"gondola"`),
+    saved.replace(`"toxic"`, `"toxic","explosive"`),
+    saved.replace(`"tonnes":16`, `"tonnes":9`),
+    saved.replace(`"spacers":1`, `"spacers":5`),
+    saved.replace(`"stet_version":2`, `"stet_version":3`),
+    saved.replace(`"spacers":1`, `"spacers":1,"foreman":"Ada"`),
+    saved,
+  ]
+
+  // An open tab hears of the change, and a new one finds it.
+  for version in versions {
+    tab.store(:local, "yard", version)
+    for _ in 0..2 {
+      has_wagon = drawn_train(tab) == "{booked}||901 S"
+      expect tab.has_text(css("main"), yard_lost) == not has_wagon
+      tab.reload()
+    }
+  }
+}
