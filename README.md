@@ -99,7 +99,9 @@ The yard and the trip:
 ## What's checked as it runs
 
 A train is inspected whenever one is made or read from the browser's storage. A saved yard with an
-unfit train, or with a weight or a count of spacers that's out of range, gives way to the booked one.
+unfit train, or with a weight or a count of spacers that's out of range, gives way to the booked one,
+as does one that's damaged. The page warns of that until the yard is next saved, and the browser then
+keeps the old text under the key "yard.unread".
 
 ## What's only tested
 

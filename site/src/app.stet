@@ -21,6 +21,11 @@ view Page() {
     <main>
       <tabs.Panel id="trains"><Scene/><Ledger/></tabs.Panel>
       <div class="desk">
+        if desk.is_yard_unreadable {
+          <p class="alert danger full-width" role="alert">
+            "The saved yard couldn't be read, so wagons may be missing from these trains."
+          </p>
+        }
         if desk.question is some(question) { <Asking question={question}/> } else { <Verdict/> }
         if desk.answers.load is none { <Arrivals/> } else { <Waybill/> }
         <Journey/>

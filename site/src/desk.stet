@@ -23,6 +23,7 @@ var reopened: Question? = none
 var picked_gap: Size? = none
 
 pub live yard = @saved_yard.value
+pub live is_yard_unreadable = @saved_yard.is_unreadable
 pub live departure = @saved_departure.value
 pub live wagons: List<Wagon> = @yard.wagons(@departure)
 pub live answers = @saved_answers.value

@@ -278,7 +278,7 @@ test "nothing that's done to the yard costs an answer, unless the foreman agrees
   expect waybill(tab) == begun and not begun.is_empty()
 }
 
-const yard_lost = "The saved yard couldn't be read, so these trains are as they were booked. Any wagons that were coupled since are missing from them."
+const warning = "The saved yard couldn't be read, so wagons may be missing from these trains."
 
 test "the foreman is warned when the saved yard is cut short, until the yard is next saved" {
   tab = open_tab("/")
@@ -286,10 +286,10 @@ test "the foreman is warned when the saved yard is cut short, until the yard is 
   saved = tab.stored(:local, "yard") else panic("the yard wasn't saved")
   tab.store(:local, "yard", saved[..200])
   tab.reload()
-  expect drawn_train(tab) == booked and tab.has_text(css("main"), yard_lost)
+  expect drawn_train(tab) == booked and tab.has_text(css("main"), warning)
 
   answer(tab, fuel + ["Couple it in gap 11"])
-  expect not tab.has_text(css("main"), yard_lost)
+  expect not tab.has_text(css("main"), warning)
   expect tab.stored(:local, "yard.unread") == saved[..200]
 }
 
@@ -298,7 +298,7 @@ test "whatever has happened to the saved yard, its wagons are shown or the forem
   tab = open_tab("/")
   answer(tab, ["Weedkiller", "Couple it in gap 11"])
   saved = tab.stored(:local, "yard") else panic("the yard wasn't saved")
-  versions: List<Text> = [
+  damaged: List<Text> = [
     "",
     "null",
     saved[..saved.size - 1],
@@ -308,17 +308,15 @@ test "whatever has happened to the saved yard, its wagons are shown or the forem
     saved.replace(`"tonnes":16`, `"tonnes":9`),
     saved.replace(`"spacers":1`, `"spacers":5`),
     saved.replace(`"stet_version":2`, `"stet_version":3`),
-    saved.replace(`"spacers":1`, `"spacers":1,"foreman":"Ada"`),
-    saved,
   ]
+  sound: List<Text> = [saved.replace(`"spacers":1`, `"spacers":1,"foreman":"Ada"`), saved]
 
-  // An open tab hears of the change, and a new one finds it.
-  for version in versions {
+  // An open tab warns too, since the yard that it goes on showing may be out of date.
+  for version in damaged + sound {
     tab.store(:local, "yard", version)
-    for _ in 0..2 {
-      has_wagon = drawn_train(tab) == "{booked}||901 S"
-      expect tab.has_text(css("main"), yard_lost) == not has_wagon
-      tab.reload()
-    }
+    expect tab.has_text(css("main"), warning) == damaged.has(version)
+    tab.reload()
+    expect tab.has_text(css("main"), warning) == damaged.has(version)
+    expect drawn_train(tab) == if damaged.has(version) { booked } else { "{booked}||901 S" }
   }
 }
