@@ -1,4 +1,4 @@
-import test_tabs { css, open_tab }
+import test_tabs { BrowserTab, css, open_tab, role, wait }
 import ../helpers { answer, drawn_train, fuel, pick_gap, poison }
 import ../rules/timetable { Departure }
 import ../rules/wagon { Wagon }
@@ -96,4 +96,21 @@ test "on every train, the signals and the table give the planner's verdict on th
 
     tab.click("Start over")
   }
+}
+
+// Presses Tab from the masthead on, and returns each tooltip that appears.
+fn tips_by_keyboard(tab: BrowserTab, presses: Int) -> List<Text> {
+  var tips = List<Text>()
+  tab.focus("Rulebook")
+  for _ in 0..presses {
+    tab.press("tab")
+    wait(400ms)
+    tips.append(tab.texts(role(:tooltip)))
+  }
+
+  tips
+}
+
+test "a wagon's weight can be read with the keyboard" {
+  expect tips_by_keyboard(open_tab("/"), 3).has("Van 214: 42 t for Saltmarsh, food")
 }
