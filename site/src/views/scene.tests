@@ -114,3 +114,12 @@ fn tips_by_keyboard(tab: BrowserTab, presses: Int) -> List<Text> {
 test "a wagon's weight can be read with the keyboard" {
   expect tips_by_keyboard(open_tab("/"), 3).has("Van 214: 42 t for Saltmarsh, food")
 }
+
+test "every tooltip that the pointer can find, the keyboard can find too" {
+  set_time_limit(120s)
+  tab = open_tab("/")
+  answer(tab, ["19:20 Night Market", "Weedkiller"])
+  tips = tips_by_keyboard(tab, 30)
+  others = tips.map(tip => ":not([data-tip='{tip}'])").join("")
+  expect tab.count(css("[data-tip]")) > 0 and tab.count(css("[data-tip]{others}")) == 0
+}
