@@ -18,7 +18,8 @@ this one has only been tried in Chromium.
    and destination, or try a ready-made wagon. Any line of the waybill can be changed afterward.
 2. A signal lights at each gap: green if it's permitted, amber if it takes spacers, and red with the
    code of a rule that it breaks. The quickest has a star. Press any signal for the reasons, and
-   look below to see that train on each leg of its trip.
+   look below to see that train on each leg of its trip. Point at a wagon in the yard, or tab to it,
+   for its weight.
 3. Couple the wagon in, and the next one is planned for the longer train. The browser keeps the
    trains until you start a new shift.
 
@@ -120,8 +121,8 @@ The proofs stop at site/src/rules. These have tests alone:
 - That a waiting wagon is told of every train that more spacers would open.
 - The order of the questions and of the reasons to wait, and a rejected gap's nearest miss.
 - That a weight is read just as it was typed, and that what was saved in whole tonnes is still read.
-- Reloads, fitting a phone, and two tabs, even when one hasn't yet heard of
-  the other's change.
+- Reloads, fitting a phone, reaching every tooltip by keyboard, and two tabs, even when one hasn't yet
+  heard of the other's change.
 
 One thing is neither proved nor tested. A browser has no lock on its storage, so if two tabs save
 within a few milliseconds of each other, one's change may be lost.

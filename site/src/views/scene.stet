@@ -18,7 +18,7 @@ pub view Scene() {
         <Engine/>
         for at, wagon in desk.wagons key at {
           <Gap gap={at}/>
-          <Vehicle wagon={wagon}/>
+          <Vehicle wagon={wagon} is_tab_stop={true}/>
         }
         <Gap gap={desk.wagons.size}/>
       </div>
@@ -40,7 +40,12 @@ view Gap(gap: Size) {
     if not @newcomers.is_empty() {
       <div class="newcomers">
         for at, wagon in @newcomers key at {
-          <Vehicle wagon={wagon} is_late={wagon.kind != :spacer} is_culprit={@is_refused}/>
+          <Vehicle
+            wagon={wagon}
+            is_late={wagon.kind != :spacer}
+            is_culprit={@is_refused}
+            is_tab_stop={true}
+          />
         }
       </div>
     }

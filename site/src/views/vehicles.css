@@ -1,4 +1,5 @@
 .vehicle { position: relative; flex: none; width: calc(var(--metres) * var(--metre)) }
+.vehicle:focus-visible { outline-color: #fff; border-radius: 6px }
 .late { filter: drop-shadow(0 0 1px #fff) drop-shadow(0 0 6px #ffd76a) }
 
 .culprit::after {

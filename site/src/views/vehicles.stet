@@ -12,7 +12,8 @@ pub view Engine() {
   </div>
 }
 
-pub view Vehicle(wagon: Wagon, is_late: Bool = false, is_culprit: Bool = false) {
+// A wagon's weight is only in its tooltip, so one picture of it has to be a stop for the Tab key.
+pub view Vehicle(wagon: Wagon, is_late: Bool = false, is_culprit: Bool = false, is_tab_stop: Bool = false) {
   live description = wording.description(wagon)
 
   <div
@@ -22,6 +23,7 @@ pub view Vehicle(wagon: Wagon, is_late: Bool = false, is_culprit: Bool = false) 
     style.--metres={wagon.kind.metres}
     role="img"
     aria-label={@description}
+    tabindex={if is_tab_stop { some(0) } else { none }}
     data-tip={@description}
   >
     <Placards marks={wagon.marks} brakes={wagon.brakes}/>
