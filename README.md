@@ -12,6 +12,26 @@ this one has only been tried in Chromium.
     stet prove          # proves the claims
     stet release        # writes the site to site/dist
 
+## Questions for the owner
+
+The brief doesn't settle these. Each says what the page does today, and what it could do.
+
+- **Should liquids and bulk loads be asked about explosives?** Only crates are, and only a long load
+  is asked whether it could slide. So a hopper of explosive fertilizer can't be marked as one. Asking
+  would add a question for every tank and hopper.
+- **Should a new load clear the weight?** It's kept, so a 55 t tank that's changed to an empty van is
+  at once placed as a 55 t van, and not as a light one. The weight's field also begins with a usual
+  figure for the load, which one press accepts. Both could ask for the weight afresh.
+- **Should a coupled wagon be removable later?** Once Undo has gone, only a new shift takes it out,
+  and that resets all three trains.
+- **Is one tab enough?** A browser has no lock on its storage, so if two tabs save within a few
+  milliseconds of each other, one's wagon may vanish with no warning. That's neither proved nor
+  tested against. The page could let only one tab make changes.
+- **Are four spacers enough, and must they travel as far as their wagon?** No more are tried, and
+  none is set down early to save weight on the climb, so a wagon may wait that could have gone.
+- **Do phones need each wagon's weight?** It's in a tooltip, which a tap doesn't open. A table of the
+  train's wagons would show it.
+
 ## Using it
 
 1. Choose one of the day's three trains. Answer the questions about the wagon's load, weight, brakes
@@ -87,8 +107,8 @@ The yard and the trip:
 - Coupling keeps every existing wagon in its order, adds just the late wagon and its spacers, takes
   those spacers off the siding, and leaves the other trains alone. It's refused exactly when the
   placement isn't permitted or the yard isn't the one that was shown, and then nothing changes.
-- Every method of the yard but Undo's keeps each train's wagons in their order, and no other file can
-  change a train in it. The yard accepts an Undo exactly when it's still as the coupling left it.
+- Short of Undo or replacing the whole yard, nothing takes a wagon out of a train or changes the order.
+  The yard accepts an Undo exactly when it's still as the coupling left it.
 - Adding or removing a spacer changes the siding's count by one, within 0 to 4, and changes no train.
 - The next late wagon's number is one that no wagon in the yard has.
 - The yard never holds an unfit train.
@@ -102,7 +122,8 @@ The yard and the trip:
 A train is inspected whenever one is made or read from the browser's storage. A saved yard with an
 unfit train, or with a weight or a count of spacers that's out of range, gives way to the booked one,
 as does one that's damaged. The page warns of that until the yard is next saved, and the browser then
-keeps the old text under the key "yard.unread".
+keeps the old text under the key "yard.unread". A build from before weights were kept to the kilogram
+can't read what this one saves.
 
 ## What's only tested
 
@@ -110,8 +131,8 @@ The proofs stop at site/src/rules. These have tests alone:
 
 - Each leg's limits and each kind of wagon's length, since the claims and the code read the same two
   tables.
-- What the page hands to the rules: the chosen train, the reply that was pressed, the yard that it
-  drew when the wagon is coupled, and the yards from before and after for Undo.
+- What the page hands to the rules: the chosen train, the reply that was pressed, the wagon's
+  number, the yard that it drew when the wagon is coupled, and the yards from before and after for Undo.
 - That the page replaces the whole yard only for Undo, or for a new shift that's been confirmed, and
   that Undo asks before it replaces a waybill.
 - All that the page draws and says: the questions' words, the signals, the pictures of the train, the
@@ -123,9 +144,6 @@ The proofs stop at site/src/rules. These have tests alone:
 - That a weight is read just as it was typed, and that what was saved in whole tonnes is still read.
 - Reloads, fitting a phone, reaching every tooltip by keyboard, and two tabs, even when one hasn't yet
   heard of the other's change.
-
-One thing is neither proved nor tested. A browser has no lock on its storage, so if two tabs save
-within a few milliseconds of each other, one's change may be lost.
 
 ## The code
 
