@@ -13,7 +13,12 @@ pub view Engine() {
 }
 
 // A wagon's weight is only in its tooltip, so one picture of it has to be a stop for the Tab key.
-pub view Vehicle(wagon: Wagon, is_late: Bool = false, is_culprit: Bool = false, is_tab_stop: Bool = false) {
+pub view Vehicle(
+  wagon: Wagon,
+  is_late: Bool = false,
+  is_culprit: Bool = false,
+  is_tab_stop: Bool = false,
+) {
   live description = wording.description(wagon)
 
   <div
