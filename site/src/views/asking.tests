@@ -125,3 +125,39 @@ test "each reply and each state of the brakes says what it will be taken to mean
     "They hold nothing",
   ]
 }
+
+test "a hopper of explosive fertilizer is kept two wagons from a flame" {
+  tab = open_tab("/")
+  tab.click("Loose bulk")
+  expect prompt(tab) == "Could any of it explode?"
+  answer(tab, ["Yes", "No", "No", "No", "30", "Working", "Saltmarsh"])
+  expect prompt(tab) == "Put it in gap 11, with 1 spacer ahead."
+  expect tab.is_visible("9 minutes of shunting")
+
+  answer(tab, ["Explosive: Yes. Change", "No"])
+  expect prompt(tab) == "Put it in gap 11." and tab.is_visible("5 minutes of shunting")
+}
+
+test "a liquid that might explode is placed as one that would" {
+  tab = open_tab("/")
+  answer(tab, ["19:20 Night Market", "Liquid"])
+  expect prompt(tab) == "Could any of it explode?"
+  answer(tab, ["Not sure", "No", "No", "No", "30", "Working", "Saltmarsh"])
+  expect prompt(tab) == "Put it in gap 8, with 2 spacers ahead."
+  expect tab.is_visible("13 minutes of shunting")
+  signals = tab.texts(css(".signal small"))
+  expect signals[..2] == ["S1", "S1"] and signals[4..7] == ["S2", "S2", "S2"]
+}
+
+test "a drained tank is as explosive as its last load, unless it has no residue" {
+  tab = open_tab("/")
+  answer(tab, ["19:20 Night Market", "Empty tank", "Yes"])
+  expect prompt(tab) == "Was its last load explosive?"
+  answer(tab, ["Yes", "No", "No", "18", "Working", "Saltmarsh"])
+  expect prompt(tab) == "Put it in gap 8, with 2 spacers ahead."
+  expect tab.is_visible("13 minutes of shunting")
+
+  answer(tab, ["Residue: Yes. Change", "No"])
+  expect tab.texts(css(".waybill .follow-up > span")) == ["Residue"]
+  expect prompt(tab) == "Put it in gap 8." and tab.is_visible("5 minutes of shunting")
+}
