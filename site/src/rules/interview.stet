@@ -166,6 +166,13 @@ pub proof fn hides_no_danger(answers: Answers, number: Int, late: Wagon) {
 
   require answers.wagon(number) == late
 
+  // Whatever could be explosive counts as explosive, until someone says that it isn't.
+  claim if late.kind is :van | :hopper | :tank | :empty_tank {
+    late.marks.has(:explosive)
+      or denied.has(:explodes)
+      or (late.kind == :empty_tank and denied.has(:unwashed))
+  }
+
   // A tank is never taken for harmless on a guess, whether it's full or has been drained.
   claim if late.kind is :tank | :empty_tank {
     (late.kind == :empty_tank and denied.has(:unwashed))

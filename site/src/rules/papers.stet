@@ -8,9 +8,8 @@ import ./wagon { Kind, Mark }
 pub spec fn must_ask(answers: Answers, follow_up: FollowUp) -> Bool {
   load = answers.load else return false
   match follow_up {
-    :explodes => load == :crates
     :unwashed => load == :empty_tank
-    :burns | :poisons => may_hold_chemicals(answers)
+    :explodes | :burns | :poisons => may_hold_chemicals(answers)
     :is_food => may_hold_food(answers)
     :has_motor => load == :chilled
     :has_stove => load == :livestock
@@ -33,7 +32,7 @@ pub spec fn is_complete(answers: Answers) -> Bool {
 pub spec fn must_carry(answers: Answers, mark: Mark) -> Bool {
   load = answers.load else return false
   match mark {
-    :explosive => load == :crates and not is_denied(answers, :explodes)
+    :explosive => may_hold_chemicals(answers) and not is_denied(answers, :explodes)
     :flammable => may_hold_chemicals(answers) and not is_denied(answers, :burns)
     :toxic => may_hold_chemicals(answers) and not is_denied(answers, :poisons)
     :flame => (load == :chilled and not is_denied(answers, :has_motor))
