@@ -16,9 +16,6 @@ this one has only been tried in Chromium.
 
 The brief doesn't settle these. Each says what the page does today, and what it could do.
 
-- **Should liquids and bulk loads be asked about explosives?** Only crates are, and only a long load
-  is asked whether it could slide. So a hopper of explosive fertilizer can't be marked as one. Asking
-  would add a question for every tank and hopper.
 - **Should a new load clear the weight?** It's kept, so a 55 t tank that's changed to an empty van is
   at once placed as a 55 t van, and not as a light one. The weight's field also begins with a usual
   figure for the load, which one press accepts. Both could ask for the weight afresh.
@@ -48,6 +45,8 @@ The brief doesn't settle these. Each says what the page does today, and what it 
 - **The train meets its length, weight, braking and separation limits on every leg.** At each stop
   wagons come off and the rest close up, so a gap that's safe in the yard may not be later. The
   page's Rulebook button has all eleven rules.
+- **A load that could be explosive counts as explosive until someone says that it isn't,** whether
+  it's in a van, a hopper, a tank or an unwashed tank.
 - **Existing wagons keep their order, and none disappears from the count.**
 - **Every rejected gap names a rule that it breaks.**
 
@@ -63,6 +62,10 @@ The brief left these open:
 - A tie goes to the fewest spacers, and then to the gap nearest the rear.
 - A gap is offered with the fewest spacers that will do. If either side would do, they go ahead of
   the wagon, toward the engine.
+- Crates, liquids and bulk loads are asked first whether they could explode, and an empty tank
+  straight after its residue. A saved waybill that lacks the reply is asked for it, but a wagon that's
+  been coupled keeps its marks.
+- Only a long load is asked whether it could slide, since the others are enclosed.
 - An empty tank is asked about its last load unless it has no residue. A liquid or a bulk load
   that's known to be poison isn't asked whether it's food. No other reply spares a question.
 - "Not sure" counts as yes, and never spares a question.
@@ -83,6 +86,7 @@ The interview:
   those and the four main questions are answered.
 - That wagon has the kind, weight, brakes and stop that were given. It has just the marks that its
   load could have and that no reply has ruled out.
+- A load in a van, a hopper, a tank or an unwashed tank counts as explosive until someone says no.
 - A tank, full or drained, counts as flammable and as poison until someone says no. A load that might
   be food counts as food until someone says no, or it counts as poison.
 - An answer changes only its own line of the waybill, except that a new load clears the replies.

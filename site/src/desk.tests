@@ -232,6 +232,34 @@ test "a yard and a waybill that were saved in whole tonnes are still read" {
 
 fn waybill(tab: BrowserTab) -> List<Text> { tab.texts(css(".waybill li button")) }
 
+test "a saved waybill that doesn't say whether it could explode is asked, and no wagon is re-marked" {
+  tab = open_tab("/")
+  answer(tab, ["Petrol", "Couple it in gap 11", "19:20 Night Market"])
+  saved: List<(Text, Text)> = [
+    (
+      `"load":"bulk","replies":[["burns","no"],["poisons","no"],["is_food","no"]]`,
+      "Could any of it explode?",
+    ),
+    (`"load":"liquid","replies":[["burns","no"],["poisons","yes"]]`, "Could any of it explode?"),
+    (
+      `"load":"empty_tank","replies":[["unwashed","yes"],["burns","no"],["poisons","no"]]`,
+      "Was its last load explosive?",
+    ),
+  ]
+  for (load, question) in saved {
+    rest = `"tonnes":30.000,"brakes":"working","stop":"saltmarsh"`
+    tab.store(:session, "answers", "\{\"stet_version\":2,{load},{rest}\}")
+    tab.reload()
+    expect prompt(tab) == question and tab.count(css("button.signal")) == 0
+    tab.click("Yes")
+    expect prompt(tab) == "Put it in gap 8, with 2 spacers ahead."
+  }
+
+  expect tab.is_visible(role(:img, "Empty tank 853: 18 t for Millbrook, flammable"))
+  tab.click("06:10 Early Mixed")
+  expect tab.is_visible(role(:img, "Tank 901: 55 t for High Tor, flammable"))
+}
+
 test "Undo asks before it replaces the next wagon's waybill" {
   tab = open_tab("/")
   answer(tab, fuel + ["Couple it in gap 11", "Crates", "Yes", "Undo"])
@@ -239,7 +267,7 @@ test "Undo asks before it replaces the next wagon's waybill" {
   tab.click("Take it out")
   expect tab.is_focused(css("#prompt"))
   expect prompt(tab) == "Put it in gap 11." and counts(tab)[0] == "10 wagons coupled"
-  expect waybill(tab) == ["Liquid", "Yes", "No", "No", "55 t", "Working", "High Tor"]
+  expect waybill(tab) == ["Liquid", "No", "Yes", "No", "No", "55 t", "Working", "High Tor"]
 }
 
 test "an Undo that's declined, or overtaken while it asks, leaves the wagon and the waybill alone" {
@@ -269,7 +297,7 @@ const errands: List<List<Text>> = [
 test "nothing that's done to the yard costs an answer, unless the foreman agrees" {
   set_time_limit(120s)
   tab = open_tab("/")
-  answer(tab, ["Petrol", "Couple it in gap 11"] + poison[..each(1, 3, poison.size)])
+  answer(tab, ["Petrol", "Couple it in gap 11"] + poison[..each(1, 4, poison.size)])
   begun = waybill(tab)
   answer(tab, errands[each(0..errands.size)])
   tab.press("escape")

@@ -15,13 +15,13 @@ pub fn answer(tab: BrowserTab, replies: [Text]) {
 pub fn prompt(tab: BrowserTab) -> Text { tab.texts(css("#prompt")).join("") }
 
 // A 38 t tank of poison for Saltmarsh, which the 06:10 can only take behind a spacer.
-pub const poison: List<Text> = ["Liquid", "No", "Yes", "38", "Working", "Saltmarsh"]
+pub const poison: List<Text> = ["Liquid", "No", "No", "Yes", "38", "Working", "Saltmarsh"]
 
 // A 55 t tank of fuel for High Tor.
-pub const fuel: List<Text> = ["Liquid", "Yes", "No", "No", "55", "Working", "High Tor"]
+pub const fuel: List<Text> = ["Liquid", "No", "Yes", "No", "No", "55", "Working", "High Tor"]
 
 // A 78 t hopper for High Tor, which is too heavy for the 06:10.
-pub const ore: List<Text> = ["Loose bulk", "No", "No", "No", "78", "Working", "High Tor"]
+pub const ore: List<Text> = ["Loose bulk", "No", "No", "No", "No", "78", "Working", "High Tor"]
 
 pub fn pick_gap(tab: BrowserTab, number: Int) {
   tab.click(css("button.signal[aria-label^='Gap {number}:']"))

@@ -14,7 +14,8 @@ pub fn prompt(question: Question, answers: Answers) -> Str {
 }
 
 table follow_up_prompt(follow_up: FollowUp, is_empty_tank: Bool) -> Str {
-  :explodes  | _     => "Could any of it explode?"
+  :explodes  | true  => "Was its last load explosive?"
+  :explodes  | false => "Could any of it explode?"
   :unwashed  | _     => "Is there residue from its last load?"
   :burns     | true  => "Was its last load flammable?"
   :burns     | false => "Does any of it catch fire easily?"

@@ -83,7 +83,8 @@ pub fn Answers.follow_ups(self) -> List<FollowUp> {
 // Only a definite reply spares a question. "Not sure" never does.
 fn Answers.makes_needless(self, follow_up: FollowUp) -> Bool {
   match follow_up {
-    :burns | :poisons => @load == some(:empty_tank) and @replies.get(:unwashed) == some(:no)
+    :explodes | :burns | :poisons =>
+      @load == some(:empty_tank) and @replies.get(:unwashed) == some(:no)
     // A van of crates may hold poison and food at once, but a tank or a hopper holds one thing.
     :is_food => @load != some(:crates) and @replies.get(:poisons) == some(:yes)
     else => false

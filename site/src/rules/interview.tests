@@ -29,7 +29,8 @@ test "the load and its follow-ups come first, then the weight, the brakes and th
 }
 
 test "not sure counts as yes, and spares no question" {
-  answers = after([:load(:liquid), :reply(:burns, :no), :reply(:poisons, :unsure)])
+  answers =
+    after([:load(:liquid), :reply(:explodes, :no), :reply(:burns, :no), :reply(:poisons, :unsure)])
   expect answers.marks() == [:toxic]
   expect answers.next_question() == some(:follow_up(:is_food))
 }
@@ -38,7 +39,8 @@ test "nobody is asked whether poison is food, unless the load is mixed" {
   mixed =
     after([:load(:crates), :reply(:explodes, :no), :reply(:burns, :no), :reply(:poisons, :yes)])
   expect mixed.next_question() == some(:follow_up(:is_food))
-  answers = after([:load(:liquid), :reply(:burns, :no), :reply(:poisons, :yes)])
+  answers =
+    after([:load(:liquid), :reply(:explodes, :no), :reply(:burns, :no), :reply(:poisons, :yes)])
   expect answers.next_question() == some(:weight)
 }
 
@@ -50,22 +52,24 @@ test "an empty tank is as dangerous as its last load, until it's washed" {
 }
 
 test "another load is asked about afresh, but the same one keeps its replies" {
-  var answers = after([:load(:liquid), :reply(:burns, :no), :weight(50), :load(:liquid)])
+  var answers = after([
+    :load(:liquid), :reply(:explodes, :no), :reply(:burns, :no), :weight(50), :load(:liquid),
+  ])
   expect answers.next_question() == some(:follow_up(:poisons))
   answers.record(:load(:bulk))
-  expect answers.next_question() == some(:follow_up(:burns)) and answers.tonnes == 50
+  expect answers.next_question() == some(:follow_up(:explodes)) and answers.tonnes == 50
 }
 
 test "each load is asked about everything that could restrict its neighbors" {
   cases: List<(Load, List<Mark>)> = [
     (:crates, [:explosive, :flammable, :toxic, :food]),
-    (:liquid, [:flammable, :toxic, :food]),
+    (:liquid, [:explosive, :flammable, :toxic, :food]),
     (:chilled, [:flame, :food]),
     (:livestock, [:flame, :animals]),
-    (:bulk, [:flammable, :toxic, :food]),
+    (:bulk, [:explosive, :flammable, :toxic, :food]),
     (:long, [:shifting]),
     (:empty_van, []),
-    (:empty_tank, [:flammable, :toxic]),
+    (:empty_tank, [:explosive, :flammable, :toxic]),
   ]
   for (load, marks) in cases {
     var answers = after([:load(load)])
@@ -79,6 +83,8 @@ test "each load is asked about everything that could restrict its neighbors" {
 
 test "a tank with residue is asked about its last load" {
   var answers = after([:load(:empty_tank), :reply(:unwashed, :yes)])
+  expect answers.next_question() == some(:follow_up(:explodes))
+  answers.record(:reply(:explodes, :no))
   expect answers.next_question() == some(:follow_up(:burns))
   answers.record(:reply(:burns, :yes))
   expect answers.next_question() == some(:follow_up(:poisons))
@@ -86,8 +92,17 @@ test "a tank with residue is asked about its last load" {
 }
 
 test "grain is still food when it's flammable" {
-  var answers = after([:load(:bulk), :reply(:burns, :yes), :reply(:poisons, :no)])
+  var answers =
+    after([:load(:bulk), :reply(:explodes, :no), :reply(:burns, :yes), :reply(:poisons, :no)])
   expect answers.next_question() == some(:follow_up(:is_food))
   answers.record(:reply(:is_food, :yes))
   expect answers.marks() == [:flammable, :food]
+}
+
+test "explosives are asked about first, and no reply to that spares a question" {
+  reply = each(Reply.all)
+  expect after([:load(each(Load.crates, :liquid, :bulk)), :reply(:explodes, reply)]).follow_ups()
+    == [:explodes, :burns, :poisons, :is_food]
+  expect after([:load(:empty_tank), :reply(:explodes, reply)]).follow_ups()
+    == [:unwashed, :explodes, :burns, :poisons]
 }

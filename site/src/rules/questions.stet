@@ -39,13 +39,13 @@ pub table Reply | title: Str {
 
 pub table follow_ups_for(load: Load) -> List<FollowUp> {
   :crates     => [:explodes, :burns, :poisons, :is_food]
-  :liquid     => [:burns, :poisons, :is_food]
+  :liquid     => [:explodes, :burns, :poisons, :is_food]
   :chilled    => [:has_motor]
   :livestock  => [:has_stove]
-  :bulk       => [:burns, :poisons, :is_food]
+  :bulk       => [:explodes, :burns, :poisons, :is_food]
   :long       => [:slides]
   :empty_van  => []
-  :empty_tank => [:unwashed, :burns, :poisons]
+  :empty_tank => [:unwashed, :explodes, :burns, :poisons]
 }
 
 pub type Question = load | follow_up(FollowUp) | weight | brakes | destination

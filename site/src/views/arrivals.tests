@@ -21,11 +21,11 @@ test "each ready-made wagon goes straight to a verdict" {
 
 test "each ready-made wagon comes with the waybill that its name promises" {
   waybills: List<(Text, Text)> = [
-    ("Petrol", "Liquid, Yes, No, No, 55 t, Working, High Tor"),
-    ("Weedkiller", "Liquid, No, Yes, 38 t, Working, Saltmarsh"),
+    ("Petrol", "Liquid, No, Yes, No, No, 55 t, Working, High Tor"),
+    ("Weedkiller", "Liquid, No, No, Yes, 38 t, Working, Saltmarsh"),
     ("Tools, no brakes", "Crates, No, No, No, No, 40 t, Cut out, Cinder Cross"),
     ("Blasting charges", "Crates, Yes, No, No, No, 30 t, Working, Saltmarsh"),
-    ("Iron ore", "Loose bulk, No, No, No, 78 t, Working, High Tor"),
+    ("Iron ore", "Loose bulk, No, No, No, No, 78 t, Working, High Tor"),
   ]
   tab = open_tab("/")
   for (title, entries) in waybills {

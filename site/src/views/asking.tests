@@ -9,11 +9,13 @@ test "the follow-ups suit the load, and the waybill keeps the answers" {
   expect prompt(tab) == "Is there residue from its last load?"
   expect tab.is_focused(css("#prompt"))
   tab.click("Not sure")
+  expect prompt(tab) == "Was its last load explosive?"
+  tab.click("No")
   expect prompt(tab) == "Was its last load flammable?"
   answer(tab, ["No", "Yes", "18.2", "Weak"])
   expect prompt(tab) == "Where is it going?"
   expect tab.texts(css(".waybill li button"))
-    == ["Empty tank", "Not sure", "No", "Yes", "18.2 t", "Weak"]
+    == ["Empty tank", "Not sure", "No", "No", "Yes", "18.2 t", "Weak"]
   expect tab.count(css(".waybill .placard")) == 2 and tab.count(css(".waybill .is-toxic")) == 1
 }
 
@@ -63,7 +65,7 @@ test "a double click doesn't answer a question that nobody has read" {
 
 test "a half-filled interview outlasts a reload, until it's started over" {
   tab = open_tab("/")
-  answer(tab, ["Liquid", "Yes"])
+  answer(tab, ["Liquid", "No", "Yes"])
   tab.reload()
   expect prompt(tab) == "Is any of it poisonous?"
   tab.click("Start over")
@@ -102,7 +104,7 @@ test "a yes to a question puts up the placard that its words ask about" {
 
 test "an unwashed petrol tank is kept from the engine and from a flame" {
   tab = open_tab("/")
-  answer(tab, ["Empty tank", "Yes"])
+  answer(tab, ["Empty tank", "Yes", "No"])
   expect prompt(tab) == "Was its last load flammable?"
   tab.click("Yes")
   expect prompt(tab) == "Was its last load poisonous?"

@@ -181,7 +181,7 @@ fn try_every_train_and_siding(tab: BrowserTab) -> List<Told> {
 const hard_to_place: List<List<Text>> = [
   poison,
   ore,
-  ["Liquid", "No", "Yes", "70", "Working", "Saltmarsh"],
+  ["Liquid", "No", "No", "Yes", "70", "Working", "Saltmarsh"],
   ["Crates", "Yes", "No", "No", "No", "30", "Working", "Saltmarsh"],
   ["Crates", "No", "No", "No", "No", "48", "Cut out", "Saltmarsh"],
   ["Crates", "No", "No", "No", "No", "90", "Cut out", "Saltmarsh"],
