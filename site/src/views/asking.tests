@@ -163,3 +163,36 @@ test "a drained tank is as explosive as its last load, unless it has no residue"
   expect tab.texts(css(".waybill .follow-up > span")) == ["Residue"]
   expect prompt(tab) == "Put it in gap 8." and tab.is_visible("5 minutes of shunting")
 }
+
+test "a petrol tank that's changed to an empty van has no verdict until the van is weighed" {
+  tab = open_tab("/")
+  answer(tab, ["Petrol", "Load: Liquid. Change", "Empty van"])
+  expect prompt(tab) == "What does it weigh, with its load?"
+  expect tab.count(css("button.signal")) == 0
+  expect tab.value("Weight in tonnes") == "" and tab.is_disabled("Next")
+  expect tab.texts(css(".waybill li button")) == ["Empty van", "Working", "High Tor"]
+
+  answer(tab, ["16"])
+  expect tab.texts(css(".signal small"))[..5] == List.filled(5, "W2")
+  expect prompt(tab) == "Put it in gap 11." and tab.is_visible("5 minutes of shunting")
+}
+
+test "choosing the same load again clears nothing" {
+  tab = open_tab("/")
+  answer(tab, ["Petrol", "Load: Liquid. Change", "Liquid"])
+  expect prompt(tab) == "Put it in gap 11."
+  expect tab.texts(css(".waybill li button"))
+    == ["Liquid", "No", "Yes", "No", "No", "55 t", "Working", "High Tor"]
+}
+
+test "the weight begins empty and with no error, and Next waits for the field or the slider" {
+  tab = open_tab("/")
+  tab.click("Empty van")
+  expect tab.value("Weight in tonnes") == "" and tab.is_disabled("Next")
+  expect tab.attribute("Weight in tonnes", "aria-invalid") != "true"
+  expect tab.count(css(".weighbridge .danger")) == 0
+
+  tab.type(each("Weight in tonnes", "Weight slider"), "23")
+  tab.click("Next")
+  expect tab.texts(css(".waybill li button")) == ["Empty van", "23 t"]
+}
