@@ -46,16 +46,28 @@ pub fn Answers.record(edit self, answer: Answer) {
 
   // Each answer goes on its own line of the waybill, and no other line changes.
   claim @load == if answer is :load(load) { some(load) } else { before.load }
-  claim @tonnes == if answer is :weight(tonnes) { some(tonnes) } else { before.tonnes }
   claim @brakes == if answer is :brakes(brakes) { some(brakes) } else { before.brakes }
   claim @stop == if answer is :destination(stop) { some(stop) } else { before.stop }
 
-  // A reply stands until it's changed, or the load is.
+  // The weight and each reply stand until they're changed, or the load is.
+  claim @tonnes == match answer {
+    :weight(tonnes) => some(tonnes)
+    :load(load) if before.load != load => none
+    else => before.tonnes
+  }
+
   claim every follow_up: FollowUp {
     @replies.get(follow_up) == match answer {
       :reply(asked, reply) if asked == follow_up => some(reply)
       :load(load) if before.load != load => none
       else => before.replies.get(follow_up)
+    }
+  }
+
+  // A wagon is only ever made with a weight that was given while it had its present load.
+  claim every number: Int {
+    if @wagon(number) is some(late) {
+      @load == before.load and (answer == :weight(late.tonnes) or before.tonnes == late.tonnes)
     }
   }
 

@@ -1,5 +1,6 @@
 import test_tabs { css, open_tab }
 import ../helpers { answer, prompt }
+import ../rules/questions { Load }
 
 with test_tabs
 
@@ -195,4 +196,23 @@ test "the weight begins empty and with no error, and Next waits for the field or
   tab.type(each("Weight in tonnes", "Weight slider"), "23")
   tab.click("Next")
   expect tab.texts(css(".waybill li button")) == ["Empty van", "23 t"]
+}
+
+test "whichever load follows another, the page has no weight for it until one is given" {
+  set_time_limit(120s)
+  first = each(Load.all)
+  tab = open_tab("/")
+  tab.click(first.title)
+  var present = first
+
+  for load in Load.all.filter(load => load != first).flat_map(other => [other, first]) {
+    while tab.is_visible("Not sure") { tab.click("Yes") }
+    expect prompt(tab) == "What does it weigh, with its load?"
+    expect tab.value("Weight in tonnes") == "" and tab.is_disabled("Next")
+    tab.press_in("Weight in tonnes", "enter")
+    expect tab.count(css(".waybill button[aria-label^=Weight]")) == 0
+
+    answer(tab, ["33", "Load: {present.title}. Change", load.title])
+    present = load
+  }
 }
