@@ -16,9 +16,6 @@ this one has only been tried in Chromium.
 
 The brief doesn't settle these. Each says what the page does today, and what it could do.
 
-- **Should a new load clear the weight?** It's kept, so a 55 t tank that's changed to an empty van is
-  at once placed as a 55 t van, and not as a light one. The weight's field also begins with a usual
-  figure for the load, which one press accepts. Both could ask for the weight afresh.
 - **Should a coupled wagon be removable later?** Once Undo has gone, only a new shift takes it out,
   and that resets all three trains.
 - **Is one tab enough?** A browser has no lock on its storage, so if two tabs save within a few
@@ -47,6 +44,7 @@ The brief doesn't settle these. Each says what the page does today, and what it 
   page's Rulebook button has all eleven rules.
 - **A load that could be explosive counts as explosive until someone says that it isn't,** whether
   it's in a van, a hopper, a tank or an unwashed tank.
+- **A verdict uses exactly the weight that was given for the wagon's present load.**
 - **Existing wagons keep their order, and none disappears from the count.**
 - **Every rejected gap names a rule that it breaks.**
 
@@ -71,6 +69,10 @@ The brief left these open:
 - "Not sure" counts as yes, and never spares a question.
 - A wagon weighs 10 to 90 t, to the kilogram, and its weight is never rounded. Weak brakes hold half
   of it, rounded down to a whole tonne.
+- A different load clears the replies and the weight, and keeps the brakes and the destination.
+  Choosing the same load again clears nothing.
+- Until a weight has been given, its field begins empty, and an empty field shows no error. The load's
+  usual weight is only a hint, and Next waits for a valid weight to be typed or the slider to be moved.
 - Undo is offered for a few seconds after a coupling, and is refused if the yard has changed since.
   It brings back the wagon's waybill, so it asks first if you've begun the next one.
 
@@ -89,7 +91,8 @@ The interview:
 - A load in a van, a hopper, a tank or an unwashed tank counts as explosive until someone says no.
 - A tank, full or drained, counts as flammable and as poison until someone says no. A load that might
   be food counts as food until someone says no, or it counts as poison.
-- An answer changes only its own line of the waybill, except that a new load clears the replies.
+- An answer changes only its own line of the waybill, except that a different load clears the replies
+  and the weight. So no answer leads to a wagon with a weight that was given for another load.
 
 The verdict:
 
@@ -145,7 +148,8 @@ The proofs stop at site/src/rules. These have tests alone:
   event in every page test.
 - That a waiting wagon is told of every train that more spacers would open.
 - The order of the questions and of the reasons to wait, and a rejected gap's nearest miss.
-- That a weight is read just as it was typed, and that what was saved in whole tonnes is still read.
+- That the weight's field begins empty, that a weight is read just as it was typed, and that what was
+  saved in whole tonnes is still read.
 - Reloads, fitting a phone, reaching every tooltip by keyboard, and two tabs, even when one hasn't yet
   heard of the other's change.
 

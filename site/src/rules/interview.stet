@@ -73,8 +73,12 @@ pub fn Answers.record(edit self, answer: Answer) {
 
   match answer {
     :load(load) => {
-      // The replies were about another load, so they can't stand for this one.
-      if @load != load { @replies.clear() }
+      // The replies and the weight were about another load, so they can't stand for this one.
+      if @load != load {
+        @replies.clear()
+        @tonnes = none
+      }
+
       @load = load
     }
     :reply(follow_up, reply) => @replies[follow_up] = reply

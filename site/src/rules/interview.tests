@@ -51,13 +51,13 @@ test "an empty tank is as dangerous as its last load, until it's washed" {
   expect answers.marks().is_empty() and answers.next_question() == some(:weight)
 }
 
-test "another load is asked about afresh, but the same one keeps its replies" {
+test "another load is asked about afresh, but the same one keeps its replies and its weight" {
   var answers = after([
     :load(:liquid), :reply(:explodes, :no), :reply(:burns, :no), :weight(50), :load(:liquid),
   ])
-  expect answers.next_question() == some(:follow_up(:poisons))
+  expect answers.next_question() == some(:follow_up(:poisons)) and answers.tonnes == 50
   answers.record(:load(:bulk))
-  expect answers.next_question() == some(:follow_up(:explodes)) and answers.tonnes == 50
+  expect answers.next_question() == some(:follow_up(:explodes)) and answers.tonnes is none
 }
 
 test "each load is asked about everything that could restrict its neighbors" {

@@ -95,9 +95,12 @@ view Replies(follow_up: FollowUp) {
 }
 
 view Weighbridge() {
-  var typed =
-    wording.figure(desk.answers.tonnes else (desk.answers.load?.usual_tonnes else min_tonnes))
+  var typed = desk.answers.tonnes.map(given => wording.figure(given)) else ""
   live tonnes = questions.read_tonnes(@typed)
+
+  // A field that's still waiting for its first weight isn't a mistake.
+  live is_waiting = @typed.is_empty() and desk.answers.tonnes is none
+  live is_invalid = @tonnes is none and not @is_waiting
 
   <form class="weighbridge" on.submit={desk.record(:weight(@tonnes else return))}>
     <label>
@@ -105,7 +108,7 @@ view Weighbridge() {
       <input
         inputmode="decimal"
         autocomplete="off"
-        aria-invalid={@tonnes is none}
+        aria-invalid={@is_invalid}
         aria-describedby="weight-hint"
         value={edit @typed}
       />
@@ -119,9 +122,11 @@ view Weighbridge() {
       on.input={@typed = "{value}"}
     />
     <button class="primary" disabled={@tonnes is none}>"Next"</button>
-    <p id="weight-hint" role="status" class={if @tonnes is none { "danger" } else { "muted" }}>
-      if @tonnes is none {
+    <p id="weight-hint" role="status" class={if @is_invalid { "danger" } else { "muted" }}>
+      if @is_invalid {
         "Enter a weight from {min_tonnes} to {max_tonnes} t, with at most three decimal places."
+      } else if @is_waiting and desk.answers.load is some(load) {
+        "A wagon like this usually weighs about {wording.weight(load.usual_tonnes)}."
       } else {
         "Part of a tonne counts, to the kilogram."
       }

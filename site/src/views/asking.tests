@@ -1,4 +1,4 @@
-import test_tabs { css, open_tab }
+import test_tabs { BrowserTab, css, open_tab }
 import ../helpers { answer, prompt }
 import ../rules/questions { Load }
 
@@ -23,12 +23,17 @@ test "the follow-ups suit the load, and the waybill keeps the answers" {
 test "a weight that no wagon has is refused, with a reason" {
   tab = open_tab("/")
   tab.click("Empty van")
-  expect tab.value("Weight in tonnes") == "16"
-  for typed in ["", "9", "91", "16.0005", "lots"] {
+
+  // An empty field is only a mistake once it has had a weight.
+  was_given = each(false, true)
+  if was_given { answer(tab, ["16", "Back"]) }
+  for typed in ["", "9", "91", "16.0005", "lots"].filter(typed => was_given or typed != "") {
     tab.type("Weight in tonnes", typed)
     tab.press("enter")
     expect tab.is_disabled("Next")
       and tab.is_visible("Enter a weight from 10 to 90 t, with at most three decimal places.")
+    expect tab.attribute("Weight in tonnes", "aria-invalid") == "true"
+    expect tab.count(css(".weighbridge .danger")) == 1
   }
 
   tab.type("Weight slider", "23")
@@ -54,7 +59,7 @@ test "going back changes one answer, and then carries on from where the intervie
 
   answer(tab, ["Load: Long load. Change", "Chilled food"])
   expect prompt(tab) == "Does the cooling run on a diesel motor?"
-  expect tab.texts(css(".waybill li button")) == ["Chilled food", "50 t"]
+  expect tab.texts(css(".waybill li button")) == ["Chilled food"]
 }
 
 test "a double click doesn't answer a question that nobody has read" {
@@ -192,10 +197,19 @@ test "the weight begins empty and with no error, and Next waits for the field or
   expect tab.value("Weight in tonnes") == "" and tab.is_disabled("Next")
   expect tab.attribute("Weight in tonnes", "aria-invalid") != "true"
   expect tab.count(css(".weighbridge .danger")) == 0
+  expect tab.texts(css("#weight-hint")) == ["A wagon like this usually weighs about 16 t."]
 
   tab.type(each("Weight in tonnes", "Weight slider"), "23")
   tab.click("Next")
   expect tab.texts(css(".waybill li button")) == ["Empty van", "23 t"]
+}
+
+fn expect_no_weight(tab: BrowserTab) {
+  while tab.is_visible("Not sure") { tab.click("Yes") }
+  expect prompt(tab) == "What does it weigh, with its load?"
+  expect tab.value("Weight in tonnes") == "" and tab.is_disabled("Next")
+  tab.press_in("Weight in tonnes", "enter")
+  expect tab.count(css(".waybill button[aria-label^=Weight]")) == 0
 }
 
 test "whichever load follows another, the page has no weight for it until one is given" {
@@ -203,16 +217,12 @@ test "whichever load follows another, the page has no weight for it until one is
   first = each(Load.all)
   tab = open_tab("/")
   tab.click(first.title)
-  var present = first
+  expect_no_weight(tab)
 
-  for load in Load.all.filter(load => load != first).flat_map(other => [other, first]) {
-    while tab.is_visible("Not sure") { tab.click("Yes") }
-    expect prompt(tab) == "What does it weigh, with its load?"
-    expect tab.value("Weight in tonnes") == "" and tab.is_disabled("Next")
-    tab.press_in("Weight in tonnes", "enter")
-    expect tab.count(css(".waybill button[aria-label^=Weight]")) == 0
-
-    answer(tab, ["33", "Load: {present.title}. Change", load.title])
-    present = load
+  for other in Load.all[Int(first) + 1..] {
+    for (from, to) in [(first, other), (other, first)] {
+      answer(tab, ["33", "Load: {from.title}. Change", to.title])
+      expect_no_weight(tab)
+    }
   }
 }
