@@ -1,4 +1,4 @@
-import test_tabs { BrowserTab, css, open_tab }
+import test_tabs { BrowserTab, css, open_tab, wait }
 import ../helpers { answer, prompt }
 import ../rules/questions { Load }
 
@@ -225,4 +225,16 @@ test "whichever load follows another, the page has no weight for it until one is
       expect_no_weight(tab)
     }
   }
+}
+
+// The slider appears where the last follow-up's replies were.
+test "a double click on a reply doesn't give a weight, but a click on the slider does" {
+  tab = open_tab("/")
+  tab.click("Long load")
+  wait(1s)
+  tab.double_click(each("Yes", "No", "Not sure"))
+  wait(1s)
+  expect tab.value("Weight in tonnes") == "" and tab.is_disabled("Next")
+  tab.click("Weight slider")
+  expect tab.value("Weight in tonnes") == "50"
 }
