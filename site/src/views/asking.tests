@@ -238,3 +238,36 @@ test "a double click on a reply doesn't give a weight, but a click on the slider
   tab.click("Weight slider")
   expect tab.value("Weight in tonnes") == "50"
 }
+
+// Presses the middle of the slider, which is 50 t.
+fn press_slider(tab: BrowserTab, is_touch: Bool) {
+  track = tab.bounding_box("Weight slider")
+  form = tab.bounding_box(css(".weighbridge"))
+  (x, y) = (track.x - form.x + track.width / 2.0, track.y - form.y + track.height / 2.0)
+  if is_touch {
+    tab.finger_down(css(".weighbridge"), x, y)
+    tab.finger_up()
+  } else {
+    tab.point_at(css(".weighbridge"), x, y)
+    tab.pointer_down()
+    tab.pointer_up()
+  }
+}
+
+test "however the weight's question is reached, a press that was meant for the last one gives none" {
+  set_time_limit(120s)
+  ways: List<List<Text>> = [["Empty van"], ["Long load", "No"], ["Empty van", "19.5", "Back"]]
+  is_touch = each(false, true)
+  tab = open_tab("/")
+  for way in ways {
+    answer(tab, way)
+    given = tab.value("Weight in tonnes")
+    press_slider(tab, is_touch)
+    expect tab.value("Weight in tonnes") == given
+
+    wait(1s)
+    press_slider(tab, is_touch)
+    expect tab.value("Weight in tonnes") == "50"
+    tab.click("Start over")
+  }
+}
