@@ -73,6 +73,7 @@ The brief left these open:
   Choosing the same load again clears nothing.
 - Until a weight has been given, its field begins empty, and an empty field shows no error. The load's
   usual weight is only a hint, and Next waits for a valid weight to be typed or the slider to be moved.
+  The slider takes no press for its first half second, so a double click on a reply can't move it.
 - Undo is offered for a few seconds after a coupling, and is refused if the yard has changed since.
   It brings back the wagon's waybill, so it asks first if you've begun the next one.
 

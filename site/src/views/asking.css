@@ -36,6 +36,7 @@
 .weighbridge label input { height: 3.2rem; font-size: 1.7rem; font-weight: 700 }
 .weighbridge > input, .weighbridge button { height: 3.2rem }
 .weighbridge button { align-self: end; padding-inline: 1.8rem }
+.settling { pointer-events: none }
 .weighbridge p { grid-column: 1 / -1 }
 
 @media (width < 40rem) {

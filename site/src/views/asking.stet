@@ -102,6 +102,14 @@ view Weighbridge() {
   live is_waiting = @typed.is_empty() and desk.answers.tonnes is none
   live is_invalid = @tonnes is none and not @is_waiting
 
+  // The slider appears where the last question's buttons were. Stet drops the second half of a
+  // double click or tap, but by then it would have moved the slider.
+  var is_settling = true
+  task settle {
+    await sleep(500ms)
+    @is_settling = false
+  }
+
   <form class="weighbridge" on.submit={desk.record(:weight(@tonnes else return))}>
     <label>
       "Weight in tonnes"
@@ -119,6 +127,7 @@ view Weighbridge() {
       min={min_tonnes}
       max={max_tonnes}
       value={@tonnes?.to_int(:half_up) else min_tonnes}
+      class.settling={@is_settling}
       on.input={@typed = "{value}"}
     />
     <button class="primary" disabled={@tonnes is none}>"Next"</button>
