@@ -30,7 +30,7 @@ table follow_up_prompt(follow_up: FollowUp, is_empty_tank: Bool) -> Str {
 // Why the question is asked.
 pub table reason(question: Question) -> Str {
   :load                  => "Answer a few questions, and I'll try it in every gap of the train above."
-  :follow_up(:explodes)  => "Fireworks and blasting charges need two wagons between them and the engine, fuel, poison or a flame."
+  :follow_up(:explodes)  => "Explosives need two wagons between them and the engine, fuel, poison or a flame."
   :follow_up(:unwashed)  => "Until a tank is washed out, it's as dangerous as when it was full."
   :follow_up(:burns)     => "A flammable load can't ride next to the engine or a flame."
   :follow_up(:poisons)   => "Poison can't ride next to the engine, food or animals."
