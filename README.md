@@ -45,6 +45,7 @@ The brief doesn't settle these. Each says what the page does today, and what it 
 - **A load that could be explosive counts as explosive until someone says that it isn't,** whether
   it's in a van, a hopper, a tank or an unwashed tank.
 - **A verdict uses exactly the weight that was given for the wagon's present load.**
+- **Undo leaves the yard exactly as it was before that one coupling.**
 - **Existing wagons keep their order, and none disappears from the count.**
 - **Every rejected gap names a rule that it breaks.**
 
@@ -79,9 +80,9 @@ The brief left these open:
 
 ## What's proved
 
-The claims are in site/src/rules, and hold for any train and any wagon, on calls that return. They're
-proved against three files that say things a second time and never run: fitness.stet has the rulebook,
-timing.stet the minutes, and papers.stet what the interview has to ask and conclude.
+The claims hold for any train and any wagon, on calls that return. All but one are in site/src/rules,
+and are proved against three files that say things a second time and never run: fitness.stet has the
+rulebook, timing.stet the minutes, and papers.stet what the interview has to ask and conclude.
 
 The interview:
 
@@ -116,7 +117,9 @@ The yard and the trip:
   those spacers off the siding, and leaves the other trains alone. It's refused exactly when the
   placement isn't permitted or the yard isn't the one that was shown, and then nothing changes.
 - Short of Undo or replacing the whole yard, nothing takes a wagon out of a train or changes the order.
-  The yard accepts an Undo exactly when it's still as the coupling left it.
+- An Undo that's accepted puts back the very yard that its wagon was coupled into, and one that's
+  refused changes nothing. That the page asks for no other yard is claimed in site/src/app.stet, and
+  relies on Stet's experimental model of a page.
 - Adding or removing a spacer changes the siding's count by one, within 0 to 4, and changes no train.
 - The next late wagon's number is one that no wagon in the yard has.
 - The yard never holds an unfit train.
@@ -135,12 +138,14 @@ can't read what this one saves.
 
 ## What's only tested
 
-The proofs stop at site/src/rules. These have tests alone:
+These have tests alone:
 
 - Each leg's limits and each kind of wagon's length, since the claims and the code read the same two
   tables.
 - What the page hands to the rules: the chosen train, the reply that was pressed, the wagon's
-  number, the yard that it drew when the wagon is coupled, and the yards from before and after for Undo.
+  number, and the yard that it drew when the wagon is coupled.
+- That Undo is refused just when the yard has changed since the coupling. The comparison is proved,
+  but not which yard the page gives it to compare with.
 - That the page replaces the whole yard only for Undo, or for a new shift that's been confirmed, and
   that Undo asks before it replaces a waybill.
 - All that the page draws and says: the questions' words, the signals, the pictures of the train, the

@@ -5,6 +5,7 @@ import widgets/toasts
 import widgets/tooltips
 import ./desk
 import ./rules/timetable { Departure }
+import ./rules/yard { Yard }
 import ./views/arrivals { Arrivals }
 import ./views/asking { Asking }
 import ./views/gap_list { GapList }
@@ -14,6 +15,9 @@ import ./views/rulebook_sheet { RulebookSheet }
 import ./views/scene { Scene }
 import ./views/verdict { Verdict }
 import ./views/waybill { Waybill }
+
+// Undo only ever goes back to the very yard that its wagon was coupled into.
+claim before Yard.restore(_, earlier, _) { Yard.couple_as_shown(shown: earlier) returned true }
 
 view Page() {
   <div>

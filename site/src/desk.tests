@@ -1,3 +1,4 @@
+import json
 import test_tabs { BrowserTab, css, open_tab, role, wait }
 import ./helpers { answer, drawn_train, fuel, pick_gap, poison, prompt }
 
@@ -50,6 +51,49 @@ test "Undo takes the wagon out again, and brings back its waybill and its spacer
   answer(tab, poison + ["Couple it in gap 11", "19:20 Night Market", "Undo"])
   expect prompt(tab) == "Put it in gap 11, with 1 spacer ahead."
   expect counts(tab)[0] == "10 wagons coupled" and tab.is_visible("2 spacers on hand")
+}
+
+test "Undo takes out only the last coupling" {
+  set_time_limit(120s)
+  tab = open_tab("/")
+  answer(tab, ["Petrol", "Couple it in gap 11"])
+  wait(11s)
+  answer(tab, ["Tools, no brakes", "Couple it in gap 2", "Undo"])
+  expect counts(tab)[0] == "11 wagons coupled"
+  expect tab.texts(css(".scene .wagon:not(.late)")).join("|") == "{booked}|901 H"
+  expect tab.texts(css(".waybill h2")) == ["Waybill · wagon 902"]
+  expect prompt(tab) == "Put it in gap 2."
+}
+
+fn stored_yard(tab: BrowserTab) -> Yard {
+  saved = tab.stored(:local, "yard") else return Yard()
+  json.try_decode<Yard>(saved) else panic("the saved yard can't be read")
+}
+
+// In any order, these use every train, one of them twice, and both take spacers and bring them.
+const jobs: List<List<Text>> = [
+  ["06:10 Early Mixed", "Petrol"],
+  ["19:20 Night Market", "Weedkiller"],
+  ["11:45 Quarry Goods", "One spacer more", "Iron ore"],
+  ["06:10 Early Mixed", "Tools, no brakes"],
+]
+
+test "whatever the shift has seen, Undo leaves the yard as it was before that one coupling" {
+  set_time_limit(120s)
+  first = each(0..jobs.size)
+  tab = open_tab("/")
+  for job in jobs[first..] + jobs[..first] {
+    answer(tab, job)
+    (before, verdict) = (stored_yard(tab), prompt(tab))
+    tab.click(css(".verdict .primary"))
+    expect stored_yard(tab) != before
+    tab.click("Undo")
+    expect stored_yard(tab) == before and prompt(tab) == verdict
+
+    // This time it stays, for the later ones to be undone around it.
+    tab.click(css(".verdict .primary"))
+    tab.click("Dismiss")
+  }
 }
 
 test "Undo doesn't erase a wagon that another tab has coupled since" {
