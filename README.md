@@ -154,8 +154,8 @@ These have tests alone:
   event in every page test.
 - That a waiting wagon is told of every train that more spacers would open.
 - The order of the questions and of the reasons to wait, and a rejected gap's nearest miss.
-- That the weight's field begins empty, that a weight is read just as it was typed, and that what was
-  saved in whole tonnes is still read.
+- That the weight's field begins empty, that a weight is read just as it was typed and comes back to
+  the field unrounded, and that what was saved in whole tonnes is still read.
 - Reloads, fitting a phone, reaching every tooltip by keyboard, and two tabs, even when one hasn't yet
   heard of the other's change.
 

@@ -150,6 +150,43 @@ test "a wagon of 19.5 t is a light one, and is kept from the front of the train"
     == "Light wagon too far forward. From the start, empty van 901 would have 268 t behind it, and at 19.5 t it may only have 250 t."
 }
 
+test "a wagon of 19.5 t is still a light one after its weight has been reopened" {
+  tab = open_tab("/")
+  answer(tab, ["19:20 Night Market", "Empty van", "19.5", "Cut out", "Saltmarsh"])
+  tab.click("Weight: 19.5 t. Change")
+  expect tab.value("Weight in tonnes") == "19.5"
+  tab.click("Next")
+  expect tab.texts(css(".signal small"))[0] == "W2"
+  expect prompt(tab) == "Put it in gap 8, with 1 spacer behind."
+  expect tab.is_visible("9 minutes of shunting")
+}
+
+// Rounding either way, to a tonne or to any part of one, changes some of these.
+const weights: List<Text> = ["10.001", "19.999", "20", "33.25", "47.5", "64.444", "89.999"]
+
+test "however the foreman comes back to a weight, the field and the verdict have every kilogram" {
+  set_time_limit(120s)
+  typed = weights[each(0..weights.size)]
+  tab = open_tab("/")
+  answer(tab, ["19:20 Night Market", "Empty van", typed, "Back"])
+  expect tab.value("Weight in tonnes") == typed
+  answer(tab, ["Next", "Working", "Millbrook"])
+
+  detours: List<List<Text>> = [
+    [],
+    ["Load: Empty van. Change", "Empty van"],
+    ["Couple it in gap 8", "Undo"],
+  ]
+  for detour in detours {
+    answer(tab, detour)
+    tab.click("Weight: {typed} t. Change")
+    expect tab.value("Weight in tonnes") == typed
+    tab.click("Next")
+    expect tab.name_of(css(".scene .late")) == "Empty van 901: {typed} t for Millbrook"
+    tab.reload()
+  }
+}
+
 test "a wagon isn't left waiting when one spacer would get it onto another train" {
   tab = open_tab("/")
   answer(tab, ["One spacer fewer", "One spacer fewer"] + poison + ["Weight: 38 t. Change", "70"])
