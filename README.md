@@ -48,6 +48,7 @@ The brief doesn't settle these. Each says what the page does today, and what it 
 - **Undo leaves the yard exactly as it was before that one coupling.**
 - **Existing wagons keep their order, and none disappears from the count.**
 - **Every rejected gap names a rule that it breaks.**
+- **A waiting wagon is told of every train that more spacers would open.**
 
 The brief left these open:
 
@@ -80,8 +81,8 @@ The brief left these open:
 
 ## What's proved
 
-The claims hold for any train and any wagon, on calls that return. All but one are in site/src/rules,
-and are proved against three files that say things a second time and never run: fitness.stet has the
+The claims hold for any train and any wagon, on calls that return. All but two are in site/src/rules.
+They're proved against three files that say things a second time and never run: fitness.stet has the
 rulebook, timing.stet the minutes, and papers.stet what the interview has to ask and conclude.
 
 The interview:
@@ -110,6 +111,8 @@ The verdict:
 - The reasons to wait are just the rules that the rejected gaps list, each with just the gaps that it
   closes. The spacers that a train is said to need are the fewest that would do, up to 4. The trains
   that are offered are exactly those with a place for it with the spacers on hand.
+- The advice about other trains, in site/src/explaining.stet, names each one that has no place now
+  but would with more spacers, and says how many it takes.
 
 The yard and the trip:
 
@@ -152,7 +155,7 @@ These have tests alone:
   table, the gauges, the shunting steps and the sentences that explain a rule.
 - That a picked gap never makes the page say to wait when there's a place. It's checked after every
   event in every page test.
-- That a waiting wagon is told of every train that more spacers would open.
+- That the advice about other trains reaches the page, and names none that wouldn't take the wagon.
 - The order of the questions and of the reasons to wait, and a rejected gap's nearest miss.
 - That the weight's field begins empty, that a weight is read just as it was typed and comes back to
   the field unrounded, and that what was saved in whole tonnes is still read.

@@ -48,6 +48,15 @@ pub fn remedy(yard: Yard, chosen: Departure, late: Wagon) -> Text {
 }
 
 fn other_trains(yard: Yard, chosen: Departure, late: Wagon) -> Text {
+  // Every other train that more spacers would open is named, with the fewest that would do.
+  claim every other: Departure {
+    if other != chosen
+        and not advice.trains_with_room(yard, late).has(other)
+        and advice.spacers_needed(yard.wagons(other), late) is some(count) {
+      result.contains("The {other.time} could take it with {count.with_noun("spacer", "spacers")}.")
+    }
+  }
+
   ready = advice.trains_with_room(yard, late)
   var sentences = List<Text>()
   if not ready.is_empty() {

@@ -197,6 +197,17 @@ test "a wagon isn't left waiting when one spacer would get it onto another train
   expect prompt(tab) == "Put it in gap 8, with 1 spacer ahead."
 }
 
+const poison_for_high_tor: List<Text> = ["Liquid", "No", "No", "Yes", "40", "Working", "High Tor"]
+
+test "a train that a spacer would open is named even when another has a place" {
+  tab = open_tab("/")
+  answer(tab, ["11:45 Quarry Goods", "One spacer fewer", "One spacer fewer"] + poison_for_high_tor)
+  expect prompt(tab) == "It must wait. The 11:45 can't take it."
+  expect tab.texts(css(".remedy")) == [
+    "It could go with 1 spacer, but the yard has 0 on hand. There's a place for it on the 06:10. The 19:20 could take it with 1 spacer.",
+  ]
+}
+
 // What the page says about one train, with so many spacers on the siding.
 data Told { departure: Departure, on_hand: Int, must_wait: Bool, remedy: Text }
 
@@ -217,6 +228,7 @@ fn try_every_train_and_siding(tab: BrowserTab) -> List<Told> {
 
 const hard_to_place: List<List<Text>> = [
   poison,
+  poison_for_high_tor,
   ore,
   ["Liquid", "No", "No", "Yes", "70", "Working", "Saltmarsh"],
   ["Crates", "Yes", "No", "No", "No", "30", "Working", "Saltmarsh"],
