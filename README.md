@@ -12,20 +12,6 @@ this one has only been tried in Chromium.
     stet prove          # proves the claims
     stet release        # writes the site to site/dist
 
-## Questions for the owner
-
-The brief doesn't settle these. Each says what the page does today, and what it could do.
-
-- **Should a coupled wagon be removable later?** Once Undo has gone, only a new shift takes it out,
-  and that resets all three trains.
-- **Is one tab enough?** A browser has no lock on its storage, so if two tabs save within a few
-  milliseconds of each other, one's wagon may vanish with no warning. That's neither proved nor
-  tested against. The page could let only one tab make changes.
-- **Are four spacers enough, and must they travel as far as their wagon?** No more are tried, and
-  none is set down early to save weight on the climb, so a wagon may wait that could have gone.
-- **Do phones need each wagon's weight?** It's in a tooltip, which a tap doesn't open. A table of the
-  train's wagons would show it.
-
 ## Using it
 
 1. Choose one of the day's three trains. Answer the questions about the wagon's load, weight, brakes
@@ -54,6 +40,8 @@ The brief left these open:
 
 - A spacer is an 11 m, 20 t wagon with working brakes. It stands next to the late wagon, counts toward
   every limit, and comes off at the same stop. The yard has from 0 to 4, and begins with 2.
+- At most four spacers are tried, and none is set down early to save weight on the climb. So a wagon
+  may wait that could have gone some other way.
 - A rejected gap is named for the first rule that the wagon would break there with no spacer: the
   first in the rulebook, on the earliest leg.
 - Shunting is counted in minutes: 5 to couple, 2 for each wagon drawn aside from the quicker end, 3
@@ -78,6 +66,16 @@ The brief left these open:
   The slider takes no press for its first half second, so a double click on a reply can't move it.
 - Undo is offered for a few seconds after a coupling, and is refused if the yard has changed since.
   It brings back the wagon's waybill, so it asks first if you've begun the next one.
+
+## Limits
+
+- Any tab may make changes. A browser has no lock on its storage, so if two tabs save within a few
+  milliseconds of each other, one's wagon may vanish with no warning. That's neither proved nor
+  tested against.
+- Once Undo has gone, only a new shift takes a wagon out, and that resets all three trains.
+- A coupled wagon's weight is in a tooltip, which a tap doesn't open, so a phone doesn't show it.
+- A saved waybill's weight is taken as given. One from a build that kept the weight when the load
+  changed may have another load's, and the page can't tell.
 
 ## What's proved
 
