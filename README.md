@@ -22,6 +22,11 @@ this one has only been tried in Chromium.
    for its weight.
 3. Couple the wagon in, and the next one is planned for the longer train. The browser keeps the
    trains until you start a new shift.
+4. Or leave it waiting. The waiting list says which trains now have a place for each of its wagons.
+   "Place it" makes one the late wagon again, and "Strike off" removes one or several.
+5. "Wagon list" gives the chosen train in words. If that isn't the train that stands in the yard,
+   "Correct this train" opens a draft, in which you can add wagons, correct them and take them out.
+   Nothing else changes until you save it.
 
 ## The rules that it keeps
 
@@ -32,7 +37,10 @@ this one has only been tried in Chromium.
   it's in a van, a hopper, a tank or an unwashed tank.
 - **A verdict uses exactly the weight that was given for the wagon's present load.**
 - **Undo leaves the yard exactly as it was before that one coupling.**
-- **Existing wagons keep their order, and none disappears from the count.**
+- **Wagons that stay in a train keep their order.**
+- **Every wagon is in exactly one place, a train or the waiting list,** until it's struck off, its
+  first coupling is undone, or a new shift begins.
+- **A saved train is exactly the draft that was shown,** and keeps every rule on every leg.
 - **Every rejected gap names a rule that it breaks.**
 - **A waiting wagon is told of every train that more spacers would open.**
 
@@ -66,14 +74,52 @@ The brief left these open:
   The slider takes no press for its first half second, so a double click on a reply can't move it.
 - Undo is offered for a few seconds after a coupling, and is refused if the yard has changed since.
   It brings back the wagon's waybill, so it asks first if you've begun the next one.
+- When a wagon must wait, and the spacers on hand would open a gap but for the train's length or
+  weight (L1 or W1), the page gives that limit and its figures, for the fewest such spacers. If a gap
+  needs none, the limit is already among the reasons, and nothing is added.
+
+Numbers:
+
+- A number is 1 to 9999. One that another wagon has, in a train, this tab's draft or the waiting list,
+  is refused, saying where that wagon is.
+- A late wagon has the first free number from 901 until it's given one on its waybill. If a number
+  that it was given is then taken, it has no verdict until that's changed.
+
+The waiting list:
+
+- There's one list, oldest first, kept with the yard. A new shift empties it.
+- A placed wagon has its own number and exactly its marks. It stays listed until it's coupled, and Undo
+  puts it back. Leaving it waiting again updates its entry, which keeps its turn.
+- Once it has left the list, its waybill can't be coupled or listed, even if that wagon or another with
+  its number is listed later. If another tab only updates its entry, the waybill warns of that.
+- A wagon keeps its marks and not its replies, so its waybill reads them back from the marks: Yes for a
+  mark that it has, and No for one that it hasn't. A tank or a hopper that's marked both toxic and food
+  reads "Not sure" for poison.
+
+Correcting a train:
+
+- Each tab has one draft, which outlasts a reload. Opening another train's asks before it discards one
+  that has changes.
+- A wagon can be added anywhere, with up to four spacers in all, which use none on hand. Wagons can't
+  be moved past each other. A bare engine is a fit train.
+- A corrected wagon keeps its marks unless its load or a reply changes. A different load needs fresh
+  replies and a fresh weight.
+- Spacers follow their wagon's number and destination, and come out only with it, even if other wagons
+  now stand between them. On Save they go back on hand, up to 4, and the rest are sent away.
+- The draft shows each rule that it breaks, on its earliest leg, with all the wagons at fault there. A
+  limit on the whole train is no one wagon's fault, so it has figures. The draft also names each wagon
+  whose removal alone would make it fit.
+- On Save, the wagons that were taken out join the waiting list, as corrected, front first, so their
+  numbers stay taken. One that was added and taken out in the same draft leaves nothing behind, and nor
+  do its spacers.
+- Save is refused if the draft breaks a rule, if the train is no longer as it was when the draft was
+  opened, or if one of the draft's numbers has been taken. Other changes to the yard are kept.
 
 ## Limits
 
 - Any tab may make changes. A browser has no lock on its storage, so if two tabs save within a few
   milliseconds of each other, one's wagon may vanish with no warning. That's neither proved nor
   tested against.
-- Once Undo has gone, only a new shift takes a wagon out, and that resets all three trains.
-- A coupled wagon's weight is in a tooltip, which a tap doesn't open, so a phone doesn't show it.
 - A saved waybill's weight is taken as given. One from a build that kept the weight when the load
   changed may have another load's, and the page can't tell.
 
