@@ -2,7 +2,7 @@
 import ./rules/advice { Obstacle }
 import ./rules/inspection { Fault }
 import ./rules/line { Stop }
-import ./rules/placement { max_spacers }
+import ./rules/placement { Spacers, max_spacers }
 import ./rules/planner { Plan }
 import ./rules/rulebook { Separation }
 import ./rules/timetable { Departure }
@@ -13,8 +13,11 @@ import ./wording { name, weight }
 
 // `wagons` is the whole train as it would leave the yard.
 pub fn breach(found: Breach, wagons: [Wagon]) -> Text {
-  when = if found.leg.previous() is some(stop) { "After {stop.title}" } else { "From the start" }
-  "{when}, {fault(found.fault, trip.aboard(wagons, found.leg), found.leg)}."
+  "{wording.capitalized(when(found.leg))}, {fault(found.fault, trip.aboard(wagons, found.leg), found.leg)}."
+}
+
+fn when(leg: Stop) -> Text {
+  if leg.previous() is some(stop) { "after {stop.title}" } else { "from the start" }
 }
 
 // Says which gaps a rule closes, and what would go wrong in the first of them.
@@ -34,6 +37,32 @@ pub fn obstacle(found: Obstacle, plan: Plan, wagons: [Wagon], late: Wagon) -> Te
   // A limit on the whole train is passed by the same amount wherever the wagon goes.
   if first.fault.culprits.is_empty() { return "That closes {closed}. {example}" }
   "That closes {closed}. Take gap {numbers[0]}: {example[..1].lower_ascii()}{example[1..]}"
+}
+
+// Gives the limit that a waiting wagon would pass with the spacers that it needs. The obstacles
+// leave that out, since they judge the wagon by itself.
+pub fn hidden_limit(wagons: [Wagon], late: Wagon, on_hand: Spacers) -> Text? {
+  trial = try advice.but_for_limits(wagons, late, on_hand)
+  if trial.place.spacers() == 0 { return none }
+
+  after = placement.insert(wagons, late, trial.place)
+  passed = advice.first_of_each_rule(trial.breaches)
+  limits = wording.listed(passed.map(found => found.fault.rule.name))
+  spacers = trial.place.spacers().with_noun("spacer", "spacers")
+  figures = passed.map(found => limit_passed(found, after)).join(", and ")
+  "The spacers on hand would open a gap but for the train's {limits}. With {spacers} it would break {figures}."
+}
+
+// Such as "W1 after Cinder Cross, at 363 t of 360".
+fn limit_passed(found: Breach, wagons: [Wagon]) -> Text {
+  aboard = trip.aboard(wagons, found.leg)
+  figures = if found.fault.rule == :length {
+    "{inspection.metres(aboard)} m of {found.leg.max_metres}"
+  } else {
+    "{weight(inspection.tonnes(aboard))} of {found.leg.max_tonnes}"
+  }
+
+  "{found.fault.rule.code} {when(found.leg)}, at {figures}"
 }
 
 // Says what would get a wagon moving, when the `chosen` train can't take it.

@@ -1,5 +1,7 @@
 // Works out why a wagon has to wait, and what would get it moving.
-import ./placement { Placement, Spacers, max_spacers }
+import ./fitness { obeys, remaining }
+import ./line { Stop }
+import ./placement { Placement, Spacers, inserted, max_spacers }
 import ./planner { Plan, Trial, works }
 import ./rulebook { Rule }
 import ./timetable { Departure }
@@ -67,6 +69,35 @@ pub fn nearest_miss(wagons: [Wagon], late: Wagon, gap: Size, on_hand: Spacers) -
     .filter(place => place.spacers() > 0)
     .map(place => planner.try_placement(wagons, late, place))
     .min_by(trial => first_of_each_rule(trial.breaches).size)
+}
+
+// Whether the placement is one that the yard can make, and breaks no rule but length or weight.
+spec fn works_but_for_limits(wagons: [Wagon], late: Wagon, place: Placement, on_hand: Spacers) -> Bool {
+  place.gap <= wagons.size and place.spacers() <= on_hand and every leg: Stop {
+    every rule: Rule {
+      rule is :length | :weight or obeys(remaining(inserted(wagons, late, place), leg), leg, rule)
+    }
+  }
+}
+
+// The try with the fewest spacers that only the train's length or weight could stop. Those two are
+// the same in any gap, so any such try has the figures of them all.
+pub fn but_for_limits(wagons: [Wagon], late: Wagon, on_hand: Spacers) -> Trial? {
+  claim if result is some(trial) {
+    planner.is_truthful(trial, wagons, late) and works_but_for_limits(wagons, late, trial.place, on_hand)
+  }
+
+  claim every place: Placement {
+    if works_but_for_limits(wagons, late, place, on_hand) {
+      result is some(trial) and trial.place.spacers() <= place.spacers()
+    }
+  }
+
+  List.filled_by(wagons.size + 1, gap => gap)
+    .flat_map(gap => planner.arrangements(gap, on_hand))
+    .map(place => planner.try_placement(wagons, late, place))
+    .filter(trial => trial.breaches.all(breach => breach.fault.rule is :length | :weight))
+    .min_by(trial => trial.place.spacers())
 }
 
 // The fewest spacers that would get the wagon into the train, if the siding can hold that many.

@@ -135,6 +135,9 @@ view Waiting(late: Wagon, plan: Plan) {
         />
       }
     </ul>
+    if explaining.hidden_limit(desk.wagons, late, desk.yard.spacers) is some(words) {
+      <p class="hidden-limit">{words}</p>
+    }
     <p class="remedy">{explaining.remedy(desk.yard, desk.departure, late)}</p>
     <footer>
       for other in @others {

@@ -258,3 +258,17 @@ test "a waiting wagon is told of just the trains and the spacers that turn out t
     }
   }
 }
+
+test "a wagon that its spacer would make too heavy is told so, with no signal pressed" {
+  tab = open_tab("/")
+  answer(tab, ["Weedkiller", "Weight: 38 t. Change", "45"])
+  expect prompt(tab) == "It must wait. The 06:10 can't take it."
+  expect tab.texts(css(".reasons .rule-code")) == ["S4", "S5", "S1"]
+  expect tab.texts(css(".hidden-limit")) == [
+    "The spacers on hand would open a gap but for the train's weight. With 1 spacer it would break W1 after Cinder Cross, at 363 t of 360.",
+  ]
+
+  // It's only said of spacers that the yard has.
+  answer(tab, ["One spacer fewer", "One spacer fewer"])
+  expect tab.count(css(".hidden-limit")) == 0
+}
