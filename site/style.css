@@ -76,6 +76,8 @@ html, body { background: var(--paper) }
   background: none;
 }
 
+.listing { display: grid; grid-template-columns: minmax(0, 1fr); gap: 0.8rem }
+
 .rule-code {
   flex: none;
   padding: 0.05rem 0.4rem;

@@ -14,22 +14,26 @@ import ./views/ledger { Ledger }
 import ./views/rulebook_sheet { RulebookSheet }
 import ./views/scene { Scene }
 import ./views/verdict { Verdict }
+import ./views/wagon_list { WagonList }
 import ./views/waybill { Waybill }
 
 // Undo only ever goes back to the very yard that its wagon was coupled into.
 claim before Yard.restore(_, earlier, _) { Yard.couple_as_shown(shown: earlier) returned true }
 
 view Page() {
+  var is_listing = false
+
   <div>
     <Masthead/>
     <main>
-      <tabs.Panel id="trains"><Scene/><Ledger/></tabs.Panel>
+      <tabs.Panel id="trains"><Scene/><Ledger is_listing={edit @is_listing}/></tabs.Panel>
       <div class="desk">
         if desk.is_yard_unreadable {
           <p class="alert danger full-width" role="alert">
             "The saved yard couldn't be read, so wagons may be missing from these trains."
           </p>
         }
+        if @is_listing { <WagonList/> }
         if desk.question is some(question) { <Asking question={question}/> } else { <Verdict/> }
         if desk.answers.load is none { <Arrivals/> } else { <Waybill/> }
         <Journey/>

@@ -6,7 +6,7 @@ import ../rules/placement { max_spacers }
 import ../rules/trip
 import ../rules/yard { Yard }
 
-pub view Ledger() {
+pub view Ledger(edit is_listing: Bool) {
   <div class="ledger dark">
     <b class="count">"{desk.wagons.size.with_noun("wagon", "wagons")} coupled"</b>
     <ul aria-label="Wagons for each stop">
@@ -17,6 +17,9 @@ pub view Ledger() {
         </li>
       }
     </ul>
+    <button class="small" aria-expanded={@is_listing} on.click={@is_listing = not @is_listing}>
+      <Icon name={icons.list}/>"Wagon list"
+    </button>
     <SpacerSiding count={desk.yard.spacers}/>
     <button class="ghost small" disabled={desk.yard == Yard()} on.click={desk.start_shift()}>
       <Icon name={icons.rotate_ccw}/>"New shift"

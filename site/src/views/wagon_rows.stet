@@ -1,0 +1,42 @@
+// A wagon as a row of a table, with the columns that every list of wagons has.
+import fields
+import extra/data_table
+import ../rules/wagon { Wagon }
+import ../wording
+
+pub data WagonRow {
+  id: Text,
+  number: Text,
+  kind: Text,
+  marks: Text,
+  weight: Text,
+  brakes: Text,
+  stop: Text,
+}
+
+pub WagonRow is fields.Fields
+
+pub fn row_for(id: Str, wagon: Wagon) -> WagonRow {
+  marks = wagon.marks.map(mark => mark.title).join(", ")
+  WagonRow {
+    id,
+    number: "{wagon.number}",
+    kind: wording.capitalized(wagon.kind.noun),
+    marks: if marks.is_empty() { "none" } else { marks },
+    weight: wording.weight(wagon.tonnes),
+    brakes: wagon.brakes.title,
+    stop: wagon.stop.title,
+  }
+}
+
+// None can be sorted by, since a list's order is that of the train, or of the wait.
+pub fn columns() -> List<data_table.Column> {
+  [
+    data_table.column("number", "Number", sortable: false),
+    data_table.column("kind", "Kind", sortable: false),
+    data_table.column("marks", "Marks", sortable: false, cell_class: "wrap"),
+    data_table.column("weight", "Weight", sortable: false, numeric: true),
+    data_table.column("brakes", "Brakes", sortable: false),
+    data_table.column("stop", "Going to", sortable: false),
+  ]
+}
