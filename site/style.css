@@ -78,6 +78,8 @@ html, body { background: var(--paper) }
 
 .listing { display: grid; grid-template-columns: minmax(0, 1fr); gap: 0.8rem }
 
+.row-buttons { display: flex; justify-content: end; gap: 0.4rem }
+
 .rule-code {
   flex: none;
   padding: 0.05rem 0.4rem;

@@ -15,6 +15,7 @@ import ./views/rulebook_sheet { RulebookSheet }
 import ./views/scene { Scene }
 import ./views/verdict { Verdict }
 import ./views/wagon_list { WagonList }
+import ./views/waiting_list { WaitingList }
 import ./views/waybill { Waybill }
 
 // Undo only ever goes back to the very yard that its wagon was coupled into.
@@ -36,6 +37,7 @@ view Page() {
         if @is_listing { <WagonList/> }
         if desk.question is some(question) { <Asking question={question}/> } else { <Verdict/> }
         if desk.answers.load is none { <Arrivals/> } else { <Waybill/> }
+        <WaitingList/>
         <Journey/>
         if desk.plan is some(plan) and desk.late is some(late) {
           <GapList plan={plan} late={late}/>

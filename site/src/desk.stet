@@ -1,4 +1,5 @@
 // The page's state: the yard, the train that the foreman is looking at, and the interview.
+import page
 import storage
 import widgets/dialog
 import widgets/toasts
@@ -8,7 +9,7 @@ import ./rules/planner { Trial }
 import ./rules/questions { Question }
 import ./rules/timetable { Departure }
 import ./rules/wagon { Wagon }
-import ./rules/yard { SpacerChange, Yard }
+import ./rules/yard { Entry, SpacerChange, Yard }
 import ./wording
 
 // Every tab shares the yard, but each has its own interview and train, which outlast a reload.
@@ -122,10 +123,37 @@ fn may_replace_waybill(returning: Wagon) -> Bool {
   )
 }
 
+// Lists the late wagon, and begins the next interview.
+pub fn leave_waiting() {
+  wagon = @late else return
+  id = page.uuid()
+  if not @saved_yard.change(it => it.leave_waiting(wagon, id)) {
+    return toasts.show("The yard has just changed. Look at the waybill again.", kind: :warning)
+  }
+
+  start_interview(Answers {})
+  toasts.show("{wording.capitalized(wording.name(wagon))} is on the waiting list.", kind: :success)
+}
+
+pub action strike_off(entries: List<Entry>) {
+  skip if running
+
+  if await dialog.confirm(
+    "Strike off {entries.size.with_noun("wagon", "wagons")}?",
+    detail: "The yard will keep no record of {wording.names(entries.map(entry => entry.wagon))}.",
+    accept: if entries.size == 1 { "Strike it off" } else { "Strike them off" },
+    is_destructive: true,
+  ) {
+    ids = entries.map(entry => entry.id)
+    @saved_yard.change(it => it.strike_off(ids))
+    Window.focus("waiting")
+  }
+}
+
 pub action start_shift() {
   skip if running
 
-  detail = "The trains go back to how they were booked, without the wagons that you've coupled."
+  detail = "The trains go back to how they were booked, without the wagons that you've coupled, and the waiting list is emptied."
   if await dialog.confirm(
     "Start a new shift?",
     detail: detail,

@@ -1,6 +1,6 @@
 import json
 import test_tabs { BrowserTab, css, open_tab, role, wait }
-import ./helpers { answer, drawn_train, fuel, pick_gap, poison, prompt }
+import ./helpers { answer, drawn_train, fuel, pick_gap, poison, prompt, waiting }
 
 with test_tabs
 
@@ -182,6 +182,16 @@ test "a wagon doesn't take the number that another tab has just used on another 
   expect counts(tab)[0] == "10 wagons coupled"
   tab.click("Couple it in gap 11")
   expect drawn_train(tab) == "{booked}|902 H"
+}
+
+test "a wagon isn't left waiting under the number that another tab has just used" {
+  tab = open_tab("/")
+  answer(tab, fuel)
+  change_unheard(tab, ["Iron ore", "Leave it waiting"])
+  tab.click("Leave it waiting")
+  expect tab.is_visible("The yard has just changed. Look at the waybill again.")
+  tab.click("Leave it waiting")
+  expect waiting(tab) == "901 902"
 }
 
 test "Undo doesn't erase a change that this tab hasn't heard of yet" {

@@ -35,3 +35,10 @@ pub fn wagon_rows(tab: BrowserTab, sheet: Str) -> List<Text> {
   cells = tab.texts(css("{sheet} td:is([data-label=Number], [data-label=Kind], [data-label=Marks], [data-label=Weight], [data-label=Brakes], [data-label='Going to'])"))
   cells.chunks(6).map(row => row.join(" | "))
 }
+
+// The numbers in a table of wagons, such as "901 820".
+pub fn numbers_in(tab: BrowserTab, sheet: Str) -> Text {
+  tab.texts(css("{sheet} td[data-label=Number]")).join(" ")
+}
+
+pub fn waiting(tab: BrowserTab) -> Text { numbers_in(tab, ".waiting-list") }

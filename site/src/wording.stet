@@ -8,6 +8,9 @@ pub fn name(wagon: Wagon) -> Text {
   if wagon.kind == :spacer { "a spacer" } else { "{wagon.kind.noun} {wagon.number}" }
 }
 
+// Such as "van 214 and tank 542".
+pub fn names(wagons: [Wagon]) -> Text { listed(wagons.map(name)) }
+
 pub fn short_name(wagon: Wagon) -> Text {
   if wagon.kind == :spacer { "spacer" } else { "{wagon.number}" }
 }

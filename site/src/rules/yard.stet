@@ -1,5 +1,7 @@
-// All that the yard keeps track of: the day's trains, and the spacers on the siding.
+// All that the yard keeps track of: the day's trains, the spacers on the siding, and the wagons
+// that are waiting.
 import json { Json }
+import ./numbers { Whereabouts }
 import ./placement { Placement, Spacers, is_insertion, max_spacers }
 import ./planner { works }
 import ./timetable { Departure }
@@ -10,8 +12,18 @@ const first_late_number = 901
 
 pub type SpacerChange = one_more | one_fewer
 
+// One wagon's stay on the waiting list. A number can be changed, or used again, but an id never is.
+pub data Entry { id: Text, wagon: Wagon }
+
 // Other files can't swap a train for another, so only the methods here can change one.
-pub type Yard { morning: Train, noon: Train, evening: Train, pub readonly spacers: Spacers }
+pub type Yard {
+  morning: Train,
+  noon: Train,
+  evening: Train,
+  pub readonly spacers: Spacers,
+  // The oldest comes first.
+  pub readonly waiting: List<Entry> = [],
+}
   // Short of Undo, nothing takes a wagon out of a train or moves it past another. `train` only
   // finds a train for the other methods, and is private.
   claim every method except [restore, train] {
@@ -57,18 +69,55 @@ fn Yard.train(self, departure: Departure) -> edit Train {
   }
 }
 
-// A number for the next late wagon, which no wagon in the yard has.
+spec fn has_number(yard: Yard, place: Whereabouts, number: Int) -> Bool {
+  match place {
+    :train(departure) => any wagon in yard.wagons(departure) { wagon.number == number }
+    :waiting_list => any entry in yard.waiting { entry.wagon.number == number }
+  }
+}
+
+// Returns none if no wagon in the yard has the number.
+pub fn Yard.whereabouts(self, number: Int) -> Whereabouts? {
+  claim if result is some(place) { has_number(self, place, number) }
+  claim if result is none {
+    every place: Whereabouts { not has_number(self, place, number) }
+  }
+
+  for departure in Departure.all {
+    if @wagons(departure).any(wagon => wagon.number == number) { return some(:train(departure)) }
+  }
+
+  if @waiting.any(entry => entry.wagon.number == number) { some(:waiting_list) } else { none }
+}
+
+// A number for the next late wagon: the first from 901 that no wagon in the yard has.
 pub fn Yard.next_number(self) -> Int {
   claim every departure: Departure {
     every wagon in @wagons(departure) { wagon.number != result }
   }
 
-  var number = first_late_number
-  while Departure.all.any(departure => @wagons(departure).any(wagon => wagon.number == number)) {
-    number += 1
-  }
+  claim every entry in @waiting { entry.wagon.number != result }
+  claim result >= 901 and every number in 901..result { @whereabouts(number) is not none }
 
+  var number = first_late_number
+  while @whereabouts(number) is not none { number += 1 }
   number
+}
+
+// Puts the late wagon at the end of the waiting list, unless another wagon has its number.
+pub fn Yard.leave_waiting(edit self, late: Wagon, id: Str) -> Bool {
+  if @whereabouts(late.number) is not none { return false }
+  @waiting.push(Entry { id, wagon: late })
+  true
+}
+
+pub fn Yard.strike_off(edit self, ids: [Text]) {
+  spec before = old self
+  claim @waiting == before.waiting.filter(entry => not ids.has(entry.id))
+  claim @spacers == before.spacers
+  claim every departure: Departure { @wagons(departure) == before.wagons(departure) }
+
+  @waiting.retain(entry => not ids.has(entry.id))
 }
 
 // Puts a spacer on the siding or takes one off, unless it's full or empty. This goes by the count
@@ -77,6 +126,7 @@ pub fn Yard.adjust_spacers(edit self, change: SpacerChange) {
   spec before = old self
   claim if change == :one_more { @spacers == min(before.spacers + 1, 4) }
   claim if change == :one_fewer { @spacers == max(before.spacers - 1, 0) }
+  claim @waiting == before.waiting
   claim every departure: Departure { @wagons(departure) == before.wagons(departure) }
 
   match change {

@@ -57,6 +57,7 @@ view Order(late: Wagon, trial: Trial, best: Trial) {
       if trial != best {
         <BackToVerdict label="Back to gap {gap_number(best.place.gap)}"/>
       }
+      <LeaveWaiting/>
     </footer>
   </section>
 }
@@ -99,12 +100,17 @@ view Refusal(late: Wagon, trial: Trial, plan: Plan) {
           }
         }
       />
+      <LeaveWaiting/>
     </footer>
   </section>
 }
 
 view BackToVerdict(label: Str) {
   <button on.click={desk.show_gap(none)}><Icon name={icons.arrow_left}/>{label}</button>
+}
+
+view LeaveWaiting() {
+  <button on.click={desk.leave_waiting()}><Icon name={icons.clock}/>"Leave it waiting"</button>
 }
 
 view Breaches(late: Wagon, place: Placement) {
@@ -145,6 +151,7 @@ view Waiting(late: Wagon, plan: Plan) {
           "Try the {other.time} {other.title}"<Icon name={icons.arrow_right}/>
         </button>
       }
+      <LeaveWaiting/>
     </footer>
   </section>
 }

@@ -1,5 +1,5 @@
 import test_tabs { css, open_tab }
-import ../helpers { answer, wagon_rows }
+import ../helpers { answer, numbers_in, wagon_rows }
 
 with test_tabs
 
@@ -26,6 +26,5 @@ test "the list gives each wagon that's coupled, from the engine back" {
   ]
 
   tab.click("19:20 Night Market")
-  expect wagon_rows(tab, ".wagon-list").map(row => row[..3]).join(" ")
-    == "625 631 508 141 147 207 853"
+  expect numbers_in(tab, ".wagon-list") == "625 631 508 141 147 207 853"
 }

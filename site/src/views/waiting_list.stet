@@ -1,0 +1,66 @@
+// The wagons that are in no train, oldest first, with the trains that could take each one now.
+import extra/data_table
+import ../desk
+import ../rules/advice
+import ../rules/yard { Entry }
+import ../wording
+import ./wagon_rows
+
+pub view WaitingList() {
+  live count = desk.yard.waiting.size
+
+  <section class="sheet listing waiting-list full-width">
+    <h2 id="waiting" tabindex="-1">
+      if @count == 0 {
+        "No wagon is waiting"
+      } else {
+        "{@count.with_noun("wagon is", "wagons are")} waiting"
+      }
+    </h2>
+    if @count > 0 { <Entries entries={desk.yard.waiting}/> }
+  </section>
+}
+
+view Entries(entries: [Entry]) {
+  live rows = entries.map(entry => wagon_rows.row_for(entry.id, entry.wagon))
+  live columns = wagon_rows.columns() + [
+    data_table.column("room", "Has a place on", cell_class: "wrap", has_data: false),
+    data_table.actions_column("Actions", width: 210),
+  ]
+  live table = data_table.table(@rows, row => row.id, @columns, is_paged: false, selectable: true)
+  live ticked = entries.filter(entry => @table.selected.has(entry.id))
+
+  <data_table.Table table={@table} label="The waiting list">
+    view cell(row, field) {
+      entry = entries.first_where(it => it.id == row.id) else return
+      match field {
+        "room" => <Room entry={entry}/>
+        "actions" => <Buttons entry={entry}/>
+        else => "{@table.cell_text(row, field)}"
+      }
+    }
+  </data_table.Table>
+  <footer class="row">
+    <button disabled={@ticked.is_empty()} on.click={desk.strike_off(@ticked)}>
+      "Strike off those ticked"
+    </button>
+  </footer>
+}
+
+view Room(entry: Entry) {
+  live times = advice.trains_with_room(desk.yard, entry.wagon).map(it => "the {it.time}")
+
+  <span class="room">
+    if @times.is_empty() { "No train" } else { {wording.capitalized(wording.listed(@times))} }
+  </span>
+}
+
+view Buttons(entry: Entry) {
+  live name = wording.name(entry.wagon)
+
+  <span class="row-buttons">
+    <button class="ghost small" aria-label="Strike off {@name}" on.click={desk.strike_off([entry])}>
+      "Strike off"
+    </button>
+  </span>
+}
