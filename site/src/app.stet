@@ -13,7 +13,7 @@ import ./views/journey { Journey }
 import ./views/ledger { Ledger }
 import ./views/rulebook_sheet { RulebookSheet }
 import ./views/scene { Scene }
-import ./views/verdict { Verdict }
+import ./views/verdict { Hindered, Verdict }
 import ./views/wagon_list { WagonList }
 import ./views/waiting_list { WaitingList }
 import ./views/waybill { Waybill }
@@ -35,7 +35,13 @@ view Page() {
           </p>
         }
         if @is_listing { <WagonList/> }
-        if desk.question is some(question) { <Asking question={question}/> } else { <Verdict/> }
+        if desk.question is some(question) {
+          <Asking question={question}/>
+        } else if desk.hindrance is some(hindrance) {
+          <Hindered hindrance={hindrance}/>
+        } else {
+          <Verdict/>
+        }
         if desk.answers.load is none { <Arrivals/> } else { <Waybill/> }
         <WaitingList/>
         <Journey/>

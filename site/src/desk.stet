@@ -29,10 +29,11 @@ pub live departure = @saved_departure.value
 pub live wagons: List<Wagon> = @yard.wagons(@departure)
 pub live answers = @saved_answers.value
 pub live question = if @reopened is not none { @reopened } else { @answers.next_question() }
-pub live late_number = @yard.next_number()
+pub live late_number = @answers.number else @yard.next_number()
 pub live late = @answers.wagon(@late_number)
+pub live hindrance = @yard.hindrance(@late_number)
 
-pub live plan = if @late is some(late) {
+pub live plan = if @late is some(late) and @hindrance is none {
   some(planner.plan(@wagons, late, @yard.spacers))
 } else {
   none
@@ -78,7 +79,8 @@ pub fn record(given: Answer) {
   ask(none)
 }
 
-pub fn reopen(earlier: Question) { ask(earlier) }
+// With none, the page goes back to where the interview was.
+pub fn reopen(earlier: Question?) { ask(earlier) }
 
 pub fn start_interview(known: Answers) {
   @saved_answers.set(known)

@@ -2,13 +2,14 @@
 import ./rules/advice { Obstacle }
 import ./rules/inspection { Fault }
 import ./rules/line { Stop }
+import ./rules/numbers { Whereabouts, max_number }
 import ./rules/placement { Spacers, max_spacers }
 import ./rules/planner { Plan }
 import ./rules/rulebook { Separation }
 import ./rules/timetable { Departure }
 import ./rules/trip { Breach }
 import ./rules/wagon { Mark, Wagon }
-import ./rules/yard { Yard }
+import ./rules/yard { Hindrance, Yard }
 import ./wording { name, weight }
 
 // `wagons` is the whole train as it would leave the yard.
@@ -104,6 +105,23 @@ fn other_trains(yard: Yard, chosen: Departure, late: Wagon) -> Text {
   } else {
     sentences.join(" ")
   }
+}
+
+// Says why the yard can't take in a wagon with this number.
+pub fn hindrance(found: Hindrance, number: Int) -> Text {
+  match found {
+    :out_of_range => "A wagon's number is from 1 to {max_number}."
+    :taken(place) => taken(number, place)
+  }
+}
+
+pub fn taken(number: Int, place: Whereabouts) -> Text {
+  whereabouts: Text = match place {
+    :train(departure) => "on the {departure.time}"
+    :waiting_list => "on the waiting list"
+  }
+
+  "Number {number} is taken, by a wagon that's {whereabouts}."
 }
 
 // Returns a clause with no capital or full stop. `aboard` has just the wagons on this leg.

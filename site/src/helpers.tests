@@ -42,3 +42,8 @@ pub fn numbers_in(tab: BrowserTab, sheet: Str) -> Text {
 }
 
 pub fn waiting(tab: BrowserTab) -> Text { numbers_in(tab, ".waiting-list") }
+
+pub fn give_number(tab: BrowserTab, number: Int) {
+  tab.type("Wagon number", "{number}")
+  tab.click("Next")
+}

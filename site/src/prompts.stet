@@ -10,6 +10,7 @@ pub fn prompt(question: Question, answers: Answers) -> Str {
     :weight => "What does it weigh, with its load?"
     :brakes => "How did its brakes do in the test?"
     :destination => "Where is it going?"
+    :number => "What's its number?"
   }
 }
 
@@ -41,6 +42,7 @@ pub table reason(question: Question) -> Str {
   :weight                => "The engine can only haul so much up to High Tor, and a light wagon can't have too much behind it."
   :brakes                => "The last wagon needs brakes, and the descent to Saltmarsh needs plenty of them."
   :destination           => "Wagons come off at every stop, so its neighbors may change on the way."
+  :number                => "No two wagons in the yard may share one."
 }
 
 // What the waybill calls the question.
@@ -51,6 +53,7 @@ pub fn topic(question: Question) -> Str {
     :weight => "Weight"
     :brakes => "Brakes"
     :destination => "Going to"
+    :number => "Number"
   }
 }
 
@@ -62,5 +65,6 @@ pub fn entry(question: Question, answers: Answers) -> Text? {
     :weight => wording.weight(try answers.tonnes)
     :brakes => (try answers.brakes).title
     :destination => (try answers.stop).title
+    :number => "{try answers.number}"
   }
 }

@@ -2,6 +2,7 @@
 // describe.
 import json { Json }
 import ./line { Stop }
+import ./numbers { WagonNumber }
 import ./papers { is_complete, must_ask, must_carry }
 import ./questions { FollowUp, Load, Question, Reply }
 import ./wagon { Brakes, Mark, Tonnes, Wagon, Weight, WholeTonnes }
@@ -12,6 +13,8 @@ pub data Answers {
   tonnes: Tonnes? = none,
   brakes: Brakes? = none,
   stop: Stop? = none,
+  // The interview doesn't ask for this, since a late wagon that has none gets the first free one.
+  number: Int? = none,
 }
 
 pub Answers is Json {
@@ -40,6 +43,7 @@ pub type Answer =
   | weight(Tonnes)
   | brakes(Brakes)
   | destination(Stop)
+  | number(WagonNumber)
 
 pub fn Answers.record(edit self, answer: Answer) {
   spec before = old self
@@ -48,6 +52,7 @@ pub fn Answers.record(edit self, answer: Answer) {
   claim @load == if answer is :load(load) { some(load) } else { before.load }
   claim @brakes == if answer is :brakes(brakes) { some(brakes) } else { before.brakes }
   claim @stop == if answer is :destination(stop) { some(stop) } else { before.stop }
+  claim @number == if answer is :number(number) { some(Int(number)) } else { before.number }
 
   // The weight and each reply stand until they're changed, or the load is.
   claim @tonnes == match answer {
@@ -85,6 +90,7 @@ pub fn Answers.record(edit self, answer: Answer) {
     :weight(tonnes) => @tonnes = tonnes
     :brakes(brakes) => @brakes = brakes
     :destination(stop) => @stop = stop
+    :number(number) => @number = number
   }
 }
 
@@ -119,6 +125,7 @@ pub fn Answers.has(self, question: Question) -> Bool {
     :weight => @tonnes is not none
     :brakes => @brakes is not none
     :destination => @stop is not none
+    :number => @number is not none
   }
 }
 

@@ -48,7 +48,7 @@ pub table follow_ups_for(load: Load) -> List<FollowUp> {
   :empty_tank => [:unwashed, :explodes, :burns, :poisons]
 }
 
-pub type Question = load | follow_up(FollowUp) | weight | brakes | destination
+pub type Question = load | follow_up(FollowUp) | weight | brakes | destination | number
 
 // Reads a weight as someone would type it. One in kilograms, such as 40,500, is the same weight if
 // its comma is taken for a point.

@@ -1,7 +1,7 @@
 // All that the yard keeps track of: the day's trains, the spacers on the siding, and the wagons
 // that are waiting.
 import json { Json }
-import ./numbers { Whereabouts }
+import ./numbers { WagonNumber, Whereabouts }
 import ./placement { Placement, Spacers, is_insertion, max_spacers }
 import ./planner { works }
 import ./timetable { Departure }
@@ -14,6 +14,9 @@ pub type SpacerChange = one_more | one_fewer
 
 // One wagon's stay on the waiting list. A number can be changed, or used again, but an id never is.
 pub data Entry { id: Text, wagon: Wagon }
+
+// Why a late wagon can be neither coupled nor listed.
+pub type Hindrance = out_of_range | taken(Whereabouts)
 
 // Other files can't swap a train for another, so only the methods here can change one.
 pub type Yard {
@@ -104,9 +107,17 @@ pub fn Yard.next_number(self) -> Int {
   number
 }
 
-// Puts the late wagon at the end of the waiting list, unless another wagon has its number.
+// Returns none if the yard can take in a late wagon with this number.
+pub fn Yard.hindrance(self, number: Int) -> Hindrance? {
+  claim (result is none) == (1 <= number <= 9999 and @whereabouts(number) is none)
+
+  if WagonNumber.of(number) is none { return some(:out_of_range) }
+  @whereabouts(number).map(place => Hindrance.taken(place))
+}
+
+// Puts the late wagon at the end of the waiting list, unless something hinders it.
 pub fn Yard.leave_waiting(edit self, late: Wagon, id: Str) -> Bool {
-  if @whereabouts(late.number) is not none { return false }
+  if @hindrance(late.number) is not none { return false }
   @waiting.push(Entry { id, wagon: late })
   true
 }
@@ -144,7 +155,10 @@ pub fn Yard.couple_as_shown(
   late: Wagon,
   place: Placement,
 ) -> Bool {
-  claim result == (old self == shown and works(shown.wagons(departure), late, place, shown.spacers))
+  claim result
+    == (old self == shown
+      and shown.hindrance(late.number) is none
+      and works(shown.wagons(departure), late, place, shown.spacers))
   claim if not result { identical(self, old self) }
 
   // The wagon goes between the two that the foreman saw on each side of the gap.
@@ -164,7 +178,9 @@ pub fn Yard.couple_as_shown(
 // changes nothing, if that isn't permitted.
 fn Yard.couple(edit self, departure: Departure, late: Wagon, place: Placement) -> Bool {
   spec before = old self
-  claim result == works(before.wagons(departure), late, place, before.spacers)
+  claim result
+    == (before.hindrance(late.number) is none
+      and works(before.wagons(departure), late, place, before.spacers))
   claim if not result { identical(self, before) }
   claim if result {
     is_insertion(@wagons(departure), before.wagons(departure), late, place)
@@ -173,7 +189,7 @@ fn Yard.couple(edit self, departure: Departure, late: Wagon, place: Placement) -
   claim if result { @spacers == before.spacers - place.spacers() }
   claim every other: Departure { other == departure or @wagons(other) == before.wagons(other) }
 
-  if place.spacers() > @spacers { return false }
+  if @hindrance(late.number) is not none or place.spacers() > @spacers { return false }
   longer = @train(departure).with_wagon(late, place) else return false
   @train(departure) = longer
   @spacers -= place.spacers()

@@ -51,3 +51,13 @@ test "a saved yard is refused if a wagon has a weight that none can have" {
   expect json.try_decode<Yard>(saved.replace(`"tonnes":16`, `"tonnes":10`)) is not none
   expect json.try_decode<Yard>(saved.replace(`"tonnes":16`, `"tonnes":9`)) is none
 }
+
+test "a wagon is neither coupled nor listed with a number that's taken or out of range" {
+  var yard = Yard()
+  expect yard.leave_waiting(Wagon { ..van(), number: 901 }, "first")
+  before = copy yard
+  late = Wagon { ..van(), number: each(0, 10_000, 214, 352, 853, 901) }
+  expect not yard.couple(:evening, late, Placement { gap: 0 })
+    and not yard.leave_waiting(late, "next")
+  expect yard == before and yard.couple(:evening, van(), Placement { gap: 0 })
+}

@@ -25,7 +25,7 @@
 .choice .roundel { font-size: 1.2rem; margin-bottom: 0.3rem }
 .picture { --paint: #7fa08c; margin-bottom: 0.2rem }
 
-.weighbridge {
+.weighbridge, .numbering {
   display: grid;
   grid-template-columns: 9rem 1fr auto;
   align-items: end;
@@ -33,11 +33,12 @@
   margin-block: 1.2rem;
 }
 
-.weighbridge label input { height: 3.2rem; font-size: 1.7rem; font-weight: 700 }
-.weighbridge > input, .weighbridge button { height: 3.2rem }
-.weighbridge button { align-self: end; padding-inline: 1.8rem }
+.numbering { grid-template-columns: 9rem auto 1fr }
+:is(.weighbridge, .numbering) label input { height: 3.2rem; font-size: 1.7rem; font-weight: 700 }
+.weighbridge > input, .weighbridge button, .numbering button { height: 3.2rem }
+:is(.weighbridge, .numbering) button { align-self: end; padding-inline: 1.8rem }
 .settling { pointer-events: none }
-.weighbridge p { grid-column: 1 / -1 }
+.weighbridge p, .numbering p { grid-column: 1 / -1 }
 
 @media (width < 40rem) {
   .four { grid-template-columns: repeat(2, 1fr) }

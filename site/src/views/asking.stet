@@ -1,9 +1,11 @@
 // One question of the interview, with the ways to answer it.
 import icons { Icon }
 import ../desk
+import ../explaining
 import ../prompts
 import ../rules/interview { Answer }
 import ../rules/line { Stop }
+import ../rules/numbers { max_number }
 import ../rules/questions { FollowUp, Load, Question, Reply }
 import ../rules/wagon { Brakes, Tonnes, max_tonnes, min_tonnes }
 import ../wording
@@ -27,9 +29,10 @@ pub view Asking(question: Question) {
       :weight => <Weighbridge/>
       :brakes => <BrakeTest/>
       :destination => <Destinations/>
+      :number => <Numbering/>
     }
-    if @position > 0 {
-      <button class="ghost back" on.click={desk.reopen(@all[@position - 1])}>
+    if @position > 0 or question == :number {
+      <button class="ghost back" on.click={desk.reopen(@all.get(@position - 1))}>
         <Icon name={icons.arrow_left}/>"Back"
       </button>
     }
@@ -183,4 +186,30 @@ view Destinations() {
       </Choice>
     }
   </div>
+}
+
+view Numbering() {
+  var typed = "{desk.late_number}"
+  live number = numbers.read(@typed)
+  live refusal: Text? = match @number {
+    none => "Enter a number from 1 to {max_number}."
+    some(number) => desk.yard.whereabouts(number).map(place => explaining.taken(number, place))
+  }
+
+  <form class="numbering" on.submit={if @refusal is none { desk.record(:number(@number else return)) }}>
+    <label>
+      "Wagon number"
+      <input
+        inputmode="numeric"
+        autocomplete="off"
+        aria-invalid={@refusal is not none}
+        aria-describedby="number-hint"
+        value={edit @typed}
+      />
+    </label>
+    <button class="primary" disabled={@refusal is not none}>"Next"</button>
+    <p id="number-hint" role="status" class={if @refusal is none { "muted" } else { "danger" }}>
+      {@refusal else "It can be from 1 to {max_number}."}
+    </p>
+  </form>
 }

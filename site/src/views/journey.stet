@@ -58,7 +58,9 @@ view Leg(wagons: [Wagon], leg: Stop) {
         for at, wagon in @aboard key at {
           <Vehicle
             wagon={wagon}
-            is_late={wagon.number == desk.late_number and wagon.kind != :spacer}
+            is_late={
+              desk.shown is not none and wagon.number == desk.late_number and wagon.kind != :spacer
+            }
             is_culprit={@breaches.any(breach => breach.fault.culprits.has(at))}
           />
         }

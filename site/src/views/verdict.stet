@@ -9,6 +9,7 @@ import ../rules/planner { Plan, Trial }
 import ../rules/rulebook { Rule }
 import ../rules/trip
 import ../rules/wagon { Wagon }
+import ../rules/yard { Hindrance }
 import ../wording { gap_number }
 
 pub view Verdict() {
@@ -24,6 +25,18 @@ pub view Verdict() {
     />
     some(trial) => <Refusal late={late} trial={trial} plan={plan}/>
   }
+}
+
+// This takes the place of the verdict, for a wagon that the yard can't take in at all.
+pub view Hindered(hindrance: Hindrance) {
+  <section class="sheet verdict stop">
+    <p class="eyebrow">"Check the waybill"</p>
+    <h2 id="prompt" tabindex="-1">"It can't be coupled or left waiting."</h2>
+    <p class="remedy">{explaining.hindrance(hindrance, desk.late_number)}</p>
+    <footer>
+      <button class="primary" on.click={desk.reopen(:number)}>"Change its number"</button>
+    </footer>
+  </section>
 }
 
 view Order(late: Wagon, trial: Trial, best: Trial) {

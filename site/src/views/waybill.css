@@ -1,5 +1,7 @@
 .waybill { padding-block: 1.1rem }
-header { display: flex; align-items: baseline; justify-content: space-between; gap: 1rem }
+header { display: flex; align-items: center; gap: 0.2rem }
+.renumber { margin-right: auto; color: var(--muted-foreground) }
+.renumber :global(svg) { width: 0.85rem }
 
 .portrait {
   display: grid;

@@ -11,6 +11,13 @@ pub view Waybill() {
   <aside class="sheet waybill" aria-label="Waybill">
     <header>
       <h2 class="eyebrow">"Waybill · wagon {desk.late_number}"</h2>
+      <button
+        class="ghost icon small renumber"
+        aria-label="Number: {desk.late_number}. Change"
+        on.click={desk.reopen(:number)}
+      >
+        <Icon name={icons.pencil}/>
+      </button>
       <button class="link" on.click={desk.start_interview(Answers {})}>"Start over"</button>
     </header>
     <Portrait answers={desk.answers}/>
