@@ -1,0 +1,78 @@
+// A wagon's papers while they're being filled in or corrected: the answers, and the marks that a
+// wagon which is already on record came with.
+import ./interview { Answer, Answers }
+import ./papers { is_complete, must_carry }
+import ./questions { FollowUp, Load, Reply }
+import ./wagon { Mark, Wagon }
+
+// `kept_marks` stand in for those that the replies would give, until the load or a reply changes.
+pub data Docket { answers: Answers = Answers {}, kept_marks: List<Mark>? = none }
+
+// The papers of a wagon that's on record. It doesn't keep its replies, so they're read back from
+// its marks.
+pub fn of(wagon: Wagon) -> Docket {
+  // Left alone, they describe that very wagon, and nothing has to be asked again.
+  claim if wagon.kind != :spacer { result.wagon(wagon.number) == wagon }
+  claim result.answers.number == wagon.number
+
+  // The replies account for each mark that such a load can have, so changing one loses no other.
+  claim every mark: Mark {
+    if wagon.marks.has(mark) and must_carry(unsure_of_all(result.answers), mark) {
+      must_carry(result.answers, mark)
+    }
+  }
+
+  var answers = Answers {
+    load: Load.all.first_where(load => load.kind == wagon.kind),
+    tonnes: wagon.tonnes,
+    brakes: wagon.brakes,
+    stop: wagon.stop,
+    number: wagon.number,
+  }
+
+  // A question that's spared gets no reply, so that it's asked if a change brings it back.
+  for follow_up in copy answers.follow_ups() {
+    if answers.follow_ups().has(follow_up) {
+      answers.replies[follow_up] = reply_for(follow_up, wagon)
+    }
+  }
+
+  Docket { answers, kept_marks: wagon.marks }
+}
+
+spec fn unsure_of_all(answers: Answers) -> Answers { Answers { load: answers.load } }
+
+fn reply_for(follow_up: FollowUp, wagon: Wagon) -> Reply {
+  // Only a residue can mark an empty tank.
+  mark = follow_up.mark else return if wagon.marks.is_empty() { :no } else { :yes }
+  if not wagon.marks.has(mark) { return :no }
+
+  // A tank or a hopper that's known to hold poison isn't asked whether it holds food.
+  if mark == :toxic and wagon.marks.has(:food) and wagon.kind != :van { :unsure } else { :yes }
+}
+
+pub fn Docket.record(edit self, answer: Answer) {
+  spec before = old self
+  claim @kept_marks == match answer {
+    :load(load) if before.answers.load != load => none
+    :reply(follow_up, reply) if before.answers.replies.get(follow_up) != reply => none
+    else => before.kept_marks
+  }
+
+  (load, replies) = (@answers.load, @answers.replies)
+  @answers.record(answer)
+  if @answers.load != load or @answers.replies != replies { @kept_marks = none }
+}
+
+pub fn Docket.marks(self) -> List<Mark> { @kept_marks else @answers.marks() }
+
+// Returns none until every question that applies has been answered.
+pub fn Docket.wagon(self, number: Int) -> Wagon? {
+  claim (result is not none) == is_complete(@answers)
+  claim if @kept_marks is none { result == @answers.wagon(number) }
+  claim if @kept_marks is some(marks) and @answers.wagon(number) is some(described) {
+    result == Wagon { ..described, marks }
+  }
+
+  Wagon { ..try @answers.wagon(number), marks: @marks() }
+}
