@@ -35,6 +35,11 @@ view Page() {
           </p>
         }
         if @is_listing { <WagonList/> }
+        if desk.is_entry_updated {
+          <p class="alert warning full-width" role="alert">
+            "This wagon's entry on the waiting list has been updated in another tab. Place it again to use the new details."
+          </p>
+        }
         if desk.question is some(question) {
           <Asking question={question}/>
         } else if desk.hindrance is some(hindrance) {

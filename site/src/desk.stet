@@ -3,7 +3,8 @@ import page
 import storage
 import widgets/dialog
 import widgets/toasts
-import ./rules/interview { Answer, Answers }
+import ./rules/docket { Docket }
+import ./rules/interview { Answer }
 import ./rules/placement { Placement }
 import ./rules/planner { Trial }
 import ./rules/questions { Question }
@@ -14,7 +15,7 @@ import ./wording
 
 // Every tab shares the yard, but each has its own interview and train, which outlast a reload.
 live saved_yard = storage.slot("yard", Yard(), on.outside_change: @picked_gap = none)
-live saved_answers = storage.slot("answers", Answers {}, area: :session)
+live saved_docket = storage.slot("answers", Docket {}, area: :session)
 live saved_departure = storage.slot("departure", Departure.morning, area: :session)
 
 // A question that has been answered, and that the foreman has gone back to.
@@ -27,11 +28,17 @@ pub live yard = @saved_yard.value
 pub live is_yard_unreadable = @saved_yard.is_unreadable
 pub live departure = @saved_departure.value
 pub live wagons: List<Wagon> = @yard.wagons(@departure)
-pub live answers = @saved_answers.value
+pub live late_docket = @saved_docket.value
+pub live answers = @late_docket.answers
 pub live question = if @reopened is not none { @reopened } else { @answers.next_question() }
 pub live late_number = @answers.number else @yard.next_number()
-pub live late = @answers.wagon(@late_number)
-pub live hindrance = @yard.hindrance(@late_number)
+pub live late = @late_docket.wagon(@late_number)
+pub live own_entry: Text? = @late_docket.entry?.id
+pub live hindrance = @yard.hindrance(@late_number, @own_entry)
+
+// Whether another tab has updated the entry that the late wagon was placed from.
+pub live is_entry_updated =
+  @yard.turn_of(@own_entry) is some(at) and @late_docket.entry != @yard.waiting[at]
 
 pub live plan = if @late is some(late) and @hindrance is none {
   some(planner.plan(@wagons, late, @yard.spacers))
@@ -75,15 +82,15 @@ pub fn show_gap(gap: Size?) {
 }
 
 pub fn record(given: Answer) {
-  @saved_answers.change(it => it.record(given))
+  @saved_docket.change(it => it.record(given))
   ask(none)
 }
 
 // With none, the page goes back to where the interview was.
 pub fn reopen(earlier: Question?) { ask(earlier) }
 
-pub fn start_interview(known: Answers) {
-  @saved_answers.set(known)
+pub fn start_interview(known: Docket) {
+  @saved_docket.set(known)
   ask(none)
 }
 
@@ -94,21 +101,21 @@ pub action couple(place: Placement) {
   overlap if running
 
   wagon = @late else return
-  (before, chosen, its_answers) = (@yard, @departure, @answers)
+  (before, chosen, its_docket, own) = (@yard, @departure, @late_docket, @own_entry)
 
-  if not @saved_yard.change(it => it.couple_as_shown(before, chosen, wagon, place)) {
+  if not @saved_yard.change(it => it.couple_as_shown(before, chosen, wagon, place, own)) {
     return toasts.show("The yard has just changed. Look at the gaps again.", kind: :warning)
   }
 
   after = @yard
-  start_interview(Answers {})
+  start_interview(Docket {})
   news = "{wording.capitalized(wording.name(wagon))} is coupled into the {chosen.time}."
   if not await toasts.show_with_button(news, "Undo", kind: :success) { return }
   if not await may_replace_waybill(wagon) { return }
 
   if @saved_yard.change(it => it.restore(before, after)) {
     choose_train(chosen)
-    start_interview(its_answers)
+    start_interview(its_docket)
   } else {
     toasts.show("That can't be undone, since the yard has changed.", kind: :warning)
   }
@@ -116,7 +123,7 @@ pub action couple(place: Placement) {
 
 // Undo brings back the wagon's waybill, and the desk has room for only one.
 fn may_replace_waybill(returning: Wagon) -> Bool {
-  if @answers == Answers {} { return true }
+  if @late_docket == Docket {} { return true }
   await dialog.confirm(
     "Take {wording.name(returning)} out again?",
     detail: "Its waybill will replace the one that you've begun for the next wagon.",
@@ -128,13 +135,35 @@ fn may_replace_waybill(returning: Wagon) -> Bool {
 // Lists the late wagon, and begins the next interview.
 pub fn leave_waiting() {
   wagon = @late else return
-  id = page.uuid()
-  if not @saved_yard.change(it => it.leave_waiting(wagon, id)) {
+  (own, new_id) = (@own_entry, page.uuid())
+  if not @saved_yard.change(it => it.leave_waiting(wagon, own, new_id)) {
     return toasts.show("The yard has just changed. Look at the waybill again.", kind: :warning)
   }
 
-  start_interview(Answers {})
+  start_interview(Docket {})
   toasts.show("{wording.capitalized(wording.name(wagon))} is on the waiting list.", kind: :success)
+}
+
+// Makes a waiting wagon the late one. It stays listed until it's coupled.
+pub action place(entry: Entry) {
+  skip if running
+
+  if @late_docket != Docket {} and @late_docket != docket.of_entry(entry) {
+    if not await dialog.confirm(
+      "Place {wording.name(entry.wagon)}?",
+      detail: "Its waybill will replace the one that you've begun.",
+      accept: "Replace it",
+      is_destructive: true,
+    ) {
+      return
+    }
+  }
+
+  // Another tab may have changed the list while that was asked.
+  at = @yard.turn_of(entry.id)
+    else return toasts.show("That wagon has just left the waiting list.", kind: :warning)
+
+  start_interview(docket.of_entry(@yard.waiting[at]))
 }
 
 pub action strike_off(entries: List<Entry>) {

@@ -1,12 +1,26 @@
 // A wagon's papers while they're being filled in or corrected: the answers, and the marks that a
 // wagon which is already on record came with.
+import json { Json }
 import ./interview { Answer, Answers }
 import ./papers { is_complete, must_carry }
 import ./questions { FollowUp, Load, Reply }
 import ./wagon { Mark, Wagon }
+import ./yard { Entry }
 
-// `kept_marks` stand in for those that the replies would give, until the load or a reply changes.
-pub data Docket { answers: Answers = Answers {}, kept_marks: List<Mark>? = none }
+pub data Docket {
+  answers: Answers = Answers {},
+  // These stand in for the marks that the replies would give, until the load or a reply changes.
+  kept_marks: List<Mark>? = none,
+  // The wagon's entry on the waiting list, as it was when the wagon was placed.
+  entry: Entry? = none,
+}
+
+// A tab may still hold a waybill that was saved as its answers alone.
+pub Docket is Json {
+  is_saved = true
+  version = 3
+  fn upgrade(take old: Answers) -> Docket { Docket { answers: old } }
+}
 
 // The papers of a wagon that's on record. It doesn't keep its replies, so they're read back from
 // its marks.
@@ -40,6 +54,8 @@ pub fn of(wagon: Wagon) -> Docket {
   Docket { answers, kept_marks: wagon.marks }
 }
 
+pub fn of_entry(entry: Entry) -> Docket { Docket { ..of(entry.wagon), entry } }
+
 spec fn unsure_of_all(answers: Answers) -> Answers { Answers { load: answers.load } }
 
 fn reply_for(follow_up: FollowUp, wagon: Wagon) -> Reply {
@@ -58,6 +74,8 @@ pub fn Docket.record(edit self, answer: Answer) {
     :reply(follow_up, reply) if before.answers.replies.get(follow_up) != reply => none
     else => before.kept_marks
   }
+
+  claim @entry == before.entry
 
   (load, replies) = (@answers.load, @answers.replies)
   @answers.record(answer)

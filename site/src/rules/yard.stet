@@ -16,7 +16,7 @@ pub type SpacerChange = one_more | one_fewer
 pub data Entry { id: Text, wagon: Wagon }
 
 // Why a late wagon can be neither coupled nor listed.
-pub type Hindrance = out_of_range | taken(Whereabouts)
+pub type Hindrance = left_the_list | out_of_range | taken(Whereabouts)
 
 // Other files can't swap a train for another, so only the methods here can change one.
 pub type Yard {
@@ -72,25 +72,41 @@ fn Yard.train(self, departure: Departure) -> edit Train {
   }
 }
 
-spec fn has_number(yard: Yard, place: Whereabouts, number: Int) -> Bool {
+// `own` is the id of a late wagon's entry, if it has come from the waiting list. Returns none if it
+// hasn't, or if that entry has left the list.
+pub fn Yard.turn_of(self, own: Text?) -> Int? {
+  claim if result is some(at) { 0 <= at < @waiting.size and own == @waiting[at].id }
+  claim (result is none) == every entry in @waiting { own != entry.id }
+
+  @waiting.find_where(entry => own == entry.id)
+}
+
+spec fn has_number(yard: Yard, place: Whereabouts, number: Int, own: Text?) -> Bool {
   match place {
     :train(departure) => any wagon in yard.wagons(departure) { wagon.number == number }
-    :waiting_list => any entry in yard.waiting { entry.wagon.number == number }
+    :waiting_list => any at in 0..yard.waiting.size {
+      yard.turn_of(own) != at and yard.waiting[at].wagon.number == number
+    }
   }
 }
 
-// Returns none if no wagon in the yard has the number.
-pub fn Yard.whereabouts(self, number: Int) -> Whereabouts? {
-  claim if result is some(place) { has_number(self, place, number) }
+// Returns none if no wagon in the yard has the number, unless it's the late wagon's own entry.
+pub fn Yard.whereabouts(self, number: Int, own: Text? = none) -> Whereabouts? {
+  claim if result is some(place) { has_number(self, place, number, own) }
   claim if result is none {
-    every place: Whereabouts { not has_number(self, place, number) }
+    every place: Whereabouts { not has_number(self, place, number, own) }
   }
 
   for departure in Departure.all {
     if @wagons(departure).any(wagon => wagon.number == number) { return some(:train(departure)) }
   }
 
-  if @waiting.any(entry => entry.wagon.number == number) { some(:waiting_list) } else { none }
+  turn = @turn_of(own)
+  for at, entry in @waiting {
+    if turn != at and entry.wagon.number == number { return some(:waiting_list) }
+  }
+
+  none
 }
 
 // A number for the next late wagon: the first from 901 that no wagon in the yard has.
@@ -108,17 +124,42 @@ pub fn Yard.next_number(self) -> Int {
 }
 
 // Returns none if the yard can take in a late wagon with this number.
-pub fn Yard.hindrance(self, number: Int) -> Hindrance? {
-  claim (result is none) == (1 <= number <= 9999 and @whereabouts(number) is none)
+pub fn Yard.hindrance(self, number: Int, own: Text?) -> Hindrance? {
+  claim (result is none)
+    == ((own is none or any entry in @waiting { own == entry.id })
+      and 1 <= number <= 9999
+      and @whereabouts(number, own: own) is none)
 
+  if own is not none and @turn_of(own) is none { return some(:left_the_list) }
   if WagonNumber.of(number) is none { return some(:out_of_range) }
-  @whereabouts(number).map(place => Hindrance.taken(place))
+  @whereabouts(number, own: own).map(place => Hindrance.taken(place))
 }
 
-// Puts the late wagon at the end of the waiting list, unless something hinders it.
-pub fn Yard.leave_waiting(edit self, late: Wagon, id: Str) -> Bool {
-  if @hindrance(late.number) is not none { return false }
-  @waiting.push(Entry { id, wagon: late })
+// Puts the late wagon at the end of the waiting list, or updates the entry that it has there.
+pub fn Yard.leave_waiting(edit self, late: Wagon, own: Text?, new_id: Str) -> Bool {
+  spec before = old self
+  claim result == (before.hindrance(late.number, own) is none)
+  claim if not result { identical(self, before) }
+  claim if result and own is none {
+    @waiting == before.waiting + [Entry { id: new_id, wagon: late }]
+  }
+
+  claim if result and before.turn_of(own) is some(at) {
+    @waiting
+      == before.waiting[..at]
+        + [Entry { ..before.waiting[at], wagon: late }]
+        + before.waiting[at + 1..]
+  }
+
+  claim @spacers == before.spacers
+  claim every departure: Departure { @wagons(departure) == before.wagons(departure) }
+
+  if @hindrance(late.number, own) is not none { return false }
+  match @turn_of(own) {
+    some(at) => @waiting[at].wagon = late
+    none => @waiting.push(Entry { id: new_id, wagon: late })
+  }
+
   true
 }
 
@@ -154,10 +195,11 @@ pub fn Yard.couple_as_shown(
   departure: Departure,
   late: Wagon,
   place: Placement,
+  own: Text?,
 ) -> Bool {
   claim result
     == (old self == shown
-      and shown.hindrance(late.number) is none
+      and shown.hindrance(late.number, own) is none
       and works(shown.wagons(departure), late, place, shown.spacers))
   claim if not result { identical(self, old self) }
 
@@ -167,19 +209,31 @@ pub fn Yard.couple_as_shown(
   }
 
   claim if result { @spacers == shown.spacers - place.spacers() }
+  claim if result { @waiting == waiting_without(shown, own) }
   claim every other: Departure {
     other == departure or @wagons(other) == (old self).wagons(other)
   }
 
-  self == shown and @couple(departure, late, place)
+  self == shown and @couple(departure, late, place, own: own)
 }
 
-// Couples the late wagon into a train, and takes its spacers off the siding. Returns false, and
-// changes nothing, if that isn't permitted.
-fn Yard.couple(edit self, departure: Departure, late: Wagon, place: Placement) -> Bool {
+spec fn waiting_without(yard: Yard, own: Text?) -> [Entry] {
+  at = yard.turn_of(own) else return yard.waiting
+  yard.waiting[..at] + yard.waiting[at + 1..]
+}
+
+// Couples the late wagon into a train, and takes its spacers off the siding and its entry off the
+// waiting list. Returns false, and changes nothing, if that isn't permitted.
+fn Yard.couple(
+  edit self,
+  departure: Departure,
+  late: Wagon,
+  place: Placement,
+  own: Text? = none,
+) -> Bool {
   spec before = old self
   claim result
-    == (before.hindrance(late.number) is none
+    == (before.hindrance(late.number, own) is none
       and works(before.wagons(departure), late, place, before.spacers))
   claim if not result { identical(self, before) }
   claim if result {
@@ -187,12 +241,14 @@ fn Yard.couple(edit self, departure: Departure, late: Wagon, place: Placement) -
   }
 
   claim if result { @spacers == before.spacers - place.spacers() }
+  claim if result { @waiting == waiting_without(before, own) }
   claim every other: Departure { other == departure or @wagons(other) == before.wagons(other) }
 
-  if @hindrance(late.number) is not none or place.spacers() > @spacers { return false }
+  if @hindrance(late.number, own) is not none or place.spacers() > @spacers { return false }
   longer = @train(departure).with_wagon(late, place) else return false
   @train(departure) = longer
   @spacers -= place.spacers()
+  if @turn_of(own) is some(at) { _ = @waiting.remove(at) }
   true
 }
 

@@ -54,10 +54,10 @@ test "a saved yard is refused if a wagon has a weight that none can have" {
 
 test "a wagon is neither coupled nor listed with a number that's taken or out of range" {
   var yard = Yard()
-  expect yard.leave_waiting(Wagon { ..van(), number: 901 }, "first")
+  expect yard.leave_waiting(Wagon { ..van(), number: 901 }, none, "first")
   before = copy yard
   late = Wagon { ..van(), number: each(0, 10_000, 214, 352, 853, 901) }
   expect not yard.couple(:evening, late, Placement { gap: 0 })
-    and not yard.leave_waiting(late, "next")
+    and not yard.leave_waiting(late, none, "next")
   expect yard == before and yard.couple(:evening, van(), Placement { gap: 0 })
 }

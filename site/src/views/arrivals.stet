@@ -1,5 +1,6 @@
 // Late wagons whose papers are already filled in, for someone who wants to see a verdict at once.
 import ../desk
+import ../rules/docket { Docket }
 import ../rules/interview { Answers }
 import ../rules/line { Stop }
 import ../rules/questions { FollowUp, Load, Reply }
@@ -32,7 +33,7 @@ pub view Arrivals() {
       <button
         class="plain"
         aria-label={arrival.title}
-        on.click={desk.start_interview(arrival.answers())}
+        on.click={desk.start_interview(Docket { answers: arrival.answers() })}
       >
         <span class="picture to-{arrival.stop.name}"><WagonArt kind={arrival.load.kind}/></span>
         <span>

@@ -59,6 +59,9 @@ view Buttons(entry: Entry) {
   live name = wording.name(entry.wagon)
 
   <span class="row-buttons">
+    <button class="small" aria-label="Place it: {@name}" on.click={desk.place(entry)}>
+      "Place it"
+    </button>
     <button class="ghost small" aria-label="Strike off {@name}" on.click={desk.strike_off([entry])}>
       "Strike off"
     </button>

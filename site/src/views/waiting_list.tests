@@ -1,5 +1,5 @@
 import test_tabs { BrowserTab, css, open_tab }
-import ../helpers { answer, pick_gap, prompt, wagon_rows, waiting }
+import ../helpers { answer, give_number, pick_gap, prompt, wagon_rows, waiting }
 
 with test_tabs
 
@@ -65,4 +65,92 @@ test "a new shift empties the list, and says that it will" {
   expect tab.has_text(css("dialog"), "the waiting list is emptied") and waiting(tab) == "901"
   tab.click("Start it")
   expect tab.is_visible("No wagon is waiting") and tab.is_disabled("New shift")
+}
+
+const hindered = "It can't be coupled or left waiting."
+const has_left = "This wagon has left the waiting list since it was placed: it was coupled or struck off, or a new shift began."
+
+test "a placed wagon has its number and its marks, and only one tab can couple it" {
+  tab = open_tab("/")
+  answer(tab, [
+    "11:45 Quarry Goods", "Liquid", "No", "No", "Not sure", "Yes", "30", "Working", "Millbrook",
+  ])
+  answer(tab, ["Leave it waiting", "Liquid"])
+  expect tab.texts(css(".waybill h2")) == ["Waybill · wagon 902"]
+  tab.reload()
+  answer(tab, ["Place it: tank 901", "Replace it"])
+  expect tab.texts(css(".waybill h2")) == ["Waybill · wagon 901"] and waiting(tab) == "901"
+  expect tab.count(css(".waybill .placard")) == 2
+  expect tab.name_of(css(".scene .late")) == "Tank 901: 30 t for Millbrook, toxic, food"
+  expect tab.is_visible("Gap 6: permitted with 1 spacer behind, 27 minutes")
+
+  second = open_tab("/")
+  answer(second, ["Place it: tank 901", "19:20 Night Market"])
+  second.click(css(".verdict .primary"))
+  expect prompt(tab) == hindered and tab.is_visible(has_left) and waiting(tab) == ""
+  expect tab.count(css(".verdict button, button.signal")) == 0
+
+  // Undo puts it back, and then the first tab can use its waybill again.
+  second.click("Undo")
+  expect waiting(tab) == "901" and tab.is_visible("Leave it waiting")
+}
+
+test "leaving a placed wagon waiting again updates its entry, which keeps its turn" {
+  tab = open_tab("/")
+  answer(tab, [
+    "Iron ore",
+    "Leave it waiting",
+    "Petrol",
+    "Leave it waiting",
+    "Place it: hopper 901",
+  ])
+  answer(tab, ["Weight: 78 t. Change", "61.5", "Number: 901. Change"])
+  expect tab.is_enabled("Next")
+  give_number(tab, 12)
+  expect waiting(tab) == "901 902"
+  tab.reload()
+  tab.click("Leave it waiting")
+  expect wagon_rows(tab, ".waiting-list") == [
+    "12 | Hopper | none | 61.5 t | Working | High Tor",
+    "902 | Tank | flammable | 55 t | Working | High Tor",
+  ]
+}
+
+test "a wagon that's renumbered on its waybill still leaves the list when it's coupled" {
+  tab = open_tab("/")
+  answer(tab, ["Petrol", "Leave it waiting", "Place it: tank 901", "Number: 901. Change"])
+  give_number(tab, 12)
+  tab.click("Couple it in gap 11")
+  expect waiting(tab) == "" and tab.is_visible("11 wagons coupled")
+  tab.click("Undo")
+  expect waiting(tab) == "901" and tab.texts(css(".waybill h2")) == ["Waybill · wagon 12"]
+}
+
+test "a waybill whose wagon has left the list isn't revived by another wagon with its number" {
+  (first, second) = (open_tab("/"), open_tab("/"))
+  answer(first, ["Petrol", "Leave it waiting", "Place it: tank 901"])
+  ways: List<List<Text>> = [["Strike off tank 901", "Strike it off"], ["New shift", "Start it"]]
+  answer(second, ways[each(0..ways.size)] + ["Petrol", "Leave it waiting"])
+  expect waiting(first) == "901" and prompt(first) == hindered and first.is_visible(has_left)
+}
+
+test "Place it asks before it replaces a waybill, and doesn't place a wagon that has gone meanwhile" {
+  tab = open_tab("/")
+  answer(tab, ["Petrol", "Leave it waiting", "Crates", "Place it: tank 901", "Cancel"])
+  expect tab.texts(css(".waybill li button")) == ["Crates"]
+  tab.click("Place it: tank 901")
+  answer(open_tab("/"), ["Strike off tank 901", "Strike it off"])
+  tab.click("Replace it")
+  expect tab.is_visible("That wagon has just left the waiting list.")
+  expect tab.texts(css(".waybill li button")) == ["Crates"]
+}
+
+test "a waybill warns when another tab has updated its entry" {
+  (first, second) = (open_tab("/"), open_tab("/"))
+  answer(first, ["Petrol", "Leave it waiting", "Place it: tank 901"])
+  expect first.count(css(".alert.warning")) == 0
+  answer(second, ["Place it: tank 901", "Brakes: Working. Change", "Weak", "Leave it waiting"])
+  expect first.has_text(css(".alert.warning"), "has been updated in another tab")
+  answer(first, ["Place it: tank 901", "Replace it"])
+  expect first.count(css(".alert.warning")) == 0 and first.is_visible("Brakes: Weak. Change")
 }

@@ -2,7 +2,7 @@
 import icons { Icon }
 import ../desk
 import ../prompts
-import ../rules/interview { Answers }
+import ../rules/docket { Docket }
 import ../rules/questions { Question }
 import ./vehicles { Placards }
 import ./wagon_art { WagonArt }
@@ -18,21 +18,22 @@ pub view Waybill() {
       >
         <Icon name={icons.pencil}/>
       </button>
-      <button class="link" on.click={desk.start_interview(Answers {})}>"Start over"</button>
+      <button class="link" on.click={desk.start_interview(Docket {})}>"Start over"</button>
     </header>
-    <Portrait answers={desk.answers}/>
+    <Portrait docket={desk.late_docket}/>
     <ul>
       for at, question in desk.answers.questions() key at { <Line question={question}/> }
     </ul>
   </aside>
 }
 
-view Portrait(answers: Answers) {
+view Portrait(docket: Docket) {
+  answers = docket.answers
   load = answers.load else return
 
   <div class="portrait to-{answers.stop?.name else "nowhere"}">
     <div style.width="{load.kind.metres * 8}px">
-      <Placards marks={answers.marks()} brakes={answers.brakes else :working}/>
+      <Placards marks={docket.marks()} brakes={answers.brakes else :working}/>
       <WagonArt kind={load.kind} lettering="{desk.late_number}"/>
     </div>
   </div>
