@@ -120,6 +120,8 @@ pub fn taken(number: Int, place: Whereabouts) -> Text {
   whereabouts: Text = match place {
     :train(departure) => "on the {departure.time}"
     :waiting_list => "on the waiting list"
+    :draft => "in the draft"
+    :taken_out => "been taken out in the draft, and will join the waiting list"
   }
 
   "Number {number} is taken, by a wagon that's {whereabouts}."

@@ -5,8 +5,8 @@ pub const max_number = 9999
 
 pub type WagonNumber = Int where 1 <= it <= max_number
 
-// Where the wagon that has a number is.
-pub type Whereabouts = train(Departure) | waiting_list
+// Where the wagon that has a number is. One that's been taken out of a draft keeps its number.
+pub type Whereabouts = train(Departure) | waiting_list | draft | taken_out
 
 // Reads a number as someone would type it, which is in digits alone.
 pub fn read(typed: Str) -> WagonNumber? { WagonNumber.of(try typed.trim().parse_digits(10)) }

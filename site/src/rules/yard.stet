@@ -1,6 +1,8 @@
 // All that the yard keeps track of: the day's trains, the spacers on the siding, and the wagons
 // that are waiting.
 import json { Json }
+import ./draft { Draft }
+import ./fitness { is_fit }
 import ./numbers { WagonNumber, Whereabouts }
 import ./placement { Placement, Spacers, is_insertion, max_spacers }
 import ./planner { works }
@@ -18,6 +20,9 @@ pub data Entry { id: Text, wagon: Wagon }
 // Why a late wagon can be neither coupled nor listed.
 pub type Hindrance = left_the_list | out_of_range | taken(Whereabouts)
 
+// Why a draft can't be saved.
+pub type Objection = train_changed | taken(number: Int, place: Whereabouts) | unfit
+
 // Other files can't swap a train for another, so only the methods here can change one.
 pub type Yard {
   morning: Train,
@@ -27,9 +32,9 @@ pub type Yard {
   // The oldest comes first.
   pub readonly waiting: List<Entry> = [],
 }
-  // Short of Undo, nothing takes a wagon out of a train or moves it past another. `train` only
-  // finds a train for the other methods, and is private.
-  claim every method except [restore, train] {
+  // Short of Undo or saving a draft, nothing takes a wagon out of a train or moves it past another.
+  // `train` only finds a train for the other methods, and is private.
+  claim every method except [restore, save, train] {
     every departure: Departure {
       keeps_order((old self).wagons(departure), @wagons(departure))
     }
@@ -87,17 +92,28 @@ spec fn has_number(yard: Yard, place: Whereabouts, number: Int, own: Text?) -> B
     :waiting_list => any at in 0..yard.waiting.size {
       yard.turn_of(own) != at and yard.waiting[at].wagon.number == number
     }
+    :draft | :taken_out => false
   }
 }
 
-// Returns none if no wagon in the yard has the number, unless it's the late wagon's own entry.
-pub fn Yard.whereabouts(self, number: Int, own: Text? = none) -> Whereabouts? {
+// Returns none if no wagon in the yard has the number, unless it's the late wagon's own entry or
+// is in the train that's being corrected.
+pub fn Yard.whereabouts(
+  self,
+  number: Int,
+  own: Text? = none,
+  corrected: Departure? = none,
+) -> Whereabouts? {
   claim if result is some(place) { has_number(self, place, number, own) }
-  claim if result is none {
-    every place: Whereabouts { not has_number(self, place, number, own) }
+  claim if result is some(:train(departure)) { corrected != departure }
+  claim every place: Whereabouts {
+    if result is none and has_number(self, place, number, own) {
+      place is :train(departure) and corrected == departure
+    }
   }
 
   for departure in Departure.all {
+    if corrected == departure { continue }
     if @wagons(departure).any(wagon => wagon.number == number) { return some(:train(departure)) }
   }
 
@@ -250,6 +266,67 @@ fn Yard.couple(
   @spacers -= place.spacers()
   if @turn_of(own) is some(at) { _ = @waiting.remove(at) }
   true
+}
+
+// Returns none if the draft can be saved.
+pub fn Yard.objection(self, draft: Draft) -> Objection? {
+  claim (result is none)
+    == (@wagons(draft.departure) == draft.opened()
+      and is_fit(draft.wagons())
+      and every wagon in draft.held() {
+        @whereabouts(wagon.number, corrected: draft.departure) is none
+          and holders(draft.held(), wagon.number) <= 1
+      })
+
+  if @wagons(draft.departure) != draft.opened() { return some(:train_changed) }
+
+  held = draft.held()
+  for wagon in held {
+    number = wagon.number
+    if @whereabouts(number, corrected: draft.departure) is some(place) {
+      return some(:taken(number, place))
+    }
+
+    if held.count(other => other.number == number and other.kind != :spacer) > 1 {
+      return some(:taken(number, :draft))
+    }
+  }
+
+  if train.assemble(draft.wagons()) is none { some(:unfit) } else { none }
+}
+
+// How many of these wagons have the number, not counting spacers.
+spec fn holders(wagons: [Wagon], number: Int) -> Int {
+  wagons.count(wagon => wagon.number == number and wagon.kind != :spacer)
+}
+
+// Makes the train as the draft has it, and returns how many spacers the siding had no room for. The
+// new entries' ids are made from `new_id`.
+pub fn Yard.save(edit self, draft: Draft, new_id: Str) -> Int {
+  spec before = old self
+  claim succeeds == (before.objection(draft) is none)
+  claim if fails { identical(self, before) }
+  claim if succeeds { @wagons(draft.departure) == draft.wagons() }
+  claim every other: Departure {
+    other == draft.departure or @wagons(other) == before.wagons(other)
+  }
+
+  claim if succeeds {
+    @waiting[..before.waiting.size] == before.waiting
+      and @waiting[before.waiting.size..].map(entry => entry.wagon) == draft.to_wait()
+  }
+
+  claim if succeeds {
+    @spacers == min(before.spacers + draft.spacers_freed(), 4)
+      and @spacers + result == before.spacers + draft.spacers_freed()
+  }
+
+  if @objection(draft) is some(objection) { fail objection }
+  @train(draft.departure) = train.assemble(draft.wagons()) else panic("it was just found fit")
+  @waiting.append(draft.to_wait().map(wagon => Entry { id: "{new_id}/{wagon.number}", wagon }))
+  spacers = @spacers + draft.spacers_freed()
+  @spacers = min(spacers, max_spacers)
+  spacers - @spacers
 }
 
 // Undoes the change that led from `before` to `after`, unless that would erase a later one too.

@@ -1,0 +1,71 @@
+// A train while it's being corrected. It may break any rule, until it's saved.
+import json { Json }
+import ./numbers { Whereabouts }
+import ./timetable { Departure }
+import ./wagon { Wagon }
+
+// `was` is the wagon as it stood when the draft was opened, and is none for one that's been added.
+pub data Row { wagon: Wagon, was: Wagon? = none, is_out: Bool = false }
+
+// A wagon keeps its row even when it's taken out, so none can be lost or moved past another.
+pub type Draft { pub readonly departure: Departure, pub readonly rows: List<Row> }
+  claim every method {
+    @departure == (old self).departure and @opened() == (old self).opened()
+  }
+
+pub Draft is Json { is_saved = true }
+
+pub fn Draft.new(departure: Departure, wagons: [Wagon]) -> Draft {
+  claim result.departure == departure and result.opened() == wagons
+  claim result.wagons() == wagons and result.taken_out().is_empty()
+
+  Draft { departure, rows: wagons.map(wagon => Row { wagon, was: wagon }) }
+}
+
+// The train as it stood when the draft was opened.
+pub fn Draft.opened(self) -> List<Wagon> { @rows.filter_map(row => row.was) }
+
+// The train as the draft has it.
+pub fn Draft.wagons(self) -> List<Wagon> {
+  @rows.filter(row => not row.is_out).map(row => row.wagon)
+}
+
+// The wagons and spacers that really stood in the train and no longer do, front first.
+pub fn Draft.taken_out(self) -> List<Wagon> {
+  @rows.filter(row => row.is_out and row.was is not none).map(row => row.wagon)
+}
+
+// The wagons that would join the waiting list.
+pub fn Draft.to_wait(self) -> List<Wagon> { @taken_out().filter(wagon => wagon.kind != :spacer) }
+
+pub fn Draft.spacers_freed(self) -> Int { @taken_out().count(wagon => wagon.kind == :spacer) }
+
+// Every wagon that saving would leave in the yard, in the train or waiting.
+pub fn Draft.held(self) -> List<Wagon> { @wagons() + @to_wait() }
+
+pub fn Draft.whereabouts(self, number: Int) -> Whereabouts? {
+  claim (result is none) == every wagon in @held() { wagon.number != number }
+
+  if @wagons().any(wagon => wagon.number == number) { return some(:draft) }
+  if @to_wait().any(wagon => wagon.number == number) { some(:taken_out) } else { none }
+}
+
+// A wagon's spacers have its number, so they come out with it, wherever they stand.
+pub fn Draft.take_out(edit self, number: Int) {
+  spec before = old self
+  claim @wagons() == before.wagons().filter(wagon => wagon.number != number)
+  claim @rows.size == before.rows.size and every at, row in before.rows {
+    @rows[at] == Row { ..row, is_out: row.is_out or row.wagon.number == number }
+  }
+
+  for edit row in @rows {
+    if row.wagon.number == number { row.is_out = true }
+  }
+}
+
+pub fn Draft.take_out_all(edit self) {
+  claim @wagons().is_empty()
+  claim @rows == (old @rows).map(row => Row { ..row, is_out: true })
+
+  for edit row in @rows { row.is_out = true }
+}

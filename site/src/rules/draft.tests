@@ -1,0 +1,32 @@
+import ./helpers { van }
+import ./placement
+
+fn numbered(number: Int) -> Wagon { Wagon { ..van(), number } }
+
+fn numbers_of(wagons: [Wagon]) -> List<Int> { wagons.map(wagon => wagon.number) }
+
+// A late wagon has been coupled between wagon 2 and its spacer.
+fn parted() -> Draft {
+  Draft(:noon, [
+    numbered(1), placement.spacer_for(numbered(2)), numbered(3), numbered(2), numbered(4),
+  ])
+}
+
+test "a wagon's spacers come out with it, even if another wagon stands between them" {
+  var draft = parted()
+  draft.take_out(2)
+  expect numbers_of(draft.wagons()) == [1, 3, 4]
+  expect draft.to_wait() == [numbered(2)] and draft.spacers_freed() == 1
+}
+
+test "wagons wait front first, whatever order they were taken out in, and keep their numbers" {
+  var draft = parted()
+  for number in [4, 1, 3] { draft.take_out(number) }
+  expect numbers_of(draft.to_wait()) == [1, 3, 4] and draft.spacers_freed() == 0
+  expect [1, 2, 5].map(number => draft.whereabouts(number))
+    == [some(:taken_out), some(:draft), none]
+
+  draft.take_out_all()
+  expect draft.wagons().is_empty() and numbers_of(draft.to_wait()) == [1, 3, 2, 4]
+  expect draft.opened() == parted().wagons()
+}
