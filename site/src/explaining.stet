@@ -1,5 +1,6 @@
 // Says what's wrong with a train, in the foreman's words.
 import ./rules/advice { Obstacle }
+import ./rules/findings { Finding }
 import ./rules/inspection { Fault }
 import ./rules/line { Stop }
 import ./rules/numbers { Whereabouts, max_number }
@@ -15,6 +16,29 @@ import ./wording { name, weight }
 // `wagons` is the whole train as it would leave the yard.
 pub fn breach(found: Breach, wagons: [Wagon]) -> Text {
   "{wording.capitalized(when(found.leg))}, {fault(found.fault, trip.aboard(wagons, found.leg), found.leg)}."
+}
+
+pub fn finding(found: Finding, wagons: [Wagon]) -> Text {
+  aboard = trip.aboard(wagons, found.leg)
+  faults =
+    found.culprits.map(culprits => fault(Fault { rule: found.rule, culprits }, aboard, found.leg))
+  "{wording.capitalized(when(found.leg))}, {faults.join(", and ")}."
+}
+
+// Says which wagons an unfit train would be fit without.
+pub fn cures(wagons: [Wagon]) -> Text {
+  names = findings.cures(wagons).map(cure => name_with_spacers(cure, wagons))
+  match names {
+    [] => "No one wagon's removal would make it fit."
+    [only] => "Only the removal of {only} would make it fit."
+    else => "Removing any one of {wording.listed(names)} would make it fit."
+  }
+}
+
+fn name_with_spacers(wagon: Wagon, wagons: [Wagon]) -> Text {
+  count = wagons.count(other => other.kind == :spacer and other.number == wagon.number)
+  if count == 0 { return name(wagon) }
+  "{name(wagon)} (with its {count.with_noun("spacer", "spacers")})"
 }
 
 fn when(leg: Stop) -> Text {

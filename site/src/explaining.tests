@@ -59,3 +59,19 @@ test "a limit that only the spacers pass is given for the fewest that would open
 test "no limit is hidden if a gap that needs no spacer is closed by it" {
   expect hidden_limit(List.filled(4, van(tonnes: 85)), van(marks: [:toxic]), 4) is none
 }
+
+test "a draft's finding names every wagon at fault, and its cures are named with their spacers" {
+  (poison, food) = (Wagon { ..van(marks: [:toxic]), number: 2 }, van(marks: [:food]))
+  wagons = [
+    Wagon { ..food, number: 1 },
+    poison,
+    Wagon { ..food, number: 3 },
+    placement.spacer_for(poison),
+  ]
+  expect findings.of(wagons).map(found => finding(found, wagons)) == [
+    "From the start, van 2 (toxic) would be next to van 1 (food), and van 2 (toxic) would be next to van 3 (food).",
+  ]
+  expect cures(wagons) == "Only the removal of van 2 (with its 1 spacer) would make it fit."
+  expect cures(wagons + [Wagon { ..van(brakes: :cut_out), number: 4 }])
+    == "No one wagon's removal would make it fit."
+}
