@@ -4,10 +4,12 @@ import widgets/tabs
 import widgets/toasts
 import widgets/tooltips
 import ./desk
+import ./drafting
 import ./rules/timetable { Departure }
 import ./rules/yard { Yard }
 import ./views/arrivals { Arrivals }
 import ./views/asking { Asking }
+import ./views/draft_sheet { DraftReminder, DraftSheet }
 import ./views/gap_list { GapList }
 import ./views/journey { Journey }
 import ./views/ledger { Ledger }
@@ -35,6 +37,9 @@ view Page() {
           </p>
         }
         if @is_listing { <WagonList/> }
+        if drafting.current is some(draft) {
+          if draft.departure == desk.departure { <DraftSheet draft={draft}/> } else { <DraftReminder draft={draft}/> }
+        }
         if desk.is_entry_updated {
           <p class="alert warning full-width" role="alert">
             "This wagon's entry on the waiting list has been updated in another tab. Place it again to use the new details."

@@ -3,14 +3,17 @@ import page
 import storage
 import widgets/dialog
 import widgets/toasts
+import ./drafting
 import ./rules/docket { Docket }
+import ./rules/draft { Draft }
 import ./rules/interview { Answer }
+import ./rules/numbers { Whereabouts }
 import ./rules/placement { Placement }
 import ./rules/planner { Trial }
 import ./rules/questions { Question }
 import ./rules/timetable { Departure }
 import ./rules/wagon { Wagon }
-import ./rules/yard { Entry, SpacerChange, Yard }
+import ./rules/yard { Entry, Hindrance, SpacerChange, Yard }
 import ./wording
 
 // Every tab shares the yard, but each has its own interview and train, which outlast a reload.
@@ -31,10 +34,15 @@ pub live wagons: List<Wagon> = @yard.wagons(@departure)
 pub live late_docket = @saved_docket.value
 pub live answers = @late_docket.answers
 pub live question = if @reopened is not none { @reopened } else { @answers.next_question() }
-pub live late_number = @answers.number else @yard.next_number()
+pub live late_number = @answers.number else @yard.next_number(reserved: drafting.new_numbers)
 pub live late = @late_docket.wagon(@late_number)
-pub live own_entry: Text? = @late_docket.entry?.id
-pub live hindrance = @yard.hindrance(@late_number, @own_entry)
+live own_entry: Text? = @late_docket.entry?.id
+
+pub live hindrance: Hindrance? = if @yard.hindrance(@late_number, @own_entry) is some(found) {
+  found
+} else {
+  holder_of(@late_number).map(place => Hindrance.taken(place))
+}
 
 // Whether another tab has updated the entry that the late wagon was placed from.
 pub live is_entry_updated =
@@ -56,6 +64,12 @@ pub live shown_wagons = if @late is some(late) and @shown is some(trial) {
   placement.insert(@wagons, late, trial.place)
 } else {
   @wagons
+}
+
+// Where a wagon other than the late one has this number.
+pub fn holder_of(number: Int) -> Whereabouts? {
+  if @yard.whereabouts(number, own: @own_entry) is some(place) { return place }
+  if drafting.new_numbers.has(number) { drafting.current?.whereabouts(number) } else { none }
 }
 
 pub fn choose_train(chosen: Departure) {
@@ -181,10 +195,18 @@ pub action strike_off(entries: List<Entry>) {
   }
 }
 
+// Returns how many spacers were sent away.
+pub fn save_draft(shown: Draft) -> Int {
+  new_id = page.uuid()
+  sent_away = @saved_yard.change(it => it.save(shown, new_id))
+  @picked_gap = none
+  sent_away
+}
+
 pub action start_shift() {
   skip if running
 
-  detail = "The trains go back to how they were booked, without the wagons that you've coupled, and the waiting list is emptied."
+  detail = "The trains go back to how they were booked, without your corrections or the wagons that you've coupled, and the waiting list is emptied."
   if await dialog.confirm(
     "Start a new shift?",
     detail: detail,

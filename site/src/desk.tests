@@ -194,6 +194,15 @@ test "a wagon isn't left waiting under the number that another tab has just used
   expect waiting(tab) == "901 902"
 }
 
+test "a draft isn't saved over a coupling that this tab hasn't heard of yet" {
+  tab = open_tab("/")
+  answer(tab, ["Correct this train", "Take out empty van 820"])
+  change_unheard(tab, ["Petrol", "Couple it in gap 11"])
+  tab.click("Save")
+  expect tab.has_text(css(".toast"), "The 06:10 has changed since it was opened")
+  expect drawn_train(tab) == "{booked}|901 H" and waiting(tab) == ""
+}
+
 test "Undo doesn't erase a change that this tab hasn't heard of yet" {
   tab = open_tab("/")
   answer(tab, fuel + ["Couple it in gap 11"])

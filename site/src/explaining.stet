@@ -1,5 +1,6 @@
 // Says what's wrong with a train, in the foreman's words.
 import ./rules/advice { Obstacle }
+import ./rules/draft { Draft }
 import ./rules/findings { Finding }
 import ./rules/inspection { Fault }
 import ./rules/line { Stop }
@@ -10,7 +11,7 @@ import ./rules/rulebook { Separation }
 import ./rules/timetable { Departure }
 import ./rules/trip { Breach }
 import ./rules/wagon { Mark, Wagon }
-import ./rules/yard { Hindrance, Yard }
+import ./rules/yard { Hindrance, Objection, Yard }
 import ./wording { name, weight }
 
 // `wagons` is the whole train as it would leave the yard.
@@ -138,6 +139,29 @@ pub fn hindrance(found: Hindrance, number: Int) -> Text {
     :out_of_range => "A wagon's number is from 1 to {max_number}."
     :taken(place) => taken(number, place)
   }
+}
+
+pub fn objection(found: Objection, departure: Departure) -> Text {
+  why: Text = match found {
+    :train_changed => "The {departure.time} has changed since it was opened, so cancel it and begin again."
+    :taken(number, place) => taken(number, place)
+    :unfit => "It breaks the rulebook."
+  }
+
+  "The draft can't be saved. {why}"
+}
+
+pub fn saved(draft: Draft, sent_away: Int) -> Text {
+  var sentences: List<Text> = ["The {draft.departure.time} is saved."]
+  if not draft.to_wait().is_empty() {
+    sentences.push("{draft.to_wait().size.with_noun("wagon joins", "wagons join")} the waiting list.")
+  }
+
+  if sent_away > 0 {
+    sentences.push("The siding is full, so {sent_away.with_noun("spacer was", "spacers were")} sent away.")
+  }
+
+  sentences.join(" ")
 }
 
 pub fn taken(number: Int, place: Whereabouts) -> Text {

@@ -47,3 +47,8 @@ pub fn give_number(tab: BrowserTab, number: Int) {
   tab.type("Wagon number", "{number}")
   tab.click("Next")
 }
+
+// Each rule that the draft breaks, as its code and its sentence, and then what would make it fit.
+pub fn findings(tab: BrowserTab) -> List<Text> { tab.texts(css(".findings :is(li > span, p)")) }
+
+pub fn drafted(tab: BrowserTab) -> Text { numbers_in(tab, ".draft") }

@@ -43,6 +43,14 @@ pub fn Draft.spacers_freed(self) -> Int { @taken_out().count(wagon => wagon.kind
 // Every wagon that saving would leave in the yard, in the train or waiting.
 pub fn Draft.held(self) -> List<Wagon> { @wagons() + @to_wait() }
 
+pub fn Draft.has_changes(self) -> Bool { @wagons() != @opened() or not @taken_out().is_empty() }
+
+// The numbers that it holds, and that the train didn't have when it was opened.
+pub fn Draft.new_numbers(self) -> List<Int> {
+  opened = @opened()
+  @held().map(wagon => wagon.number).filter(number => not opened.any(wagon => wagon.number == number))
+}
+
 pub fn Draft.whereabouts(self, number: Int) -> Whereabouts? {
   claim (result is none) == every wagon in @held() { wagon.number != number }
 

@@ -125,17 +125,19 @@ pub fn Yard.whereabouts(
   none
 }
 
-// A number for the next late wagon: the first from 901 that no wagon in the yard has.
-pub fn Yard.next_number(self) -> Int {
+// A number for the next late wagon: the first from 901 that no wagon in the yard has, and that
+// isn't `reserved` by a draft.
+pub fn Yard.next_number(self, reserved: [Int] = []) -> Int {
   claim every departure: Departure {
     every wagon in @wagons(departure) { wagon.number != result }
   }
 
   claim every entry in @waiting { entry.wagon.number != result }
-  claim result >= 901 and every number in 901..result { @whereabouts(number) is not none }
+  claim result >= 901 and not reserved.has(result)
+  claim every number in 901..result { reserved.has(number) or @whereabouts(number) is not none }
 
   var number = first_late_number
-  while @whereabouts(number) is not none { number += 1 }
+  while reserved.has(number) or @whereabouts(number) is not none { number += 1 }
   number
 }
 

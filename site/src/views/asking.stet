@@ -193,7 +193,7 @@ view Numbering() {
   live number = numbers.read(@typed)
   live refusal: Text? = match @number {
     none => "Enter a number from 1 to {max_number}."
-    some(number) => desk.yard.whereabouts(number, own: desk.own_entry).map(place => explaining.taken(number, place))
+    some(number) => desk.holder_of(number).map(place => explaining.taken(number, place))
   }
 
   <form class="numbering" on.submit={if @refusal is none { desk.record(:number(@number else return)) }}>

@@ -1,6 +1,7 @@
 // The strip under the track, which counts the train's wagons and the yard's spacers.
 import icons { Icon }
 import ../desk
+import ../drafting
 import ../rules/line { Stop }
 import ../rules/placement { max_spacers }
 import ../rules/trip
@@ -19,6 +20,9 @@ pub view Ledger(edit is_listing: Bool) {
     </ul>
     <button class="small" aria-expanded={@is_listing} on.click={@is_listing = not @is_listing}>
       <Icon name={icons.list}/>"Wagon list"
+    </button>
+    <button id="correct" class="small" on.click={drafting.open()}>
+      <Icon name={icons.pencil}/>"Correct this train"
     </button>
     <SpacerSiding count={desk.yard.spacers}/>
     <button class="ghost small" disabled={desk.yard == Yard()} on.click={desk.start_shift()}>

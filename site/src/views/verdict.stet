@@ -138,7 +138,7 @@ view Breaches(late: Wagon, place: Placement) {
   </ul>
 }
 
-view Reason(rule: Rule, words: Str) {
+pub view Reason(rule: Rule, words: Str) {
   <li><span class="rule-code">{rule.code}</span><span><b>"{rule.title}. "</b>{words}</span></li>
 }
 

@@ -1,0 +1,77 @@
+import test_tabs { css, open_tab }
+import ../helpers { answer, drafted, drawn_train, findings, pick_gap, prompt, waiting }
+
+with test_tabs
+
+const booked = "214 S|387 C|542 H|231 H|618 S|705 C|266 C|133 S|391 H|820 M"
+
+test "a draft that breaks a rule says which and can't be saved, outlasts a reload, and is canceled" {
+  tab = open_tab("/")
+  answer(tab, ["Crates", "Yes", "Correct this train", "Take out van 231"])
+  for _ in 0..2 {
+    expect drafted(tab) == "214 387 542 618 705 266 133 391 820" and drawn_train(tab) == booked
+    expect findings(tab) == [
+      "S3",
+      "Flammable load by a flame. From the start, tank 542 (flammable) would be next to chilled van 618 (live flame).",
+      "Only the removal of tank 542 would make it fit.",
+    ]
+    expect tab.is_disabled("Save") and waiting(tab) == ""
+    tab.reload()
+  }
+
+  tab.click("Cancel")
+  tab.reload()
+  expect tab.count(css(".draft")) == 0 and drawn_train(tab) == booked and waiting(tab) == ""
+  expect tab.texts(css(".waybill li button")) == ["Crates", "Yes"]
+}
+
+test "Save is refused once another tab has changed the train" {
+  tab = open_tab("/")
+  answer(tab, ["Correct this train", "Take out empty van 820"])
+  answer(open_tab("/"), ["Petrol", "Couple it in gap 11"])
+  tab.click("Save")
+  expect tab.texts(css(".draft .alert")) == [
+    "The draft can't be saved. The 06:10 has changed since it was opened, so cancel it and begin again.",
+  ]
+  expect tab.has_text(css(".toast"), "The 06:10 has changed since it was opened")
+  expect tab.is_visible("11 wagons coupled") and waiting(tab) == ""
+}
+
+test "Save keeps what another tab has done to the rest of the yard" {
+  tab = open_tab("/")
+  answer(tab, ["Correct this train", "Take out empty van 820"])
+  answer(open_tab("/"), ["Petrol", "Leave it waiting", "One spacer more"])
+  tab.click("Save")
+  expect tab.is_visible("The 06:10 is saved. 1 wagon joins the waiting list.")
+  expect tab.is_visible("9 wagons coupled") and waiting(tab) == "901 820"
+  expect tab.is_visible("3 spacers on hand") and tab.count(css(".draft")) == 0
+}
+
+test "a bare engine is saved, and the waybill is then planned for it" {
+  tab = open_tab("/")
+  answer(tab, ["19:20 Night Market", "Petrol"])
+  pick_gap(tab, 8)
+  answer(tab, ["Correct this train", "Take out all"])
+  expect findings(tab) == ["It keeps every rule on every leg."]
+  tab.click("Save")
+  expect tab.is_visible("0 wagons coupled") and waiting(tab) == "625 631 508 141 147 207 853"
+  expect prompt(tab) == "Put it in gap 1, with 1 spacer ahead."
+  expect tab.is_visible("Couple them at the tail, behind the engine.")
+}
+
+test "a draft waits while another train is chosen, and is only replaced with consent" {
+  tab = open_tab("/")
+  answer(tab, ["Correct this train", "Take out empty van 820", "19:20 Night Market"])
+  expect tab.is_visible("A draft of the 06:10 is open.") and drafted(tab) == ""
+  tab.click("Correct this train")
+  tab.press("escape")
+  answer(tab, ["Back to the draft", "Correct this train"])
+  expect drafted(tab) == "214 387 542 231 618 705 266 133 391"
+
+  answer(tab, ["19:20 Night Market", "Correct this train", "Discard it"])
+  expect drafted(tab) == "625 631 508 141 147 207 853"
+
+  // This one has no changes to lose.
+  answer(tab, ["06:10 Early Mixed", "Correct this train"])
+  expect drafted(tab) == "214 387 542 231 618 705 266 133 391 820"
+}
