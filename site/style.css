@@ -61,7 +61,7 @@ html, body { background: var(--paper) }
 
 .sheet p, .sheet h2, .sheet h3 { margin: 0 }
 .sheet h2 { font-family: var(--font-heading); font-size: 1.45rem }
-#prompt { font-size: clamp(1.5rem, 3vw, 2rem); line-height: 1.15; outline: none; scroll-margin: 3rem }
+#prompt, .sheet .prompt { font-size: clamp(1.5rem, 3vw, 2rem); line-height: 1.15; outline: none; scroll-margin: 3rem }
 
 .sheet .eyebrow {
   font: 700 0.75rem/1.6 var(--font-sans);

@@ -5,6 +5,7 @@ import widgets/toasts
 import widgets/tooltips
 import ./desk
 import ./drafting
+import ./rules/docket { Docket }
 import ./rules/timetable { Departure }
 import ./rules/yard { Yard }
 import ./views/arrivals { Arrivals }
@@ -40,19 +41,7 @@ view Page() {
         if drafting.current is some(draft) {
           if draft.departure == desk.departure { <DraftSheet draft={draft}/> } else { <DraftReminder draft={draft}/> }
         }
-        if desk.is_entry_updated {
-          <p class="alert warning full-width" role="alert">
-            "This wagon's entry on the waiting list has been updated in another tab. Place it again to use the new details."
-          </p>
-        }
-        if desk.question is some(question) {
-          <Asking question={question}/>
-        } else if desk.hindrance is some(hindrance) {
-          <Hindered hindrance={hindrance}/>
-        } else {
-          <Verdict/>
-        }
-        if desk.answers.load is none { <Arrivals/> } else { <Waybill/> }
+        <LateWagon/>
         <WaitingList/>
         <Journey/>
         if desk.plan is some(plan) and desk.late is some(late) {
@@ -64,6 +53,37 @@ view Page() {
     <toasts.ToastList/>
     <tooltips.Tooltips/>
   </div>
+}
+
+// The question or the verdict, and beside it the waybill.
+view LateWagon() {
+  if desk.is_entry_updated {
+    <p class="alert warning full-width" role="alert">
+      "This wagon's entry on the waiting list has been updated in another tab. Place it again to use the new details."
+    </p>
+  }
+  if desk.question is some(question) {
+    <Asking
+      question={question}
+      answers={desk.answers}
+      number={desk.late_number}
+      holder_of={desk.holder_of}
+      is_late={true}
+      on.answer={desk.record(value)}
+      on.reopen={desk.reopen(value)}
+    />
+  } else if desk.hindrance is some(hindrance) {
+    <Hindered hindrance={hindrance}/>
+  } else {
+    <Verdict/>
+  }
+  if desk.answers.load is none {
+    <Arrivals/>
+  } else {
+    <Waybill docket={desk.late_docket} number={desk.late_number} asked={desk.question} on.reopen={desk.reopen(value)}>
+      <button class="link" on.click={desk.start_interview(Docket {})}>"Start over"</button>
+    </Waybill>
+  }
 }
 
 view Masthead() {

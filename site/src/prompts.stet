@@ -3,9 +3,10 @@ import ./rules/interview { Answers }
 import ./rules/questions { FollowUp, Question }
 import ./wording
 
-pub fn prompt(question: Question, answers: Answers) -> Str {
+pub fn prompt(question: Question, answers: Answers, is_late: Bool) -> Str {
   match question {
-    :load => "A wagon has come in late. What's it carrying?"
+    :load if is_late => "A wagon has come in late. What's it carrying?"
+    :load => "What's it carrying?"
     :follow_up(follow_up) => follow_up_prompt(follow_up, answers.load == some(:empty_tank))
     :weight => "What does it weigh, with its load?"
     :brakes => "How did its brakes do in the test?"

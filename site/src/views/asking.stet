@@ -1,51 +1,73 @@
 // One question of the interview, with the ways to answer it.
 import icons { Icon }
-import ../desk
 import ../explaining
 import ../prompts
-import ../rules/interview { Answer }
+import ../rules/interview { Answer, Answers }
 import ../rules/line { Stop }
-import ../rules/numbers { max_number }
+import ../rules/numbers { Whereabouts, max_number }
 import ../rules/questions { FollowUp, Load, Question, Reply }
 import ../rules/wagon { Brakes, Tonnes, max_tonnes, min_tonnes }
 import ../wording
 import ./wagon_art { WagonArt }
 
-pub view Asking(question: Question) {
-  live all = desk.answers.questions()
+// This asks about the late wagon, or about one in a draft. Both can be on the page at once, so each
+// has its own ids. `holder_of` finds any other wagon that has a number.
+pub view Asking(
+  question: Question,
+  answers: Answers,
+  number: Int?,
+  holder_of: fn(Int) -> Whereabouts?,
+  is_late: Bool,
+  on.answer: Answer,
+  on.reopen: Question?,
+) {
+  live all = answers.questions()
   live position = @all.find(question) else 0
+  live hint: HtmlName = if is_late { "hint" } else { "form-hint" }
 
   <section class="sheet asking">
     <p class="eyebrow">
       if question is :follow_up(_) { "Follow-up" } else { {prompts.topic(question)} }
     </p>
-    <h2 id="prompt" tabindex="-1">{prompts.prompt(question, desk.answers)}</h2>
-    <p class="muted">{prompts.reason(question)}</p>
+    <h2 id={if is_late { "prompt" } else { "form-prompt" }} class="prompt" tabindex="-1">
+      {prompts.prompt(question, answers, is_late)}
+    </h2>
+    if is_late or question != :load { <p class="muted">{prompts.reason(question)}</p> }
     match question {
-      :load => <Loads/>
+      :load => <Loads chosen={answers.load} on.answer={on.answer(value)}/>
       // Each follow-up gets new buttons, so the second half of a double click isn't taken as a
       // reply.
-      :follow_up(follow_up) => <Replies key={follow_up} follow_up={follow_up}/>
-      :weight => <Weighbridge/>
-      :brakes => <BrakeTest/>
-      :destination => <Destinations/>
-      :number => <Numbering/>
+      :follow_up(follow_up) => <Replies
+        key={follow_up}
+        follow_up={follow_up}
+        chosen={answers.replies.get(follow_up)}
+        on.answer={on.answer(value)}
+      />
+      :weight => <Weighbridge answers={answers} hint="weight-{@hint}" on.answer={on.answer(value)}/>
+      :brakes => <BrakeTest chosen={answers.brakes} on.answer={on.answer(value)}/>
+      :destination => <Destinations chosen={answers.stop} on.answer={on.answer(value)}/>
+      :number => <Numbering
+        current={number}
+        holder_of={holder_of}
+        hint="number-{@hint}"
+        on.answer={on.answer(value)}
+      />
     }
-    if @position > 0 or question == :number {
-      <button class="ghost back" on.click={desk.reopen(@all.get(@position - 1))}>
+    if @position > 0 or (question == :number and number is not none) {
+      <button class="ghost back" on.click={on.reopen(@all.get(@position - 1))}>
         <Icon name={icons.arrow_left}/>"Back"
       </button>
     }
   </section>
 }
 
-view Choice(title: Str, hint: Str, answer: Answer, is_chosen: Bool, children: view()) {
+view Choice(title: Str, hint: Str, is_chosen: Bool, children: view(), on.choose) {
   <button
     class="plain choice"
     aria-label={title}
     aria-description={hint}
     aria-pressed={is_chosen}
-    on.click={desk.record(answer)}
+    on.click={on.choose()}
   >
     children()
     <b>{title}</b>
@@ -53,14 +75,14 @@ view Choice(title: Str, hint: Str, answer: Answer, is_chosen: Bool, children: vi
   </button>
 }
 
-view Loads() {
+view Loads(chosen: Load?, on.answer: Answer) {
   <div class="choices four">
     for load in Load.all {
       <Choice
         title={load.title}
         hint={load.examples}
-        answer={:load(load)}
-        is_chosen={desk.answers.load == load}
+        is_chosen={chosen == load}
+        on.choose={on.answer(:load(load))}
       >
         <span class="picture" style.width="{load.kind.metres * 5}px">
           <WagonArt kind={load.kind}/>
@@ -82,14 +104,14 @@ table reply_icon(reply: Reply) -> icons.Drawing {
   :unsure => icons.circle_question_mark
 }
 
-view Replies(follow_up: FollowUp) {
+view Replies(follow_up: FollowUp, chosen: Reply?, on.answer: Answer) {
   <div class="choices">
     for reply in Reply.all {
       <Choice
         title={reply.title}
         hint={reply_hint(reply)}
-        answer={:reply(follow_up, reply)}
-        is_chosen={desk.answers.replies.get(follow_up) == reply}
+        is_chosen={chosen == reply}
+        on.choose={on.answer(:reply(follow_up, reply))}
       >
         <Icon name={reply_icon(reply)}/>
       </Choice>
@@ -97,12 +119,12 @@ view Replies(follow_up: FollowUp) {
   </div>
 }
 
-view Weighbridge() {
-  var typed = desk.answers.tonnes.map(given => wording.figure(given)) else ""
+view Weighbridge(answers: Answers, hint: HtmlName, on.answer: Answer) {
+  var typed = answers.tonnes.map(given => wording.figure(given)) else ""
   live tonnes = questions.read_tonnes(@typed)
 
   // A field that's still waiting for its first weight isn't a mistake.
-  live is_waiting = @typed.is_empty() and desk.answers.tonnes is none
+  live is_waiting = @typed.is_empty() and answers.tonnes is none
   live is_invalid = @tonnes is none and not @is_waiting
 
   // The slider appears where the last question's buttons were. Stet drops the second half of a
@@ -113,14 +135,14 @@ view Weighbridge() {
     @is_settling = false
   }
 
-  <form class="weighbridge" on.submit={desk.record(:weight(@tonnes else return))}>
+  <form class="weighbridge" on.submit={on.answer(:weight(@tonnes else return))}>
     <label>
       "Weight in tonnes"
       <input
         inputmode="decimal"
         autocomplete="off"
         aria-invalid={@is_invalid}
-        aria-describedby="weight-hint"
+        aria-describedby={hint}
         value={edit @typed}
       />
     </label>
@@ -134,10 +156,10 @@ view Weighbridge() {
       on.input={@typed = "{value}"}
     />
     <button class="primary" disabled={@tonnes is none}>"Next"</button>
-    <p id="weight-hint" role="status" class={if @is_invalid { "danger" } else { "muted" }}>
+    <p id={hint} role="status" class={if @is_invalid { "danger" } else { "muted" }}>
       if @is_invalid {
         "Enter a weight from {min_tonnes} to {max_tonnes} t, with at most three decimal places."
-      } else if @is_waiting and desk.answers.load is some(load) {
+      } else if @is_waiting and answers.load is some(load) {
         "A wagon like this usually weighs about {wording.weight(load.usual_tonnes)}."
       } else {
         "Part of a tonne counts, to the kilogram."
@@ -158,14 +180,14 @@ table brakes_icon(brakes: Brakes) -> icons.Drawing {
   :cut_out => icons.ban
 }
 
-view BrakeTest() {
+view BrakeTest(chosen: Brakes?, on.answer: Answer) {
   <div class="choices">
     for brakes in Brakes.all {
       <Choice
         title={brakes.title}
         hint={brakes_hint(brakes)}
-        answer={:brakes(brakes)}
-        is_chosen={desk.answers.brakes == brakes}
+        is_chosen={chosen == brakes}
+        on.choose={on.answer(:brakes(brakes))}
       >
         <Icon name={brakes_icon(brakes)}/>
       </Choice>
@@ -173,14 +195,14 @@ view BrakeTest() {
   </div>
 }
 
-view Destinations() {
+view Destinations(chosen: Stop?, on.answer: Answer) {
   <div class="choices four">
     for stop in Stop.all {
       <Choice
         title={stop.title}
         hint="Past {stop.terrain}"
-        answer={:destination(stop)}
-        is_chosen={desk.answers.stop == stop}
+        is_chosen={chosen == stop}
+        on.choose={on.answer(:destination(stop))}
       >
         <span class="roundel to-{stop.name}">{stop.title[..1]}</span>
       </Choice>
@@ -188,27 +210,36 @@ view Destinations() {
   </div>
 }
 
-view Numbering() {
-  var typed = "{desk.late_number}"
+view Numbering(
+  current: Int?,
+  holder_of: fn(Int) -> Whereabouts?,
+  hint: HtmlName,
+  on.answer: Answer,
+) {
+  var typed = current.map(number => "{number}") else ""
   live number = numbers.read(@typed)
   live refusal: Text? = match @number {
+    none if @typed.is_empty() and current is none => none
     none => "Enter a number from 1 to {max_number}."
-    some(number) => desk.holder_of(number).map(place => explaining.taken(number, place))
+    some(number) => holder_of(number).map(place => explaining.taken(number, place))
   }
 
-  <form class="numbering" on.submit={if @refusal is none { desk.record(:number(@number else return)) }}>
+  <form
+    class="numbering"
+    on.submit={if @refusal is none { on.answer(:number(@number else return)) }}
+  >
     <label>
       "Wagon number"
       <input
         inputmode="numeric"
         autocomplete="off"
         aria-invalid={@refusal is not none}
-        aria-describedby="number-hint"
+        aria-describedby={hint}
         value={edit @typed}
       />
     </label>
-    <button class="primary" disabled={@refusal is not none}>"Next"</button>
-    <p id="number-hint" role="status" class={if @refusal is none { "muted" } else { "danger" }}>
+    <button class="primary" disabled={@number is none or @refusal is not none}>"Next"</button>
+    <p id={hint} role="status" class={if @refusal is none { "muted" } else { "danger" }}>
       {@refusal else "It can be from 1 to {max_number}."}
     </p>
   </form>

@@ -1,51 +1,65 @@
-// The late wagon's papers, which fill in as the interview goes on. Any line can be changed.
+// A wagon's papers, which fill in as the interview goes on. Any line can be changed.
 import icons { Icon }
-import ../desk
 import ../prompts
 import ../rules/docket { Docket }
+import ../rules/interview { Answers }
 import ../rules/questions { Question }
 import ./vehicles { Placards }
 import ./wagon_art { WagonArt }
 
-pub view Waybill() {
+// `asked` is the question that's open, and the children go at the end of the header.
+pub view Waybill(
+  docket: Docket,
+  number: Int,
+  asked: Question?,
+  children: view(),
+  on.reopen: Question,
+) {
   <aside class="sheet waybill" aria-label="Waybill">
     <header>
-      <h2 class="eyebrow">"Waybill · wagon {desk.late_number}"</h2>
+      <h2 class="eyebrow">"Waybill · wagon {number}"</h2>
       <button
         class="ghost icon small renumber"
-        aria-label="Number: {desk.late_number}. Change"
-        on.click={desk.reopen(:number)}
+        aria-label="Number: {number}. Change"
+        on.click={on.reopen(:number)}
       >
         <Icon name={icons.pencil}/>
       </button>
-      <button class="link" on.click={desk.start_interview(Docket {})}>"Start over"</button>
+      children()
     </header>
-    <Portrait docket={desk.late_docket}/>
+    <Portrait docket={docket} number={number}/>
     <ul>
-      for at, question in desk.answers.questions() key at { <Line question={question}/> }
+      for at, question in docket.answers.questions() key at {
+        <Line
+          question={question}
+          answers={docket.answers}
+          is_asked={asked == question}
+          on.reopen={on.reopen(question)}
+        />
+      }
     </ul>
   </aside>
 }
 
-view Portrait(docket: Docket) {
+view Portrait(docket: Docket, number: Int) {
   answers = docket.answers
   load = answers.load else return
 
   <div class="portrait to-{answers.stop?.name else "nowhere"}">
     <div style.width="{load.kind.metres * 8}px">
       <Placards marks={docket.marks()} brakes={answers.brakes else :working}/>
-      <WagonArt kind={load.kind} lettering="{desk.late_number}"/>
+      <WagonArt kind={load.kind} lettering="{number}"/>
     </div>
   </div>
 }
 
-view Line(question: Question) {
+view Line(question: Question, answers: Answers, is_asked: Bool, on.reopen) {
   live topic = prompts.topic(question)
 
-  <li class.follow-up={question is :follow_up(_)} class.current={desk.question == question}>
+  <li class.follow-up={question is :follow_up(_)} class.current={is_asked}>
     <span>{@topic}</span>
-    if prompts.entry(question, desk.answers) is some(entry) {
-      <button class="plain" aria-label="{@topic}: {entry}. Change" on.click={desk.reopen(question)}>
+    if prompts.entry(question, answers) is some(entry) {
+      <button class="plain" aria-label="{@topic}: {entry}. Change" on.click={on.reopen()}>
         {entry}<Icon name={icons.pencil}/>
       </button>
     }
