@@ -5,16 +5,34 @@ import widgets/dialog
 import widgets/toasts
 import ./desk
 import ./explaining
+import ./rules/docket { Docket }
 import ./rules/draft { Draft }
+import ./rules/interview { Answer }
+import ./rules/numbers { Whereabouts }
+import ./rules/questions { Question }
+import ./rules/wagon { Wagon }
 
-data Correction { draft: Draft? = none }
+// The papers of the wagon that's being corrected, and that wagon as the draft has it.
+pub data Form { docket: Docket, subject: Wagon? }
+
+data Correction { draft: Draft? = none, form: Form? = none }
 
 Correction is Json { is_saved = true }
 
 // Each tab has its own draft, which outlasts a reload.
 live saved = storage.slot("draft", Correction {}, area: :session)
 
+// A question of the form's that has been answered, and that the foreman has gone back to.
+var reopened: Question? = none
+
 pub live current = @saved.value.draft
+pub live form = @saved.value.form
+
+pub live question = if @reopened is not none {
+  @reopened
+} else {
+  @form?.docket.answers.next_question()
+}
 
 // The numbers that the draft has brought in, which the late wagon can't have.
 pub live new_numbers = @current?.new_numbers() else []
@@ -45,11 +63,40 @@ pub fn go_back() {
   Window.focus("draft")
 }
 
+pub fn open_form(subject: Wagon) {
+  @saved.change(it => it.form = Form { docket: docket.of(subject), subject })
+  reopen(none)
+}
+
+pub fn record(given: Answer) {
+  @saved.change(it => if edit it.form is some(form) { form.docket.record(given) })
+  reopen(none)
+}
+
+pub fn reopen(earlier: Question?) {
+  @reopened = earlier
+  Window.focus("form-prompt")
+}
+
+pub fn close_form() { @saved.change(it => it.form = none) }
+
+// Where a wagon other than the form's has this number.
+pub fn holder_of(number: Int) -> Whereabouts? {
+  draft = try @current
+  if desk.yard.whereabouts(number, corrected: draft.departure) is some(place) { return place }
+  if @form?.subject?.number == number { none } else { draft.whereabouts(number) }
+}
+
+pub fn correct(subject: Wagon, corrected: Wagon) {
+  revise((edit draft) => draft.correct(subject.number, corrected))
+}
+
 pub fn take_out(number: Int) { revise((edit draft) => draft.take_out(number)) }
 
 pub fn take_out_all() { revise((edit draft) => draft.take_out_all()) }
 
-// The control that was pressed may be about to go, so the focus moves to what the change has done.
+// This closes any form. The control that was pressed may be about to go, so the focus moves to what
+// the change has done.
 fn revise(change: fn(edit Draft)) {
   var draft = @current else return
   change(edit draft)

@@ -48,7 +48,9 @@ pub fn Draft.has_changes(self) -> Bool { @wagons() != @opened() or not @taken_ou
 // The numbers that it holds, and that the train didn't have when it was opened.
 pub fn Draft.new_numbers(self) -> List<Int> {
   opened = @opened()
-  @held().map(wagon => wagon.number).filter(number => not opened.any(wagon => wagon.number == number))
+  @held()
+    .map(wagon => wagon.number)
+    .filter(number => not opened.any(wagon => wagon.number == number))
 }
 
 pub fn Draft.whereabouts(self, number: Int) -> Whereabouts? {
@@ -76,4 +78,28 @@ pub fn Draft.take_out_all(edit self) {
   claim @rows == (old @rows).map(row => Row { ..row, is_out: true })
 
   for edit row in @rows { row.is_out = true }
+}
+
+// Gives the wagon that has this number new details. Its spacers follow its number and its stop.
+pub fn Draft.correct(edit self, number: Int, corrected: Wagon) {
+  spec before = old self
+  claim @rows.size == before.rows.size and every at, row in before.rows {
+    @rows[at]
+      == if row.is_out or row.wagon.number != number {
+        row
+      } else if row.wagon.kind == :spacer {
+        Row { ..row, wagon: Wagon { ..row.wagon, number: corrected.number, stop: corrected.stop } }
+      } else {
+        Row { ..row, wagon: corrected }
+      }
+  }
+
+  for edit row in @rows {
+    if row.is_out or row.wagon.number != number { continue }
+    if row.wagon.kind == :spacer {
+      (row.wagon.number, row.wagon.stop) = (corrected.number, corrected.stop)
+    } else {
+      row.wagon = corrected
+    }
+  }
 }

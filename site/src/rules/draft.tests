@@ -30,3 +30,15 @@ test "wagons wait front first, whatever order they were taken out in, and keep t
   expect draft.wagons().is_empty() and numbers_of(draft.to_wait()) == [1, 3, 2, 4]
   expect draft.opened() == parted().wagons()
 }
+
+test "spacers follow a corrected wagon's number and stop, and it waits as it was corrected" {
+  var draft = parted()
+  corrected = Wagon { ..van(tonnes: 55, stop: :high_tor), number: 9 }
+  draft.correct(2, corrected)
+  expect draft.wagons()
+    == [numbered(1), placement.spacer_for(corrected), numbered(3), corrected, numbered(4)]
+  expect draft.whereabouts(2) is none and Set.of(draft.new_numbers()) == Set.of([9])
+
+  draft.take_out(9)
+  expect draft.to_wait() == [corrected] and draft.spacers_freed() == 1
+}

@@ -92,3 +92,22 @@ test "a draft isn't saved if it's unfit or its train has changed, whatever else 
   expect yard.save(noon, "id") == 0 and yard.wagons(:morning) == before.wagons(:morning)
   expect yard.save(noon, "id") fails Objection.train_changed
 }
+
+test "a draft's number is refused if the yard has it elsewhere, but two of its wagons may swap" {
+  var yard = Yard(), draft = Draft(:evening, Yard().wagons(:evening))
+  expect yard.leave_waiting(van(), none, "first")
+  (first, second) = (draft.wagons()[0], draft.wagons()[1])
+  taken: List<(Int, Whereabouts)> = [(352, :train(:noon)), (100, :waiting_list), (631, :draft)]
+  for (number, place) in taken {
+    var clashing = copy draft
+    clashing.correct(625, Wagon { ..first, number })
+    expect yard.objection(clashing) == Objection.taken(number, place)
+  }
+
+  draft.correct(625, Wagon { ..first, number: 1 })
+  draft.correct(631, Wagon { ..second, number: 625 })
+  draft.correct(1, Wagon { ..first, number: 631 })
+  expect yard.save(draft, "id") == 0
+  expect yard.wagons(:evening)[..2].map(wagon => (wagon.number, wagon.tonnes))
+    == [(631, 46), (625, 44)]
+}

@@ -10,6 +10,7 @@ import ../rules/inspection
 import ../rules/wagon { Wagon }
 import ../wording
 import ./verdict { Reason }
+import ./wagon_form { WagonForm }
 import ./wagon_rows
 
 pub view DraftSheet(draft: Draft) {
@@ -44,6 +45,7 @@ pub view DraftSheet(draft: Draft) {
       </button>
     </footer>
   </section>
+  if drafting.form is some(form) { <WagonForm form={form}/> }
 }
 
 // This stands in for the draft while another train is chosen.
@@ -93,6 +95,7 @@ view Buttons(wagon: Wagon) {
   live name = wording.name(wagon)
 
   <span class="row-buttons">
+    <button class="small" aria-label="Correct {@name}" on.click={drafting.open_form(wagon)}>"Correct"</button>
     <button
       class="ghost small"
       aria-label="Take out {@name}"

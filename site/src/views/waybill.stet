@@ -12,8 +12,8 @@ pub view Waybill(
   docket: Docket,
   number: Int,
   asked: Question?,
-  children: view(),
   on.reopen: Question,
+  children: view() = view() {},
 ) {
   <aside class="sheet waybill" aria-label="Waybill">
     <header>

@@ -1,0 +1,132 @@
+import test_tabs { BrowserTab, css, open_tab, wait }
+import ../helpers {
+  answer, drafted, drawn_train, findings, give_number, prompt, wagon_rows, waiting,
+}
+
+with test_tabs
+
+fn form_prompt(tab: BrowserTab) -> Text { tab.texts(css("#form-prompt")).join("") }
+
+test "a wagon whose brakes have failed is taken out, waits, and is placed on another train" {
+  set_time_limit(120s)
+  tab = open_tab("/")
+  answer(tab, ["11:45 Quarry Goods", "Correct this train", "Correct van 275"])
+  answer(tab, ["Brakes: Working. Change", "Cut out", "Done"])
+  expect tab.is_disabled("Save")
+    and findings(tab) == [
+      "B2",
+      "No brakes on the last wagon. From the start, van 275 would be last, with its brakes cut out.",
+      "B1",
+      "Too little braking. After High Tor, the brakes would hold 0% of the weight, and the least for the steep descent is 80%.",
+      "Only the removal of van 275 would make it fit.",
+    ]
+
+  answer(tab, ["Take out van 275", "Save"])
+  listed: List<Text> = ["275 | Van | none | 40 t | Cut out | Saltmarsh"]
+  expect tab.is_visible("10 wagons coupled") and wagon_rows(tab, ".waiting-list") == listed
+  expect tab.texts(css(".room")) == ["The 19:20"]
+
+  answer(tab, ["Place it: van 275", "Try the 19:20 Night Market"])
+  expect prompt(tab) == "Put it in gap 8, with 1 spacer behind."
+    and tab.is_visible("9 minutes of shunting")
+  tab.click("Couple it in gap 8")
+  expect tab.is_visible("9 wagons coupled")
+    and tab.is_visible("1 spacer on hand")
+    and waiting(tab) == ""
+  tab.click("Undo")
+  expect tab.is_visible("7 wagons coupled") and tab.is_visible("2 spacers on hand")
+  expect wagon_rows(tab, ".waiting-list") == listed
+}
+
+test "a draft is too heavy by a kilogram, and a wagon that's reweighed keeps its marks" {
+  set_time_limit(120s)
+  tab = open_tab("/")
+  answer(tab, ["Correct this train", "Correct van 214", "Weight: 42 t. Change", "90", "Done"])
+  answer(tab, ["Correct van 231", "Weight: 46 t. Change", "60.001", "Done"])
+  expect findings(tab) == [
+    "W1",
+    "Train too heavy. After Cinder Cross, the wagons would weigh 360.001 t, and the limit for the long climb is 360 t.",
+    "Removing any one of tank 542, chilled van 618, stock wagon 133 and hopper 391 would make it fit.",
+  ]
+
+  answer(tab, ["Correct van 231", "Weight: 60.001 t. Change", "60", "Done", "Save", "Wagon list"])
+  expect tab.texts(css(".leg-high_tor dd"))[1] == "360 of 360 t"
+  expect wagon_rows(tab, ".wagon-list")[0] == "214 | Van | food | 90 t | Working | Saltmarsh"
+}
+
+test "a spacer follows its wagon's destination, and is sent away if the siding is full" {
+  set_time_limit(120s)
+  tab = open_tab("/")
+  booked = drawn_train(tab)
+  answer(tab, ["Weedkiller", "Number: 901. Change"])
+  give_number(tab, 5150)
+  answer(tab, ["Couple it in gap 11", "Correct this train", "Correct tank 5150"])
+  answer(tab, ["Going to: Saltmarsh. Change", "High Tor", "Done", "Save"])
+  expect tab.texts(css(".halt > span:last-child"))[3]
+    == "High Tor. 5 come off (542, 231, 391, spacer, 5150), and 3 go on."
+
+  answer(
+    tab,
+    List<Text>.filled(3, "One spacer more") + ["Correct this train", "Take out tank 5150", "Save"],
+  )
+  expect drawn_train(tab) == booked
+    and waiting(tab) == "5150"
+    and tab.is_visible("4 spacers on hand")
+  wait(11s)
+  expect tab.is_visible(
+    "The 06:10 is saved. 1 wagon joins the waiting list. The siding is full, so 1 spacer was sent away."
+  )
+}
+
+test "a different load is asked about afresh, and the draft only changes when the form is done" {
+  set_time_limit(120s)
+  tab = open_tab("/")
+  answer(tab, ["Correct this train", "Correct van 214", "Load: Crates. Change", "Long load"])
+  tab.reload()
+  expect form_prompt(tab) == "Could the load slide off the end?" and not tab.is_visible("Done")
+  tab.click("Yes")
+  expect tab.value("Weight in tonnes") == ""
+  answer(tab, ["50"])
+  expect form_prompt(tab) == "Flat 214: 50 t for Saltmarsh, may shift."
+
+  is_done = each(false, true)
+  if is_done { tab.click("Done") } else { tab.press("escape") }
+  expect wagon_rows(tab, ".draft")[0]
+    == if is_done {
+      "214 | Flat | may shift | 50 t | Working | Saltmarsh"
+    } else {
+      "214 | Van | food | 42 t | Working | Saltmarsh"
+    }
+}
+
+test "a number is refused wherever another wagon has it, and the late wagon avoids the draft's" {
+  set_time_limit(120s)
+  tab = open_tab("/")
+  answer(tab, ["Petrol", "Leave it waiting", "Correct this train", "Take out empty van 820"])
+  answer(tab, ["Correct van 214", "Number: 214. Change"])
+  expect tab.is_enabled("Next")
+  refusals: List<(Text, Text)> = [
+    ("853", "on the 19:20"),
+    ("901", "on the waiting list"),
+    ("387", "in the draft"),
+    ("820", "been taken out in the draft, and will join the waiting list"),
+  ]
+  for (typed, place) in refusals {
+    tab.type("Wagon number", typed)
+    expect tab.is_disabled("Next")
+      and tab.is_visible("Number {typed} is taken, by a wagon that's {place}.")
+  }
+
+  give_number(tab, 902)
+  answer(tab, ["Done", "Iron ore", "Number: 903. Change"])
+  tab.type("Wagon number", "902")
+  expect tab.is_disabled("Next")
+    and tab.is_visible("Number 902 is taken, by a wagon that's in the draft.")
+
+  // Another tab knows nothing of this draft.
+  answer(open_tab("/"), ["Iron ore", "Leave it waiting"])
+  tab.click("Save")
+  expect tab.texts(css(".draft .alert"))
+    == ["The draft can't be saved. Number 902 is taken, by a wagon that's on the waiting list."]
+  expect drafted(tab).starts_with("902 387") and drawn_train(tab).starts_with("214 S")
+}
