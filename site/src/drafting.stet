@@ -9,10 +9,11 @@ import ./rules/docket { Docket }
 import ./rules/draft { Draft }
 import ./rules/interview { Answer }
 import ./rules/numbers { Whereabouts }
+import ./rules/placement { Placement }
 import ./rules/questions { Question }
 import ./rules/wagon { Wagon }
 
-// The papers of the wagon that's being corrected, and that wagon as the draft has it.
+// The papers that are open. `subject` is the wagon as the draft has it, or none if it's being added.
 pub data Form { docket: Docket, subject: Wagon? }
 
 data Correction { draft: Draft? = none, form: Form? = none }
@@ -28,8 +29,10 @@ var reopened: Question? = none
 pub live current = @saved.value.draft
 pub live form = @saved.value.form
 
-pub live question = if @reopened is not none {
+pub live question: Question? = if @reopened is not none {
   @reopened
+} else if @form is some(form) and form.docket.answers.number is none {
+  Question.number
 } else {
   @form?.docket.answers.next_question()
 }
@@ -63,8 +66,9 @@ pub fn go_back() {
   Window.focus("draft")
 }
 
-pub fn open_form(subject: Wagon) {
-  @saved.change(it => it.form = Form { docket: docket.of(subject), subject })
+pub fn open_form(subject: Wagon?) {
+  papers = subject.map(docket.of) else Docket {}
+  @saved.change(it => it.form = Form { docket: papers, subject })
   reopen(none)
 }
 
@@ -86,6 +90,8 @@ pub fn holder_of(number: Int) -> Whereabouts? {
   if desk.yard.whereabouts(number, corrected: draft.departure) is some(place) { return place }
   if @form?.subject?.number == number { none } else { draft.whereabouts(number) }
 }
+
+pub fn add(wagon: Wagon, place: Placement) { revise((edit draft) => draft.add(wagon, place)) }
 
 pub fn correct(subject: Wagon, corrected: Wagon) {
   revise((edit draft) => draft.correct(subject.number, corrected))

@@ -1,6 +1,7 @@
 // A train while it's being corrected. It may break any rule, until it's saved.
 import json { Json }
 import ./numbers { Whereabouts }
+import ./placement { Placement, is_insertion, max_spacers }
 import ./timetable { Departure }
 import ./wagon { Wagon }
 
@@ -102,4 +103,31 @@ pub fn Draft.correct(edit self, number: Int, corrected: Wagon) {
       row.wagon = corrected
     }
   }
+}
+
+// Adds a wagon that's already standing in the train, with any spacers that it came with.
+pub fn Draft.add(edit self, wagon: Wagon, place: Placement) {
+  require place.gap <= @wagons().size and place.spacers() <= max_spacers
+  spec before = old self
+  claim is_insertion(@wagons(), before.wagons(), wagon, place)
+  claim @taken_out() == before.taken_out()
+  claim @rows.filter(row => row.was is not none) == before.rows.filter(row => row.was is not none)
+
+  added = placement.insert([], wagon, Placement { ..place, gap: 0 }).map(it => Row { wagon: it })
+  at = row_after(@rows, place.gap)
+  @rows = @rows[..at] + added + @rows[at..]
+}
+
+// The position of a row that has so many wagons standing in front of it.
+fn row_after(rows: [Row], in_front: Size) -> Size {
+  require in_front <= rows.count(row => not row.is_out)
+  claim result <= rows.size and rows[..result].count(row => not row.is_out) == in_front
+
+  var passed = 0
+  for at, row in rows {
+    if passed == in_front { return at }
+    if not row.is_out { passed += 1 }
+  }
+
+  rows.size
 }

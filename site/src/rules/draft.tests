@@ -1,5 +1,4 @@
 import ./helpers { van }
-import ./placement
 
 fn numbered(number: Int) -> Wagon { Wagon { ..van(), number } }
 
@@ -41,4 +40,21 @@ test "spacers follow a corrected wagon's number and stop, and it waits as it was
 
   draft.take_out(9)
   expect draft.to_wait() == [corrected] and draft.spacers_freed() == 1
+}
+
+test "a wagon is added at the gap that's shown, whatever has been taken out in front of it" {
+  var draft = parted()
+  draft.take_out(2)
+  gap = each(0..=3)
+  draft.add(numbered(9), Placement { gap, ahead: 1, behind: 2 })
+  expect numbers_of(draft.wagons()) == [1, 3, 4][..gap] + [9, 9, 9, 9] + [1, 3, 4][gap..]
+  expect draft.wagons()[gap + 1] == numbered(9)
+}
+
+test "a wagon that's added and taken out again leaves nothing behind, and frees its number" {
+  var draft = parted()
+  draft.add(numbered(9), Placement { gap: 1, ahead: 4 })
+  expect draft.has_changes()
+  draft.take_out(9)
+  expect draft.taken_out().is_empty() and draft.whereabouts(9) is none and not draft.has_changes()
 }

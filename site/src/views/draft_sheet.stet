@@ -36,6 +36,7 @@ pub view DraftSheet(draft: Draft) {
       <p class="alert warning" role="status">{explaining.objection(objection, draft.departure)}</p>
     }
     <footer class="row">
+      <button on.click={drafting.open_form(none)}><Icon name={icons.plus}/>"Add a wagon"</button>
       <button disabled={@wagons.is_empty()} on.click={drafting.take_out_all()}>
         "Take out all"
       </button>
@@ -45,7 +46,7 @@ pub view DraftSheet(draft: Draft) {
       </button>
     </footer>
   </section>
-  if drafting.form is some(form) { <WagonForm form={form}/> }
+  if drafting.form is some(form) { <WagonForm form={form} wagons={@wagons}/> }
 }
 
 // This stands in for the draft while another train is chosen.

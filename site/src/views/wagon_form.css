@@ -4,3 +4,4 @@ header h2 { margin: 0; font-family: var(--font-heading) }
 .wagon-form .desk { padding: 0 }
 #form-prompt { outline: none }
 footer { margin-top: auto }
+.spacers { display: grid; grid-template-columns: repeat(2, minmax(0, 1fr)); gap: 1rem }

@@ -130,3 +130,62 @@ test "a number is refused wherever another wagon has it, and the late wagon avoi
     == ["The draft can't be saved. Number 902 is taken, by a wagon that's on the waiting list."]
   expect drafted(tab).starts_with("902 387") and drawn_train(tab).starts_with("214 S")
 }
+
+fn describe(tab: BrowserTab, number: Int, replies: [Text]) {
+  tab.click("Add a wagon")
+  give_number(tab, number)
+  answer(tab, replies)
+}
+
+test "a foreman enters his own train, and strikes off the one that was booked" {
+  set_time_limit(120s)
+  poison: List<Text> = ["Liquid", "No", "No", "Yes", "50", "Working", "Saltmarsh"]
+  tab = open_tab("/")
+  answer(tab, ["19:20 Night Market", "Correct this train", "Take out all"])
+  describe(tab, 4410, ["Chilled food", "Yes", "40", "Working", "Saltmarsh", "Add it"])
+  describe(tab, 77, ["Loose bulk", "No", "No", "No", "No", "61.5", "Weak", "Millbrook", "Add it"])
+  describe(tab, 1203, poison + ["Add it"])
+  expect findings(tab) == [
+    "S4",
+    "Poison by food or animals. After Millbrook, tank 1203 (toxic) would be next to chilled van 4410 (food).",
+    "Only the removal of tank 1203 would make it fit.",
+  ]
+
+  tab.click("Take out tank 1203")
+  describe(tab, 1203, poison)
+  tab.type("Spacers ahead", "1")
+  answer(tab, ["Add it", "Save"])
+  expect drawn_train(tab) == "4410 S|77 M||1203 S" and tab.is_visible("4 wagons leave.")
+  expect tab.texts(css(".leg-millbrook dd"))[..2] == ["71 of 240 m", "171.5 of 720 t"]
+  expect tab.is_visible("2 spacers on hand") and waiting(tab) == "625 631 508 141 147 207 853"
+
+  tab.click("Petrol")
+  expect prompt(tab) == "Put it in gap 5." and tab.is_visible("11 minutes of shunting")
+  answer(tab, ["Select all rows shown", "Strike off those ticked"])
+  expect tab.is_visible(
+    "The yard will keep no record of chilled van 625, chilled van 631, tank 508, stock wagon 141, stock wagon 147, van 207 and empty tank 853."
+  )
+  tab.click("Strike them off")
+  expect tab.is_visible("No wagon is waiting")
+}
+
+test "a wagon is added where it stands, with four spacers at most, and the waybill isn't touched" {
+  set_time_limit(120s)
+  tab = open_tab("/")
+  answer(tab, ["19:20 Night Market", "Long load", "Correct this train", "Add a wagon"])
+  expect tab.is_disabled("Next") and tab.count(css(".numbering .danger")) == 0
+  give_number(tab, 5)
+  answer(tab, ["Empty van", "20", "Working", "Millbrook"])
+  tab.type("Where it stands", "Between chilled van 625 and chilled van 631")
+  tab.type("Spacers ahead", "3")
+  expect tab.texts(css(".spacers label:last-child option")) == ["0", "1"]
+  tab.type("Spacers behind", "1")
+  answer(tab, ["Brakes: Working. Change", "Weak", "Add it"])
+  expect drafted(tab) == "625 5 5 5 5 5 631 508 141 147 207 853"
+  expect wagon_rows(tab, ".draft")[3..6] == [
+    "5 | Spacer | none | 20 t | Working | Millbrook",
+    "5 | Empty van | none | 20 t | Weak | Millbrook",
+    "5 | Spacer | none | 20 t | Working | Millbrook",
+  ]
+  expect tab.texts(css(".waybill li button")) == ["Long load"]
+}
