@@ -39,7 +39,11 @@ view Page() {
         }
         if @is_listing { <WagonList/> }
         if drafting.current is some(draft) {
-          if draft.departure == desk.departure { <DraftSheet draft={draft}/> } else { <DraftReminder draft={draft}/> }
+          if draft.departure == desk.departure {
+            <DraftSheet draft={draft}/>
+          } else {
+            <DraftReminder draft={draft}/>
+          }
         }
         <LateWagon/>
         <WaitingList/>
@@ -80,7 +84,12 @@ view LateWagon() {
   if desk.answers.load is none {
     <Arrivals/>
   } else {
-    <Waybill docket={desk.late_docket} number={desk.late_number} asked={desk.question} on.reopen={desk.reopen(value)}>
+    <Waybill
+      docket={desk.late_docket}
+      number={desk.late_number}
+      asked={desk.question}
+      on.reopen={desk.reopen(value)}
+    >
       <button class="link" on.click={desk.start_interview(Docket {})}>"Start over"</button>
     </Waybill>
   }

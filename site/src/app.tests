@@ -1,4 +1,5 @@
-import test_tabs { css, open_tab, role, wait }
+import test_tabs { BrowserTab, css, open_tab, role, wait }
+import ./helpers { answer, drafted, give_number, prompt, waiting }
 
 with test_tabs
 
@@ -30,4 +31,83 @@ test "nothing that a person presses or types makes the page panic" {
   tab = open_tab("/")
   tab.click("Petrol")
   tab.run_random_steps(80)
+}
+
+fn expect_in_sight(tab: BrowserTab, controls: [Text]) {
+  expect not tab.overflows_horizontally(css("html"))
+  for control in controls {
+    box = tab.bounding_box(control)
+    expect 0.0 <= box.x and box.x + box.width <= 360.0
+  }
+}
+
+test "the lists, the draft and its form fit a phone, with every button in sight" {
+  set_time_limit(120s)
+  tab = open_tab("/")
+  tab.resize(360, 740)
+  answer(tab, ["Weedkiller", "Leave it waiting", "Wagon list", "Correct this train"])
+  expect_in_sight(tab, [
+    "Place it: tank 901",
+    "Strike off tank 901",
+    "Take out chilled van 618",
+    "Save",
+  ])
+  for sheet in [".wagon-list", ".draft", ".waiting-list"] {
+    expect not tab.overflows_horizontally(css("{sheet} .data-table"))
+  }
+
+  tab.click("Add a wagon")
+  give_number(tab, 9999)
+  expect_in_sight(tab, ["Close without saving"])
+  expect not tab.overflows_horizontally(css("dialog"))
+  answer(tab, ["Empty van", "16", "Working", "Millbrook"])
+  expect_in_sight(tab, ["Where it stands", "Spacers behind", "Add it"])
+  expect not tab.overflows_horizontally(css("dialog"))
+}
+
+// Tabs on from wherever the page has left the focus.
+fn tab_to(tab: BrowserTab, control: Str) {
+  for _ in 0..60 {
+    if tab.is_focused(control) { return }
+    tab.press("tab")
+  }
+
+  panic("the Tab key doesn't reach {control}")
+}
+
+fn key_in(tab: BrowserTab, controls: [Text]) {
+  for control in controls {
+    tab_to(tab, control)
+    tab.press("enter")
+  }
+}
+
+test "a train is corrected, and its wagons placed and struck off, by keyboard alone" {
+  set_time_limit(120s)
+  tab = open_tab("/")
+  key_in(tab, ["Correct this train", "Correct van 214"])
+  expect tab.is_focused(css("#form-prompt"))
+  key_in(tab, ["Brakes: Working. Change", "Weak", "Done"])
+  expect tab.is_focused(css("#draft"))
+  key_in(tab, ["Take out van 214", "Take out empty van 820", "Add a wagon"])
+  tab.press("escape")
+  expect tab.is_focused("Add a wagon") and drafted(tab) == "387 542 231 618 705 266 133 391"
+  key_in(tab, ["Take out all", "Save"])
+  expect tab.is_focused("Correct this train")
+
+  key_in(tab, ["Place it: van 214"])
+  expect tab.is_focused(css("#prompt")) and prompt(tab) == "It must wait. The 06:10 can't take it."
+  key_in(tab, ["Leave it waiting"])
+  tab_to(tab, "Select 387")
+  tab.press("space")
+  key_in(tab, ["Strike off those ticked", "Strike it off"])
+  expect waiting(tab) == "214 542 231 618 705 266 133 391 820"
+}
+
+test "nothing that a person presses or types in a draft makes the page panic" {
+  set_time_limit(120s)
+  tab = open_tab("/")
+  answer(tab, ["Petrol", "Leave it waiting", "Correct this train"])
+  if each(false, true) { tab.click("Correct van 214") }
+  tab.run_random_steps(40)
 }

@@ -78,14 +78,14 @@ view Wagons(wagons: [Wagon]) {
   // The number is in the id so that a wagon never inherits the buttons of one that's just gone.
   live rows =
     List.filled_by(wagons.size, at => wagon_rows.row_for("{at}/{wagons[at].number}", wagons[at]))
-  live columns = wagon_rows.columns() + [data_table.actions_column("Actions", width: 190)]
+  live columns = wagon_rows.columns() + [data_table.actions_column("Actions", width: 180)]
   live table = data_table.table(@rows, row => row.id, @columns, is_paged: false)
 
   <data_table.Table table={@table} label="The draft's wagons" empty="It's a bare engine.">
     view cell(row, field) {
-      wagon = wagons.get(@rows.find(row) else return) else return
+      at = @rows.find(row) else return
       match field {
-        "actions" => if wagon.kind != :spacer { <Buttons wagon={wagon}/> }
+        "actions" => if wagons[at].kind != :spacer { <Buttons wagon={wagons[at]}/> }
         else => "{@table.cell_text(row, field)}"
       }
     }
@@ -96,7 +96,9 @@ view Buttons(wagon: Wagon) {
   live name = wording.name(wagon)
 
   <span class="row-buttons">
-    <button class="small" aria-label="Correct {@name}" on.click={drafting.open_form(wagon)}>"Correct"</button>
+    <button class="small" aria-label="Correct {@name}" on.click={drafting.open_form(copy wagon)}>
+      "Correct"
+    </button>
     <button
       class="ghost small"
       aria-label="Take out {@name}"

@@ -57,6 +57,9 @@ test "a bare engine is saved, and the waybill is then planned for it" {
   expect tab.is_visible("0 wagons coupled") and waiting(tab) == "625 631 508 141 147 207 853"
   expect prompt(tab) == "Put it in gap 1, with 1 spacer ahead."
   expect tab.is_visible("Couple them at the tail, behind the engine.")
+  tab.click("Start over")
+  expect tab.texts(css(".halt > span:last-child"))[..2]
+    == ["Harrow Yard. 0 wagons leave.", "Millbrook. None comes off."]
 }
 
 test "a draft waits while another train is chosen, and is only replaced with consent" {

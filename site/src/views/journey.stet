@@ -142,6 +142,8 @@ view Halt(wagons: [Wagon], stop: Stop) {
       }
       if @staying > 0 {
         ", and {@staying.with_noun("goes", "go")} on."
+      } else if wagons.size <= 1 {
+        "."
       } else {
         ". All {wagons.size} are accounted for."
       }

@@ -19,10 +19,10 @@ pub view Ledger(edit is_listing: Bool) {
       }
     </ul>
     <button class="small" aria-expanded={@is_listing} on.click={@is_listing = not @is_listing}>
-      <Icon name={icons.list}/>"Wagon list"
+      "Wagon list"
     </button>
     <button id="correct" class="small" on.click={drafting.open()}>
-      <Icon name={icons.pencil}/>"Correct this train"
+      "Correct this train"
     </button>
     <SpacerSiding count={desk.yard.spacers}/>
     <button class="ghost small" disabled={desk.yard == Yard()} on.click={desk.start_shift()}>

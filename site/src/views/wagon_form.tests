@@ -176,7 +176,7 @@ test "a wagon is added where it stands, with four spacers at most, and the waybi
   expect tab.is_disabled("Next") and tab.count(css(".numbering .danger")) == 0
   give_number(tab, 5)
   answer(tab, ["Empty van", "20", "Working", "Millbrook"])
-  tab.type("Where it stands", "Between chilled van 625 and chilled van 631")
+  tab.type("Where it stands", "Gap 2, between chilled van 625 and chilled van 631")
   tab.type("Spacers ahead", "3")
   expect tab.texts(css(".spacers label:last-child option")) == ["0", "1"]
   tab.type("Spacers behind", "1")

@@ -32,11 +32,11 @@ pub fn row_for(id: Str, wagon: Wagon) -> WagonRow {
 // None can be sorted by, since a list's order is that of the train, or of the wait.
 pub fn columns() -> List<data_table.Column> {
   [
-    data_table.column("number", "Number", sortable: false),
-    data_table.column("kind", "Kind", sortable: false),
+    data_table.column("number", "Number", sortable: false, width: 80),
+    data_table.column("kind", "Kind", sortable: false, width: 120),
     data_table.column("marks", "Marks", sortable: false, cell_class: "wrap"),
-    data_table.column("weight", "Weight", sortable: false, numeric: true),
-    data_table.column("brakes", "Brakes", sortable: false),
-    data_table.column("stop", "Going to", sortable: false),
+    data_table.column("weight", "Weight", sortable: false, width: 110, numeric: true),
+    data_table.column("brakes", "Brakes", sortable: false, width: 135),
+    data_table.column("stop", "Going to", sortable: false, width: 120),
   ]
 }
