@@ -1,4 +1,5 @@
 import ./helpers { marked, van }
+import ./trip
 
 test "the booked trains are fit, and no two wagons share a number" {
   yard = Yard()
@@ -110,4 +111,158 @@ test "a draft's number is refused if the yard has it elsewhere, but two of its w
   expect yard.save(draft, "id") == 0
   expect yard.wagons(:evening)[..2].map(wagon => (wagon.number, wagon.tonnes))
     == [(631, 46), (625, 44)]
+}
+
+// Two foremen share a yard, and each has a draft and a waybill that the other can make stale. The
+// model is written from the ticket, on plain lists. With so few numbers, they often clash.
+type Few = Int where 0 <= it <= 4
+
+type Step =
+  | open(Departure)
+  | add(Few, gap: Few, spacers: Few)
+  | renumber(which: Few, Few)
+  | take_out(which: Few)
+  | save
+  | place(which: Few)
+  | leave(Few)
+  | couple(Departure, Few)
+  | strike_off(which: Few)
+
+// `origin` is where a wagon stood when the draft was opened.
+data Car { wagon: Wagon, origin: Int? }
+
+data Foreman {
+  draft: Draft,
+  opened: List<Wagon>,
+  standing: List<Car>,
+  out: List<Car>,
+  placed: Text?,
+}
+
+data Model { trains: List<List<Wagon>>, waiting: List<Entry>, spacers: Int }
+
+fn Model.has_twins(self) -> Bool {
+  all = @trains.flat_map(wagons => wagons) + @waiting.map(entry => entry.wagon)
+  numbers = all.filter(wagon => wagon.kind != :spacer).map(wagon => wagon.number)
+  Set.of(numbers).size != numbers.size
+}
+
+fn opening(yard: Yard, departure: Departure, placed: Text?) -> Foreman {
+  opened: List<Wagon> = yard.wagons(departure)
+  standing = List.filled_by(opened.size, at => Car { wagon: opened[at], origin: at })
+  Foreman { draft: Draft(departure, opened), opened, standing, out: [], placed }
+}
+
+fn light_van(few: Few) -> Wagon {
+  Wagon { ..van(tonnes: 20, stop: :millbrook), number: few + 1 }
+}
+
+// Returns the number of one of the draft's last wagons, which are the likeliest to have spacers.
+fn Foreman.pick(self, which: Few) -> Int? {
+  @standing.filter(car => car.wagon.kind != :spacer).reversed().get(which)?.wagon.number
+}
+
+fn Foreman.revise(edit self, step: Step) {
+  match step {
+    :add(few, from_tail, spacers) => {
+      wagon = light_van(few)
+      if @draft.whereabouts(wagon.number) is not none { return }
+      gap = max(@standing.size - from_tail, 0)
+      @draft.add(wagon, Placement { gap, ahead: spacers / 2 })
+      for added in [wagon] + List.filled(spacers / 2, placement.spacer_for(wagon)) {
+        @standing.insert(gap, Car { wagon: added, origin: none })
+      }
+    }
+    :renumber(which, few) => {
+      number = @pick(which) else return
+      if @draft.whereabouts(few + 1) is not none { return }
+      for edit car in @standing {
+        if car.wagon.number != number { continue }
+        car.wagon.number = few + 1
+        if car.wagon.kind != :spacer { @draft.correct(number, car.wagon) }
+      }
+    }
+    :take_out(which) => {
+      number = @pick(which) else return
+      @draft.take_out(number)
+      @out.append(@standing.filter(car => car.wagon.number == number and car.origin is not none))
+      @standing.retain(car => car.wagon.number != number)
+    }
+    else => {}
+  }
+}
+
+// Each of these returns the yard as the step should leave it, or none if it should be refused.
+fn Model.saved(self, foreman: Foreman, id: Str) -> Model? {
+  (train, wagons) = (Int(foreman.draft.departure), foreman.standing.map(car => car.wagon))
+  if @trains[train] != foreman.opened or not trip.breaches(wagons).is_empty() { return none }
+  var after = self
+  after.trains[train] = wagons
+  for car in foreman.out.sorted_by(car => car.origin else 0) {
+    if car.wagon.kind == :spacer {
+      after.spacers = min(after.spacers + 1, 4)
+    } else {
+      after.waiting.push(Entry { id: "{id}/{car.wagon.number}", wagon: car.wagon })
+    }
+  }
+
+  after
+}
+
+fn Model.listed(self, late: Wagon, placed: Text?, id: Str) -> Model? {
+  var after = self
+  own = placed else return Model { ..after, waiting: @waiting + [Entry { id, wagon: late }] }
+  after.waiting[try @waiting.find_where(entry => entry.id == own)].wagon = late
+  after
+}
+
+fn Model.coupled(self, departure: Departure, late: Wagon, placed: Text?) -> Model? {
+  if placed is some(own) and not @waiting.any(entry => entry.id == own) { return none }
+  var after = Model { ..self, waiting: @waiting.filter(entry => placed != entry.id) }
+  after.trains[Int(departure)].push(late)
+  if trip.breaches(after.trains[Int(departure)]).is_empty() { after } else { none }
+}
+
+test "two foremen's drafts and waybills leave each wagon just where a plain model does" (
+  steps: [(Bool, Step); 40],
+) {
+  var yard = Yard(), foremen = [opening(Yard(), :evening, none), opening(Yard(), :evening, none)]
+  var model = Model { trains: Departure.all.map(timetable.booked_wagons), waiting: [], spacers: 2 }
+  for turn, (is_second, step) in steps {
+    edit foreman = foremen[Int(is_second)]
+    (id, placed) = ("{turn}", foreman.placed)
+    var expected: Model? = model, is_done = true
+    match step {
+      :open(departure) => foreman = opening(yard, departure, placed)
+      :add(_, _, _) | :renumber(_, _) | :take_out(_) => foreman.revise(step)
+      :place(which) => foreman.placed = yard.waiting.get(which)?.id
+      :save => {
+        expected = model.saved(foreman, id)
+        _ = yard.save(foreman.draft, id) catch _ { is_done = false }
+        foreman = opening(yard, foreman.draft.departure, placed)
+      }
+      :leave(few) => {
+        expected = model.listed(light_van(few), placed, id)
+        is_done = yard.leave_waiting(light_van(few), placed, id)
+      }
+      :couple(departure, few) => {
+        expected = model.coupled(departure, light_van(few), placed)
+        tail = Placement { gap: yard.wagons(departure).size }
+        is_done = yard.couple(departure, light_van(few), tail, own: placed)
+      }
+      :strike_off(which) => {
+        entry = model.waiting.get(which) else continue
+        expected = Model { ..model, waiting: model.waiting.filter(other => other != entry) }
+        yard.strike_off([entry.id])
+      }
+    }
+
+    expect is_done == (expected is some(after) and not after.has_twins())
+    if is_done and expected is some(after) { model = after }
+    expect Departure.all.all(departure => yard.wagons(departure) == model.trains[Int(departure)])
+    expect yard.waiting == model.waiting and yard.spacers == model.spacers
+    expect foreman.draft.wagons() == foreman.standing.map(car => car.wagon)
+  }
+
+  expect json.try_decode<Yard>(json.encode(yard)) == yard
 }
