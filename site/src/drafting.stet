@@ -13,7 +13,8 @@ import ./rules/placement { Placement }
 import ./rules/questions { Question }
 import ./rules/wagon { Wagon }
 
-// The papers that are open. `subject` is the wagon as the draft has it, or none if it's being added.
+// The papers that are open. `subject` is the wagon as the draft has it, or none if it's being
+// added.
 pub data Form { docket: Docket, subject: Wagon? }
 
 data Correction { draft: Draft? = none, form: Form? = none }
@@ -51,7 +52,9 @@ pub action open() {
       detail: "It has changes that aren't saved, and there's only room for one draft.",
       accept: "Discard it",
       is_destructive: true,
-    ) { return }
+    ) {
+      return
+    }
   }
 
   if @current?.departure != chosen {

@@ -143,7 +143,8 @@ pub fn hindrance(found: Hindrance, number: Int) -> Text {
 
 pub fn objection(found: Objection, departure: Departure) -> Text {
   why: Text = match found {
-    :train_changed => "The {departure.time} has changed since it was opened, so cancel it and begin again."
+    :train_changed =>
+      "The {departure.time} has changed since it was opened, so cancel it and begin again."
     :taken(number, place) => taken(number, place)
     :unfit => "It breaks the rulebook."
   }
@@ -154,11 +155,15 @@ pub fn objection(found: Objection, departure: Departure) -> Text {
 pub fn saved(draft: Draft, sent_away: Int) -> Text {
   var sentences: List<Text> = ["The {draft.departure.time} is saved."]
   if not draft.to_wait().is_empty() {
-    sentences.push("{draft.to_wait().size.with_noun("wagon joins", "wagons join")} the waiting list.")
+    sentences.push(
+      "{draft.to_wait().size.with_noun("wagon joins", "wagons join")} the waiting list."
+    )
   }
 
   if sent_away > 0 {
-    sentences.push("The siding is full, so {sent_away.with_noun("spacer was", "spacers were")} sent away.")
+    sentences.push(
+      "The siding is full, so {sent_away.with_noun("spacer was", "spacers were")} sent away."
+    )
   }
 
   sentences.join(" ")

@@ -32,7 +32,11 @@ pub fn drawn_train(tab: BrowserTab) -> Text { tab.texts(css(".scene .wagon")).jo
 
 // Each row of a table of wagons, as its number, kind, marks, weight, brakes and destination.
 pub fn wagon_rows(tab: BrowserTab, sheet: Str) -> List<Text> {
-  cells = tab.texts(css("{sheet} td:is([data-label=Number], [data-label=Kind], [data-label=Marks], [data-label=Weight], [data-label=Brakes], [data-label='Going to'])"))
+  cells = tab.texts(
+    css(
+      "{sheet} td:is([data-label=Number], [data-label=Kind], [data-label=Marks], [data-label=Weight], [data-label=Brakes], [data-label='Going to'])"
+    )
+  )
   cells.chunks(6).map(row => row.join(" | "))
 }
 

@@ -72,10 +72,21 @@ pub fn nearest_miss(wagons: [Wagon], late: Wagon, gap: Size, on_hand: Spacers) -
 }
 
 // Whether the placement is one that the yard can make, and breaks no rule but length or weight.
-spec fn works_but_for_limits(wagons: [Wagon], late: Wagon, place: Placement, on_hand: Spacers) -> Bool {
-  place.gap <= wagons.size and place.spacers() <= on_hand and every leg: Stop {
+spec fn works_but_for_limits(
+  wagons: [Wagon],
+  late: Wagon,
+  place: Placement,
+  on_hand: Spacers,
+) -> Bool {
+  place.gap <= wagons.size
+    and place.spacers() <= on_hand
+    and is_fit_but_for_limits(inserted(wagons, late, place))
+}
+
+spec fn is_fit_but_for_limits(wagons: [Wagon]) -> Bool {
+  every leg: Stop {
     every rule: Rule {
-      rule is :length | :weight or obeys(remaining(inserted(wagons, late, place), leg), leg, rule)
+      rule is :length | :weight or obeys(remaining(wagons, leg), leg, rule)
     }
   }
 }
@@ -84,7 +95,8 @@ spec fn works_but_for_limits(wagons: [Wagon], late: Wagon, place: Placement, on_
 // the same in any gap, so any such try has the figures of them all.
 pub fn but_for_limits(wagons: [Wagon], late: Wagon, on_hand: Spacers) -> Trial? {
   claim if result is some(trial) {
-    planner.is_truthful(trial, wagons, late) and works_but_for_limits(wagons, late, trial.place, on_hand)
+    planner.is_truthful(trial, wagons, late)
+      and works_but_for_limits(wagons, late, trial.place, on_hand)
   }
 
   claim every place: Placement {
@@ -93,11 +105,37 @@ pub fn but_for_limits(wagons: [Wagon], late: Wagon, on_hand: Spacers) -> Trial? 
     }
   }
 
-  List.filled_by(wagons.size + 1, gap => gap)
-    .flat_map(gap => planner.arrangements(gap, on_hand))
-    .map(place => planner.try_placement(wagons, late, place))
-    .filter(trial => trial.breaches.all(breach => breach.fault.rule is :length | :weight))
+  every_placement(wagons.size, on_hand)
+    .filter_map(place => try_but_for_limits(wagons, late, place))
     .min_by(trial => trial.place.spacers())
+}
+
+fn every_placement(last_gap: Size, on_hand: Spacers) -> List<Placement> {
+  claim every place: Placement {
+    result.has(place) == (place.gap <= last_gap and place.spacers() <= on_hand)
+  }
+
+  var places = List<Placement>()
+  for gap in 0..last_gap + 1 {
+    invariant every place: Placement {
+      places.has(place) == (place.gap < gap and place.spacers() <= on_hand)
+    }
+
+    places.append(planner.arrangements(gap, on_hand))
+  }
+
+  places
+}
+
+fn try_but_for_limits(wagons: [Wagon], late: Wagon, place: Placement) -> Trial? {
+  require place.gap <= wagons.size
+  claim (result is not none) == is_fit_but_for_limits(inserted(wagons, late, place))
+  claim if result is some(trial) {
+    trial.place == place and planner.is_truthful(trial, wagons, late)
+  }
+
+  trial = planner.try_placement(wagons, late, place)
+  if trial.breaches.all(breach => breach.fault.rule is :length | :weight) { trial } else { none }
 }
 
 // The fewest spacers that would get the wagon into the train, if the siding can hold that many.

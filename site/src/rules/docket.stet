@@ -45,10 +45,8 @@ pub fn of(wagon: Wagon) -> Docket {
   }
 
   // A question that's spared gets no reply, so that it's asked if a change brings it back.
-  for follow_up in copy answers.follow_ups() {
-    if answers.follow_ups().has(follow_up) {
-      answers.replies[follow_up] = reply_for(follow_up, wagon)
-    }
+  while answers.next_question() is some(:follow_up(asked)) {
+    answers.replies[asked] = reply_for(asked, wagon)
   }
 
   Docket { answers, kept_marks: wagon.marks }
@@ -76,6 +74,11 @@ pub fn Docket.record(edit self, answer: Answer) {
   }
 
   claim @entry == before.entry
+
+  // Nothing that was said of one load, or marked on it, is carried over to another.
+  claim if answer is :load(load) and before.answers.load != load {
+    @answers.replies.is_empty() and @answers.tonnes is none and @kept_marks is none
+  }
 
   (load, replies) = (@answers.load, @answers.replies)
   @answers.record(answer)

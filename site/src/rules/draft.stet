@@ -37,9 +37,21 @@ pub fn Draft.taken_out(self) -> List<Wagon> {
 }
 
 // The wagons that would join the waiting list.
-pub fn Draft.to_wait(self) -> List<Wagon> { @taken_out().filter(wagon => wagon.kind != :spacer) }
+pub fn Draft.to_wait(self) -> List<Wagon> {
+  claim result
+    == @rows
+      .filter(row => row.is_out and row.was is not none and row.wagon.kind != :spacer)
+      .map(row => row.wagon)
 
-pub fn Draft.spacers_freed(self) -> Int { @taken_out().count(wagon => wagon.kind == :spacer) }
+  @taken_out().filter(wagon => wagon.kind != :spacer)
+}
+
+pub fn Draft.spacers_freed(self) -> Int {
+  claim result
+    == @rows.count(row => row.is_out and row.was is not none and row.wagon.kind == :spacer)
+
+  @taken_out().count(wagon => wagon.kind == :spacer)
+}
 
 // Every wagon that saving would leave in the yard, in the train or waiting.
 pub fn Draft.held(self) -> List<Wagon> { @wagons() + @to_wait() }
@@ -69,9 +81,7 @@ pub fn Draft.take_out(edit self, number: Int) {
     @rows[at] == Row { ..row, is_out: row.is_out or row.wagon.number == number }
   }
 
-  for edit row in @rows {
-    if row.wagon.number == number { row.is_out = true }
-  }
+  @rows = @rows.map(row => Row { ..row, is_out: row.is_out or row.wagon.number == number })
 }
 
 pub fn Draft.take_out_all(edit self) {
@@ -125,6 +135,8 @@ fn row_after(rows: [Row], in_front: Size) -> Size {
 
   var passed = 0
   for at, row in rows {
+    invariant passed == rows[..at].count(it => not it.is_out) <= in_front
+
     if passed == in_front { return at }
     if not row.is_out { passed += 1 }
   }

@@ -52,6 +52,13 @@ fn find(wagons: [Wagon], rule: Rule) -> Finding? {
 fn all_culprits(wagons: [Wagon], rule: Rule) -> List<List<Int>> {
   claim every culprits: List<Int> { result.has(culprits) == are_to_blame(wagons, culprits, rule) }
 
+  prove every culprits: List<Int> {
+    (if culprits.size == 1 { culprits == [culprits[0]] })
+      and (if culprits.size == 2 {
+        culprits == [culprits[1] - 1, culprits[1]] or culprits[0] + 1 != culprits[1]
+      })
+  }
+
   match rule {
     :length | :weight | :brake_share => [[]]
     :light_wagon => positions(wagons).filter(at => is_overloaded(wagons, at)).map(at => [at])
@@ -66,7 +73,11 @@ fn all_culprits(wagons: [Wagon], rule: Rule) -> List<List<Int>> {
   }
 }
 
-fn positions(wagons: [Wagon]) -> List<Int> { List.filled_by(wagons.size, at => Int(at)) }
+fn positions(wagons: [Wagon]) -> List<Int> {
+  claim every at: Int { result.has(at) == (0 <= at < wagons.size) }
+
+  List.filled_by(wagons.size, at => Int(at))
+}
 
 fn is_overloaded(wagons: [Wagon], at: Int) -> Bool {
   wagons[at].tonnes < rulebook.light_under_tonnes
@@ -86,15 +97,30 @@ fn all_too_close(wagons: [Wagon], separation: Separation) -> List<List<Int>> {
     result.has(culprits) == are_to_blame(wagons, culprits, separation.rule)
   }
 
-  positions(wagons)
-    .flat_map(
-      at => positions(wagons)
-        .filter(other => is_too_close(wagons, at, other, separation))
-        .map(other => [at, other])
-    )
+  var pairs = List<List<Int>>()
+  for at in 0..wagons.size {
+    invariant every pair: List<Int> {
+      pairs.has(pair) == (are_to_blame(wagons, pair, separation.rule) and pair[0] < at)
+    }
+
+    for other in 0..wagons.size {
+      invariant every pair: List<Int> {
+        pairs.has(pair)
+          == (are_to_blame(wagons, pair, separation.rule)
+            and (pair[0] < at or (pair[0] == at and pair[1] < other)))
+      }
+
+      if is_too_close(wagons, at, other, separation) { pairs.push([at, other]) }
+    }
+  }
+
+  pairs
 }
 
 fn is_too_close(wagons: [Wagon], at: Int, other: Int, separation: Separation) -> Bool {
+  require 0 <= at < wagons.size and 0 <= other < wagons.size
+  claim result == fitness.endangers(wagons, at, other, separation.rule)
+
   other != at
     and (other - at).abs() <= separation.between
     and wagons[at].marks.has(separation.hazard)

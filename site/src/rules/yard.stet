@@ -39,6 +39,27 @@ pub type Yard {
       keeps_order((old self).wagons(departure), @wagons(departure))
     }
   }
+  // No wagon is ever put in two places, or given another's number.
+  claim every method except [restore, train] {
+    every number: Int { places(self, number) <= max(1, places(old self, number)) }
+  }
+
+// How many wagons in the trains and on the waiting list have the number.
+spec fn places(yard: Yard, number: Int) -> Int {
+  holders(yard.morning.wagons, number)
+    + holders(yard.noon.wagons, number)
+    + holders(yard.evening.wagons, number)
+    + listed(yard.waiting, number)
+}
+
+spec fn listed(entries: [Entry], number: Int) -> Int {
+  entries.count(entry => entry.wagon.number == number and entry.wagon.kind != :spacer)
+}
+
+// How many of these wagons have the number, not counting spacers.
+spec fn holders(wagons: [Wagon], number: Int) -> Int {
+  wagons.count(wagon => wagon.number == number and wagon.kind != :spacer)
+}
 
 // Whether all the wagons are still there in their order, with anything new in a single gap.
 spec fn keeps_order(before: [Wagon], after: [Wagon]) -> Bool {
@@ -138,6 +159,8 @@ pub fn Yard.next_number(self, reserved: [Int] = []) -> Int {
 
   var number = first_late_number
   while reserved.has(number) or @whereabouts(number) is not none { number += 1 }
+  prove every departure: Departure { not has_number(self, :train(departure), number, none) }
+  prove not has_number(self, :waiting_list, number, none)
   number
 }
 
@@ -264,6 +287,8 @@ fn Yard.couple(
 
   if @hindrance(late.number, own) is not none or place.spacers() > @spacers { return false }
   longer = @train(departure).with_wagon(late, place) else return false
+  proof is_free(self, late.number, own, none)
+  proof adds_one_holder(longer.wagons, @wagons(departure), late, place)
   @train(departure) = longer
   @spacers -= place.spacers()
   if @turn_of(own) is some(at) { _ = @waiting.remove(at) }
@@ -275,9 +300,9 @@ pub fn Yard.objection(self, draft: Draft) -> Objection? {
   claim (result is none)
     == (@wagons(draft.departure) == draft.opened()
       and is_fit(draft.wagons())
-      and every wagon in draft.held() {
+      and every wagon in draft.wagons() + draft.to_wait() {
         @whereabouts(wagon.number, corrected: draft.departure) is none
-          and holders(draft.held(), wagon.number) <= 1
+          and holders(draft.wagons() + draft.to_wait(), wagon.number) <= 1
       })
 
   if @wagons(draft.departure) != draft.opened() { return some(:train_changed) }
@@ -295,11 +320,6 @@ pub fn Yard.objection(self, draft: Draft) -> Objection? {
   }
 
   if train.assemble(draft.wagons()) is none { some(:unfit) } else { none }
-}
-
-// How many of these wagons have the number, not counting spacers.
-spec fn holders(wagons: [Wagon], number: Int) -> Int {
-  wagons.count(wagon => wagon.number == number and wagon.kind != :spacer)
 }
 
 // Makes the train as the draft has it, and returns how many spacers the siding had no room for. The
@@ -323,9 +343,30 @@ pub fn Yard.save(edit self, draft: Draft, new_id: Str) -> Int {
       and @spacers + result == before.spacers + draft.spacers_freed()
   }
 
+  // No wagon that stood in the train goes missing.
+  claim every row in draft.rows {
+    if succeeds and row.was is not none and row.wagon.kind != :spacer {
+      @wagons(draft.departure).has(row.wagon) or any entry in @waiting { entry.wagon == row.wagon }
+    }
+  }
+
   if @objection(draft) is some(objection) { fail objection }
   @train(draft.departure) = train.assemble(draft.wagons()) else panic("it was just found fit")
-  @waiting.append(draft.to_wait().map(wagon => Entry { id: "{new_id}/{wagon.number}", wagon }))
+  entries = draft.to_wait().map(wagon => Entry { id: "{new_id}/{wagon.number}", wagon })
+  proof takes_only_free_numbers(before, draft)
+  prove entries.map(entry => entry.wagon) == draft.to_wait()
+  prove every number: Int { listed(entries, number) == holders(draft.to_wait(), number) }
+  prove every row in draft.rows {
+    if row.was is not none and row.wagon.kind != :spacer {
+      draft.wagons().has(row.wagon) or draft.to_wait().has(row.wagon)
+    }
+  }
+
+  prove every wagon in draft.to_wait() {
+    any entry in entries { entry.wagon == wagon }
+  }
+
+  @waiting.append(entries)
   spacers = @spacers + draft.spacers_freed()
   @spacers = min(spacers, max_spacers)
   spacers - @spacers
@@ -339,4 +380,56 @@ pub fn Yard.restore(edit self, before: Yard, after: Yard) -> Bool {
   if self != after { return false }
   self = before
   true
+}
+
+// The rest are lemmas for the claim that no number is in two places.
+
+proof fn is_free(yard: Yard, number: Int, own: Text?, corrected: Departure?) {
+  require yard.whereabouts(number, own: own, corrected: corrected) is none
+  claim every departure: Departure {
+    corrected == departure or holders(yard.wagons(departure), number) == 0
+  }
+
+  claim listed(waiting_without(yard, own), number) == 0
+
+  prove every departure: Departure {
+    corrected == departure or not has_number(yard, :train(departure), number, own)
+  }
+
+  prove not has_number(yard, :waiting_list, number, own)
+  prove every entry in waiting_without(yard, own) { entry.wagon.number != number }
+}
+
+proof fn adds_one_holder(after: [Wagon], before: [Wagon], late: Wagon, place: Placement) {
+  require is_insertion(after, before, late, place)
+  claim every number: Int {
+    holders(after, number) <= holders(before, number) + Int(number == late.number)
+  }
+
+  spec late_at = place.gap + place.ahead
+  spec end = late_at + 1 + place.behind
+  prove after
+    == before[..place.gap]
+      + after[place.gap..late_at]
+      + [late]
+      + after[late_at + 1..end]
+      + before[place.gap..]
+  prove before == before[..place.gap] + before[place.gap..]
+  prove every number: Int { holders(after[place.gap..late_at], number) == 0 }
+  prove every number: Int { holders(after[late_at + 1..end], number) == 0 }
+}
+
+proof fn takes_only_free_numbers(yard: Yard, draft: Draft) {
+  require yard.objection(draft) is none
+  claim every number: Int {
+    holders(draft.wagons(), number) + holders(draft.to_wait(), number) == 0
+      or (holders(draft.wagons(), number) + holders(draft.to_wait(), number) == 1
+        and places(yard, number) == holders(yard.wagons(draft.departure), number))
+  } by {
+    prove holders(draft.wagons() + draft.to_wait(), number)
+      == holders(draft.wagons(), number) + holders(draft.to_wait(), number)
+    if (draft.wagons() + draft.to_wait()).first_where(wagon => wagon.number == number) is not none {
+      is_free(yard, number, none, draft.departure)
+    }
+  }
 }

@@ -21,9 +21,7 @@ pub view Ledger(edit is_listing: Bool) {
     <button class="small" aria-expanded={@is_listing} on.click={@is_listing = not @is_listing}>
       "Wagon list"
     </button>
-    <button id="correct" class="small" on.click={drafting.open()}>
-      "Correct this train"
-    </button>
+    <button id="correct" class="small" on.click={drafting.open()}>"Correct this train"</button>
     <SpacerSiding count={desk.yard.spacers}/>
     <button class="ghost small" disabled={desk.yard == Yard()} on.click={desk.start_shift()}>
       <Icon name={icons.rotate_ccw}/>"New shift"

@@ -75,7 +75,9 @@ view Adding(added: Wagon, wagons: [Wagon], edit place: Placement) {
       "Where it stands"
       <select value={edit @place.gap}>
         for gap in 0..=wagons.size {
-          <option value={gap}>"Gap {wording.gap_number(gap)}, {wording.position(wagons, gap)}"</option>
+          <option value={gap}>
+            "Gap {wording.gap_number(gap)}, {wording.position(wagons, gap)}"
+          </option>
         }
       </select>
     </label>
