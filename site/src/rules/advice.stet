@@ -116,13 +116,7 @@ fn every_placement(last_gap: Size, on_hand: Spacers) -> List<Placement> {
   }
 
   var places = List<Placement>()
-  for gap in 0..last_gap + 1 {
-    invariant every place: Placement {
-      places.has(place) == (place.gap < gap and place.spacers() <= on_hand)
-    }
-
-    places.append(planner.arrangements(gap, on_hand))
-  }
+  for gap in 0..last_gap + 1 { places.append(planner.arrangements(gap, on_hand)) }
 
   places
 }

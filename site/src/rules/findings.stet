@@ -99,10 +99,6 @@ fn all_too_close(wagons: [Wagon], separation: Separation) -> List<List<Int>> {
 
   var pairs = List<List<Int>>()
   for at in 0..wagons.size {
-    invariant every pair: List<Int> {
-      pairs.has(pair) == (are_to_blame(wagons, pair, separation.rule) and pair[0] < at)
-    }
-
     for other in 0..wagons.size {
       invariant every pair: List<Int> {
         pairs.has(pair)

@@ -397,7 +397,6 @@ proof fn is_free(yard: Yard, number: Int, own: Text?, corrected: Departure?) {
   }
 
   prove not has_number(yard, :waiting_list, number, own)
-  prove every entry in waiting_without(yard, own) { entry.wagon.number != number }
 }
 
 proof fn adds_one_holder(after: [Wagon], before: [Wagon], late: Wagon, place: Placement) {
@@ -406,17 +405,12 @@ proof fn adds_one_holder(after: [Wagon], before: [Wagon], late: Wagon, place: Pl
     holders(after, number) <= holders(before, number) + Int(number == late.number)
   }
 
+  // The spacers on each side have its number, but aren't counted.
   spec late_at = place.gap + place.ahead
-  spec end = late_at + 1 + place.behind
-  prove after
-    == before[..place.gap]
-      + after[place.gap..late_at]
-      + [late]
-      + after[late_at + 1..end]
-      + before[place.gap..]
-  prove before == before[..place.gap] + before[place.gap..]
   prove every number: Int { holders(after[place.gap..late_at], number) == 0 }
-  prove every number: Int { holders(after[late_at + 1..end], number) == 0 }
+  prove every number: Int {
+    holders(after[late_at + 1..late_at + 1 + place.behind], number) == 0
+  }
 }
 
 proof fn takes_only_free_numbers(yard: Yard, draft: Draft) {
