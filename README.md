@@ -83,7 +83,8 @@ Numbers:
 - A number is 1 to 9999. One that another wagon has, in a train, this tab's draft or the waiting list,
   is refused, saying where that wagon is.
 - A late wagon has the first free number from 901 until it's given one on its waybill. If a number
-  that it was given is then taken, it has no verdict until that's changed.
+  that it was given is then taken, it has no verdict until that's changed. A waybill doesn't reserve
+  its number, so one that was never given moves on when a draft or another tab takes it.
 
 The waiting list:
 
@@ -120,12 +121,15 @@ Correcting a train:
 - Any tab may make changes. A browser has no lock on its storage, so if two tabs save within a few
   milliseconds of each other, one's wagon may vanish with no warning. That's neither proved nor
   tested against.
+- A tab that's still running a build from before the waiting list drops that list if it saves the
+  yard. The browser then keeps the old text under the key "yard.replaced". Reload such a tab first.
+- A wagon that's taken out of a draft can't be put back in it. Cancel, or save and then place it.
 - A saved waybill's weight is taken as given. One from a build that kept the weight when the load
   changed may have another load's, and the page can't tell.
 
 ## What's proved
 
-The claims hold for any train and any wagon, on calls that return. All but two are in site/src/rules.
+The claims hold for any train and any wagon, on calls that return. All but three are in site/src/rules.
 They're proved against three files that say things a second time and never run: fitness.stet has the
 rulebook, timing.stet the minutes, and papers.stet what the interview has to ask and conclude.
 
@@ -141,6 +145,13 @@ The interview:
 - An answer changes only its own line of the waybill, except that a different load clears the replies
   and the weight. So no answer leads to a wagon with a weight that was given for another load.
 
+Those are about a wagon whose marks come from its replies. For one that's already on record, and is
+being placed or corrected:
+
+- Its waybill describes that very wagon until something is changed. Its marks stay until the load or a
+  reply changes, and a different load leaves no reply, weight or mark of the old one.
+- The replies that are read back account for each of its marks that such a load can have.
+
 The verdict:
 
 - A gap is permitted exactly when some arrangement of the spacers on hand, next to the wagon, leaves
@@ -155,20 +166,46 @@ The verdict:
 - The reasons to wait are just the rules that the rejected gaps list, each with just the gaps that it
   closes. The spacers that a train is said to need are the fewest that would do, up to 4. The trains
   that are offered are exactly those with a place for it with the spacers on hand.
+- If some arrangement of the spacers on hand breaks no rule but length or weight, one with the fewest
+  is found, with just the limits that it passes.
 - The advice about other trains, in site/src/explaining.stet, names each one that has no place now
   but would with more spacers, and says how many it takes.
+
+A draft:
+
+- Each wagon that the train had keeps its row, in order, whatever is done to the draft. Taking a wagon
+  out takes just it and its spacers. Correcting one changes just it, and its spacers' number and stop.
+  Adding one puts just it and its spacers in the chosen gap.
+- Its findings name just the rules that it breaks, each on its earliest leg, with just the wagons that
+  break it there. The cures are exactly the wagons that it would be fit without, spacers and all.
+- Save is refused exactly when the train isn't as the draft found it, the draft is unfit, or one of
+  its numbers is elsewhere in the yard or on two of its wagons. Then nothing changes.
+- Otherwise the train is exactly the draft, and the other trains are untouched. The wagons that were
+  taken out join the end of the waiting list, front first, so none goes missing. Their spacers go back
+  on hand, up to 4, and the rest are counted as sent away.
+
+The waiting list:
+
+- Leaving a wagon waiting adds it at the end, or updates its own entry where it stands, and changes
+  nothing else. It's refused exactly when its number is taken or out of range, or its entry has gone.
+- Striking off removes just the entries that were asked for. That a confirmation comes first is claimed
+  in site/src/app.stet, and relies on Stet's experimental model of a page.
+- Short of Undo or replacing the whole yard, nothing puts a number in two places, or on two wagons.
 
 The yard and the trip:
 
 - Coupling keeps every existing wagon in its order, adds just the late wagon and its spacers, takes
-  those spacers off the siding, and leaves the other trains alone. It's refused exactly when the
-  placement isn't permitted or the yard isn't the one that was shown, and then nothing changes.
-- Short of Undo or replacing the whole yard, nothing takes a wagon out of a train or changes the order.
+  those spacers off the siding and its own entry off the waiting list, and leaves the other trains
+  alone. It's refused exactly when the placement isn't permitted, the yard isn't the one that was
+  shown, or the wagon couldn't be left waiting either. Then nothing changes.
+- Short of Undo, saving a draft or replacing the whole yard, nothing takes a wagon out of a train or
+  changes the order.
 - An Undo that's accepted puts back the very yard that its wagon was coupled into, and one that's
   refused changes nothing. That the page asks for no other yard is claimed in site/src/app.stet, and
   relies on Stet's experimental model of a page.
 - Adding or removing a spacer changes the siding's count by one, within 0 to 4, and changes no train.
-- The next late wagon's number is one that no wagon in the yard has.
+- The next late wagon's number is the first from 901 that no wagon in the yard has, and that isn't one
+  of those that it's told to keep for a draft.
 - The yard never holds an unfit train.
 - Every wagon leaves the yard, and at each stop the number that arrive is the number set down plus the
   number carried on. None is left after the last stop.
@@ -191,29 +228,35 @@ These have tests alone:
   tables.
 - What the page hands to the rules: the chosen train, the reply that was pressed, the wagon's
   number, and the yard that it drew when the wagon is coupled.
+- That the page saves the draft that it drew, strikes off the entries that it named, and keeps a late
+  wagon from the draft's numbers. That an entry's id is never used again rests on its being random.
+- That every wagon stays in exactly one place over a whole shift. Each step is proved, and two foremen
+  with stale drafts and waybills are tested against a plain model.
 - That Undo is refused just when the yard has changed since the coupling. The comparison is proved,
   but not which yard the page gives it to compare with.
 - That the page replaces the whole yard only for Undo, or for a new shift that's been confirmed, and
-  that Undo asks before it replaces a waybill.
+  that Undo and "Place it" ask before they replace a waybill.
 - All that the page draws and says: the questions' words, the signals, the pictures of the train, the
-  table, the gauges, the shunting steps and the sentences that explain a rule.
+  tables, the gauges, the shunting steps and the sentences that explain a rule.
 - That a picked gap never makes the page say to wait when there's a place. It's checked after every
   event in every page test.
 - That the advice about other trains reaches the page, and names none that wouldn't take the wagon.
 - The order of the questions and of the reasons to wait, and a rejected gap's nearest miss.
 - That the weight's field begins empty, that a weight is read just as it was typed and comes back to
   the field unrounded, and that what was saved in whole tonnes is still read.
-- Reloads, fitting a phone, reaching every tooltip by keyboard, and two tabs, even when one hasn't yet
-  heard of the other's change.
+- Reloads, fitting a phone, working by keyboard, and two tabs, even when one hasn't yet heard of the
+  other's change.
 
 ## The code
 
 - site/src/rules has no vars or views. Read it in the order line, wagon, rulebook, fitness,
-  inspection, trip, placement, timing, shunting, planner, advice, train and yard. questions, papers and
-  interview stand apart, and cutting has the proof that spacers add no cut.
-- site/src/desk.stet has the page's state, and the files beside it put the rules' answers into words.
+  inspection, trip, placement, timing, shunting, planner, advice, train, numbers, draft, findings and
+  yard. questions, papers, interview and docket stand apart, and cutting has the proof that spacers add
+  no cut.
+- site/src/desk.stet has the page's state, and drafting.stet that of a draft. The files beside them put
+  the rules' answers into words.
 - site/src/views draws it, with each view's styles and page tests beside it.
 
 The page uses Stet's look, icons, tabs, dialogs, toasts, tooltips and extra/data_table. It leaves out
-extra/sortable, since the wagons mustn't be reordered; extra/undo, since a toast undoes one coupling
-and there's no history to keep; and extra/zoomable, since a long train only has to scroll sideways.
+extra/sortable, since the wagons mustn't be reordered; extra/undo, since a toast undoes one coupling,
+Cancel discards a draft, and there's no history to keep; and extra/zoomable, since a long train only has to scroll sideways.
