@@ -23,7 +23,8 @@ this one has only been tried in Chromium.
 3. Couple the wagon in, and the next one is planned for the longer train. The browser keeps the
    trains until you start a new shift.
 4. Or leave it waiting. The waiting list says which trains now have a place for each of its wagons.
-   "Place it" makes one the late wagon again, and "Strike off" removes one or several.
+   "Place it" makes one the late wagon again, and "Strike off" removes one or several. If that was a
+   mistake, "Put it back" returns them.
 5. "Wagon list" gives the chosen train in words. If that isn't the train that stands in the yard,
    "Correct this train" opens a draft, in which you can add wagons, correct them and take them out.
    Nothing else changes until you save it.
@@ -40,6 +41,9 @@ this one has only been tried in Chromium.
 - **Wagons that stay in a train keep their order.**
 - **Every wagon is in exactly one place, a train or the waiting list,** until it's struck off, its
   first coupling is undone, or a new shift begins.
+- **A wagon that's put back is exactly the one that was struck off, and has its old turn.**
+- **Putting wagons back changes no train and no count of spacers.**
+- **No two wagons in the yard have the same number,** even if that keeps one from being put back.
 - **A saved train is exactly the draft that was shown,** and keeps every rule on every leg.
 - **Every rejected gap names a rule that it breaks.**
 - **A waiting wagon is told of every train that more spacers would open.**
@@ -85,6 +89,8 @@ Numbers:
 - A late wagon has the first free number from 901 until it's given one on its waybill. If a number
   that it was given is then taken, it has no verdict until that's changed. A waybill doesn't reserve
   its number, so one that was never given moves on when a draft or another tab takes it.
+- The page passes over the number of a wagon that can still be put back. The foreman may give that
+  number to a wagon himself, since he may be entering the same one again.
 
 The waiting list:
 
@@ -92,10 +98,25 @@ The waiting list:
 - A placed wagon has its own number and exactly its marks. It stays listed until it's coupled, and Undo
   puts it back. Leaving it waiting again updates its entry, which keeps its turn.
 - Once it has left the list, its waybill can't be coupled or listed, even if that wagon or another with
-  its number is listed later. If another tab only updates its entry, the waybill warns of that.
+  its number is listed afresh. Only Undo or putting it back makes the waybill good again. If another
+  tab only updates its entry, the waybill warns of that.
 - A wagon keeps its marks and not its replies, so its waybill reads them back from the marks: Yes for a
   mark that it has, and No for one that it hasn't. A tank or a hopper that's marked both toxic and food
   reads "Not sure" for poison.
+
+Putting wagons back:
+
+- The list names the wagons that were last struck off, and offers to put them back, even when nothing
+  is waiting. The offer is kept with the yard, so every tab has it. It stands until it's used, the next
+  strike-off replaces it, or a new shift begins. A strike-off whose wagons have all gone already
+  replaces nothing.
+- Each goes behind the wagons that joined the list before it, and ahead of those that joined after.
+  It comes back unticked.
+- If a wagon in a train or on the list has been given its number, it stays on offer until that number
+  is free, and the offer says where the other wagon is. The rest come back without it.
+- A number that's only on a waybill or in an unsaved draft doesn't hold a wagon back. That waybill or
+  draft then says that its number is taken.
+- If another tab has just changed the offer, a press puts nothing back, and the page says so.
 
 Correcting a train:
 
