@@ -8,6 +8,7 @@ import ./placement { Placement, Spacers, is_insertion, max_spacers }
 import ./planner { works }
 import ./timetable { Departure }
 import ./train { Train }
+import ./turns { Struck, lineup }
 import ./wagon { Wagon }
 
 const first_late_number = 901
@@ -31,7 +32,12 @@ pub type Yard {
   pub readonly spacers: Spacers,
   // The oldest comes first.
   pub readonly waiting: List<Entry> = [],
+  // The wagons that were last struck off, and can still be put back. The oldest comes first.
+  struck: List<Struck> = [],
 }
+  // Each of those has a turn in the list.
+  claim every it in @struck { it.ahead <= @waiting.size }
+  claim every at in 1..@struck.size { @struck[at - 1].ahead <= @struck[at].ahead }
   // Short of Undo or saving a draft, nothing takes a wagon out of a train or moves it past another.
   // `train` only finds a train for the other methods, and is private.
   claim every method except [restore, save, train] {
@@ -43,6 +49,13 @@ pub type Yard {
   claim every method except [restore, train] {
     every number: Int { places(self, number) <= max(1, places(old self, number)) }
   }
+  // The offer to put wagons back stands, whatever else the foreman does.
+  claim every method except [put_back, restore, strike_off, train] {
+    @struck_off() == (old self).struck_off()
+  }
+
+// The waiting list as it would be if the wagons on offer had never been struck off.
+spec fn in_turn(yard: Yard) -> [Entry] { lineup(yard.waiting, yard.struck) }
 
 // How many wagons in the trains and on the waiting list have the number.
 spec fn places(yard: Yard, number: Int) -> Int {
@@ -204,13 +217,40 @@ pub fn Yard.leave_waiting(edit self, late: Wagon, own: Text?, new_id: Str) -> Bo
   true
 }
 
+// The entries that can be put back, oldest first.
+pub fn Yard.struck_off(self) -> List<Entry> { @struck.map(it => it.entry) }
+
+// Takes these entries off the list, and offers them in place of any that were struck off earlier.
 pub fn Yard.strike_off(edit self, ids: [Text]) {
   spec before = old self
+  spec named = before.waiting.filter(entry => ids.has(entry.id))
   claim @waiting == before.waiting.filter(entry => not ids.has(entry.id))
+  claim if named.is_empty() { identical(self, before) }
+  claim if not named.is_empty() { @struck_off() == named and in_turn(self) == before.waiting }
   claim @spacers == before.spacers
   claim every departure: Departure { @wagons(departure) == before.wagons(departure) }
 
-  @waiting.retain(entry => not ids.has(entry.id))
+  (kept, struck) = turns.strike(@waiting, ids)
+
+  // Another tab may have struck them off first, and then its offer has to stand.
+  if struck.is_empty() { return }
+  (@waiting, @struck) = (kept, struck)
+}
+
+// Returns the wagons on offer to their turns, unless they're no longer those that the foreman was
+// shown. One whose number has been given to another wagon stays on offer.
+pub fn Yard.put_back(edit self, shown: [Entry]) -> Bool {
+  spec before = old self
+  claim result == (before.struck_off() == shown)
+  claim if not result { identical(self, before) }
+  claim in_turn(self) == in_turn(before)
+  claim @spacers == before.spacers
+  claim every departure: Departure { @wagons(departure) == before.wagons(departure) }
+
+  if @struck_off() != shown { return false }
+  taken = shown.map(entry => entry.wagon.number).filter(number => @whereabouts(number) is not none)
+  (@waiting, @struck) = turns.give_back(@waiting, @struck, Set.of(taken))
+  true
 }
 
 // Puts a spacer on the siding or takes one off, unless it's full or empty. This goes by the count
@@ -291,7 +331,7 @@ fn Yard.couple(
   proof adds_one_holder(longer.wagons, @wagons(departure), late, place)
   @train(departure) = longer
   @spacers -= place.spacers()
-  if @turn_of(own) is some(at) { _ = @waiting.remove(at) }
+  if @turn_of(own) is some(at) { turns.remove(edit @waiting, edit @struck, at) }
   true
 }
 

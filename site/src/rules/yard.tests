@@ -113,8 +113,67 @@ test "a draft's number is refused if the yard has it elsewhere, but two of its w
     == [(631, 46), (625, 44)]
 }
 
-// Two foremen share a yard, and each has a draft and a waybill that the other can make stale. The
-// model is written from the ticket, on plain lists. With so few numbers, they often clash.
+// Each van's entry has its number for an id.
+fn with_waiting(numbers: [Int]) -> Yard {
+  var yard = Yard()
+  for number in numbers {
+    expect yard.leave_waiting(Wagon { ..van(), number }, none, "{number}")
+  }
+
+  yard
+}
+
+fn ids_of(entries: [Entry]) -> Text { entries.map(entry => entry.id).join(" ") }
+
+type Fate = waits | struck | coupled
+
+test "whichever wagons are struck off, and whichever others are coupled, each has its old turn" {
+  var yard = with_waiting([3, 4, 1, 2])
+  entries = copy yard.waiting
+  fates = entries.map(_ => Fate.all[each(0..3)])
+  yard.strike_off(entries.filter(it => fates[it.wagon.number - 1] == :struck).map(it => it.id))
+
+  var expected = List<Entry>()
+  for entry in entries {
+    if fates[entry.wagon.number - 1] != :coupled {
+      expected.push(entry)
+    } else {
+      light = Wagon { ..entry.wagon, tonnes: 20, stop: :millbrook }
+      expect yard.couple(:evening, light, Placement { gap: 0 }, own: entry.id)
+    }
+  }
+
+  expect yard.leave_waiting(van(), none, "last")
+  before = copy yard
+  expect yard.put_back(before.struck_off())
+  expect yard
+    == Yard { ..before, waiting: expected + [Entry { id: "last", wagon: van() }], struck: [] }
+}
+
+test "a wagon whose number has been taken stays on offer, and keeps its turn until that's free" {
+  var yard = with_waiting([1, 2, 3, 4])
+  yard.strike_off(["1", "2", "4"])
+  expect yard.leave_waiting(Wagon { ..van(), number: 2 }, none, "twin")
+  expect yard.put_back(yard.struck_off())
+  expect ids_of(yard.waiting) == "1 3 4 twin" and ids_of(yard.struck_off()) == "2"
+
+  expect yard.leave_waiting(van(), "twin", "unused") and yard.put_back(yard.struck_off())
+  expect ids_of(yard.waiting) == "1 2 3 4 twin" and yard.struck_off().is_empty()
+}
+
+test "a saved yard is refused if a wagon on offer has no turn in the list" {
+  var yard = with_waiting([1, 2, 3])
+  yard.strike_off(["1", "3"])
+  saved = json.encode(yard)
+  expect json.try_decode<Yard>(saved) == yard
+  expect json.try_decode<Yard>(saved.replace(`"ahead":1`, `"ahead":2`)) is none
+  out_of_order = saved.replace(`"ahead":0`, `"ahead": 1`).replace(`"ahead":1`, `"ahead":0`)
+  expect json.try_decode<Yard>(out_of_order) is none
+}
+
+// Two foremen share a yard, and each has a draft, a waybill and an offer that the other can make
+// stale. The model is written from the tickets, on plain lists. With so few numbers, they often
+// clash.
 type Few = Int where 0 <= it <= 4
 
 type Step =
@@ -126,7 +185,8 @@ type Step =
   | place(which: Few)
   | leave(Few)
   | couple(Departure, Few)
-  | strike_off(which: Few)
+  | strike_off(which: Few, and_another: Few)
+  | put_back(has_looked: Bool)
 
 // `origin` is where a wagon stood when the draft was opened.
 data Car { wagon: Wagon, origin: Int? }
@@ -139,7 +199,14 @@ data Foreman {
   placed: Text?,
 }
 
-data Model { trains: List<List<Wagon>>, waiting: List<Entry>, spacers: Int }
+// `joined` has the id of every entry that the list has ever had, oldest first.
+data Model {
+  trains: List<List<Wagon>>,
+  waiting: List<Entry>,
+  spacers: Int,
+  struck: List<Entry> = [],
+  joined: List<Text> = [],
+}
 
 fn Model.has_twins(self) -> Bool {
   all = @trains.flat_map(wagons => wagons) + @waiting.map(entry => entry.wagon)
@@ -223,11 +290,32 @@ fn Model.coupled(self, departure: Departure, late: Wagon, placed: Text?) -> Mode
   if trip.breaches(after.trains[Int(departure)]).is_empty() { after } else { none }
 }
 
+fn Model.struck_off(self, named: [Entry]) -> Model {
+  if named.is_empty() { return self }
+  Model {
+    ..self,
+    waiting: @waiting.filter(entry => not named.has(entry)),
+    struck: @waiting.filter(entry => named.has(entry)),
+  }
+}
+
+fn Model.put_back(self, shown: [Entry]) -> Model? {
+  if shown != @struck { return none }
+  blocked = @struck.filter(entry => Model { ..self, waiting: @waiting + [entry] }.has_twins())
+  waiting = @waiting + @struck.filter(entry => not blocked.has(entry))
+  Model {
+    ..self,
+    waiting: waiting.sorted_by(entry => @joined.find(entry.id) else panic("it never joined")),
+    struck: blocked,
+  }
+}
+
 test "two foremen's drafts and waybills leave each wagon just where a plain model does" (
   steps: [(Bool, Step); 40],
 ) {
   var yard = Yard(), foremen = [opening(Yard(), :evening, none), opening(Yard(), :evening, none)]
   var model = Model { trains: Departure.all.map(timetable.booked_wagons), waiting: [], spacers: 2 }
+  var offers_seen = [List<Entry>(), List<Entry>()]
   for turn, (is_second, step) in steps {
     edit foreman = foremen[Int(is_second)]
     (id, placed) = ("{turn}", foreman.placed)
@@ -250,15 +338,23 @@ test "two foremen's drafts and waybills leave each wagon just where a plain mode
         tail = Placement { gap: yard.wagons(departure).size }
         is_done = yard.couple(departure, light_van(few), tail, own: placed)
       }
-      :strike_off(which) => {
-        entry = model.waiting.get(which) else continue
-        expected = Model { ..model, waiting: model.waiting.filter(other => other != entry) }
-        yard.strike_off([entry.id])
+      :strike_off(which, another) => {
+        named = [which, another].filter_map(at => copy model.waiting.get(at))
+        expected = model.struck_off(named)
+        yard.strike_off(named.map(entry => entry.id))
+      }
+      :put_back(has_looked) => {
+        shown = if has_looked { copy model.struck } else { copy offers_seen[Int(is_second)] }
+        expected = model.put_back(shown)
+        is_done = yard.put_back(shown)
       }
     }
 
     expect is_done == (expected is some(after) and not after.has_twins())
     if is_done and expected is some(after) { model = after }
+    model.joined.append(model.waiting.map(entry => entry.id).filter(it => not model.joined.has(it)))
+    offers_seen[Int(is_second)] = model.struck
+    expect yard.struck_off() == model.struck
     expect Departure.all.all(departure => yard.wagons(departure) == model.trains[Int(departure)])
     expect yard.waiting == model.waiting and yard.spacers == model.spacers
     expect foreman.draft.wagons() == foreman.standing.map(car => car.wagon)
