@@ -183,9 +183,10 @@ pub action place(entry: Entry) {
 pub action strike_off(entries: List<Entry>) {
   skip if running
 
+  names = wording.capitalized(wording.names(entries.map(entry => entry.wagon)))
   if await dialog.confirm(
     "Strike off {entries.size.with_noun("wagon", "wagons")}?",
-    detail: "The yard will keep no record of {wording.names(entries.map(entry => entry.wagon))}.",
+    detail: "{names} will leave the waiting list, and can be put back until the next strike-off or a new shift.",
     accept: if entries.size == 1 { "Strike it off" } else { "Strike them off" },
     is_destructive: true,
   ) {
@@ -193,6 +194,14 @@ pub action strike_off(entries: List<Entry>) {
     @saved_yard.change(it => it.strike_off(ids))
     Window.focus("waiting")
   }
+}
+
+pub fn put_back(shown: [Entry]) {
+  if not @saved_yard.change(it => it.put_back(shown)) {
+    toasts.show("The yard has just changed. Look at the waiting list again.", kind: :warning)
+  }
+
+  Window.focus("waiting")
 }
 
 // Returns how many spacers were sent away.

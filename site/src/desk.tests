@@ -1,6 +1,6 @@
 import json
 import test_tabs { BrowserTab, css, open_tab, role, wait }
-import ./helpers { answer, drawn_train, fuel, pick_gap, poison, prompt, waiting }
+import ./helpers { answer, drawn_train, fuel, offer, pick_gap, poison, prompt, waiting }
 
 with test_tabs
 
@@ -201,6 +201,48 @@ test "a draft isn't saved over a coupling that this tab hasn't heard of yet" {
   tab.click("Save")
   expect tab.has_text(css(".toast"), "The 06:10 has changed since it was opened")
   expect drawn_train(tab) == "{booked}|901 H" and waiting(tab) == ""
+}
+
+test "only the wagons that the offer named are put back, if another tab has just replaced it" {
+  tab = open_tab("/")
+  steps: List<Text> = ["Petrol", "Leave it waiting", "Iron ore", "Leave it waiting"]
+  answer(tab, steps + ["Strike off tank 901", "Strike it off"])
+  change_unheard(tab, steps + ["Strike off hopper 902", "Strike it off"])
+  tab.click("Put it back")
+  expect tab.is_visible("The yard has just changed. Look at the waiting list again.")
+  expect waiting(tab) == "901" and offer(tab) == ["Hopper 902 was struck off.", "Put it back"]
+}
+
+test "Undo keeps the offer and its wagon's turn, and doesn't erase a putting back" {
+  tab = open_tab("/")
+  answer(tab, ["Petrol", "Leave it waiting", "Iron ore", "Leave it waiting"])
+  answer(tab, [
+    "Strike off hopper 902",
+    "Strike it off",
+    "Place it: tank 901",
+    "Couple it in gap 11",
+  ])
+  if each(false, true) {
+    answer(tab, ["Undo", "Put it back"])
+    expect waiting(tab) == "901 902"
+    expect tab.texts(css(".scene .wagon:not(.late)")).join("|") == booked
+  } else {
+    answer(tab, ["Put it back", "Undo"])
+    expect tab.is_visible("That can't be undone, since the yard has changed.")
+    expect waiting(tab) == "902" and drawn_train(tab) == "{booked}|901 H"
+  }
+}
+
+test "a yard that was saved before wagons could be put back opens with no offer" {
+  tab = open_tab("/")
+  van = `{"stet_version":2,"number":N,"kind":"van","tonnes":42.000,"stop":"high_tor","brakes":"weak","marks":[]}`
+  entries = [7, 5].map(number => "\{\"id\":\"{number}\",\"wagon\":{van.replace("N", "{number}")}\}")
+  trains = `"morning":{"wagons":[]},"noon":{"wagons":[]},"evening":{"wagons":[]}`
+  tab.store(:local, "yard", "\{{trains},\"spacers\":1,\"waiting\":[{entries.join(",")}]\}")
+  tab.reload()
+  expect waiting(tab) == "7 5" and offer(tab) == []
+  answer(tab, ["Strike off van 7", "Strike it off", "Put it back"])
+  expect waiting(tab) == "7 5"
 }
 
 test "Undo doesn't erase a change that this tab hasn't heard of yet" {

@@ -47,6 +47,9 @@ pub fn numbers_in(tab: BrowserTab, sheet: Str) -> Text {
 
 pub fn waiting(tab: BrowserTab) -> Text { numbers_in(tab, ".waiting-list") }
 
+// What the waiting list says of the wagons that were struck off, and then its button for them.
+pub fn offer(tab: BrowserTab) -> List<Text> { tab.texts(css(".offer :is(p, button)")) }
+
 pub fn give_number(tab: BrowserTab, number: Int) {
   tab.type("Wagon number", "{number}")
   tab.click("Next")

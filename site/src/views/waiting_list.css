@@ -1,5 +1,8 @@
 h2 { outline: none; scroll-margin: 3rem }
 
+.offer { display: flex; flex-wrap: wrap; align-items: center; gap: 0.6rem 1rem; padding: 0.7rem 0.9rem; border-left: 4px solid var(--caution-amber); border-radius: 8px; background: var(--paper) }
+.offer > div { flex: 1 1 14rem }
+
 /* A table with checkboxes would keep its columns' width as cards, and push the buttons out of sight. */
 @media (width <= 48rem) {
   .waiting-list :global(table) { min-width: 0 }

@@ -1,4 +1,5 @@
 // The wagons that are in no train, oldest first, with the trains that could take each one now.
+import icons { Icon }
 import extra/data_table
 import ../desk
 import ../rules/advice
@@ -8,6 +9,7 @@ import ./wagon_rows
 
 pub view WaitingList() {
   live count = desk.yard.waiting.size
+  live struck = desk.yard.struck_off()
 
   <section class="sheet listing waiting-list full-width">
     <h2 id="waiting" tabindex="-1">
@@ -17,8 +19,23 @@ pub view WaitingList() {
         "{@count.with_noun("wagon is", "wagons are")} waiting"
       }
     </h2>
+    if not @struck.is_empty() { <Offer entries={@struck}/> }
     if @count > 0 { <Entries entries={desk.yard.waiting}/> }
   </section>
+}
+
+// The wagons that were last struck off, and the button that puts them back.
+view Offer(entries: [Entry]) {
+  live names = wording.capitalized(wording.names(entries.map(entry => entry.wagon)))
+  live is_one = entries.size == 1
+
+  <div class="offer">
+    <div role="status"><p>"{@names} {if @is_one { "was" } else { "were" }} struck off."</p></div>
+    <button on.click={desk.put_back(entries)}>
+      <Icon name={icons.undo_2}/>
+      if @is_one { "Put it back" } else { "Put them back" }
+    </button>
+  </div>
 }
 
 view Entries(entries: [Entry]) {

@@ -1,5 +1,5 @@
 import test_tabs { BrowserTab, css, open_tab }
-import ../helpers { answer, give_number, pick_gap, prompt, wagon_rows, waiting }
+import ../helpers { answer, drawn_train, give_number, offer, pick_gap, prompt, wagon_rows, waiting }
 
 with test_tabs
 
@@ -32,6 +32,9 @@ test "an entry's trains follow the yard and the spacers on hand" {
   expect room(tab) == ["The 11:45 and the 19:20", "No train"]
 }
 
+const will_leave =
+  "will leave the waiting list, and can be put back until the next strike-off or a new shift."
+
 test "one entry or several are struck off, after a confirmation that names them" {
   tab = open_tab("/")
   for arrival in ["Iron ore", "Petrol", "Weedkiller", "Blasting charges"] {
@@ -39,14 +42,14 @@ test "one entry or several are struck off, after a confirmation that names them"
   }
 
   tab.click("Strike off tank 902")
-  expect tab.is_visible("The yard will keep no record of tank 902.")
+  expect tab.is_visible("Tank 902 {will_leave}")
   tab.press("escape")
   expect waiting(tab) == "901 902 903 904" and tab.is_disabled("Strike off those ticked")
   answer(tab, ["Strike off tank 902", "Strike it off"])
   expect waiting(tab) == "901 903 904" and tab.is_focused(css("#waiting"))
 
   answer(tab, ["Select 904", "Select 901", "Strike off those ticked"])
-  expect tab.is_visible("The yard will keep no record of hopper 901 and van 904.")
+  expect tab.is_visible("Hopper 901 and van 904 {will_leave}")
   tab.click("Strike them off")
   expect waiting(tab) == "903" and tab.is_disabled("Strike off those ticked")
 }
@@ -153,4 +156,108 @@ test "a waybill warns when another tab has updated its entry" {
   expect first.has_text(css(".alert.warning"), "has been updated in another tab")
   answer(first, ["Place it: tank 901", "Replace it"])
   expect first.count(css(".alert.warning")) == 0 and first.is_visible("Brakes: Weak. Change")
+}
+
+fn leave_waiting(tab: BrowserTab, arrivals: [Text]) {
+  for arrival in arrivals { answer(tab, [arrival, "Leave it waiting"]) }
+}
+
+const empty_the_evening: List<Text> = [
+  "19:20 Night Market", "Correct this train", "Take out all", "Save",
+]
+
+const strike_off_820: List<Text> = [
+  "Correct this train",
+  "Take out empty van 820",
+  "Save",
+  "Strike off empty van 820",
+  "Strike it off",
+]
+
+test "a wagon that was struck off is put back as it was, in its turn, even after a reload" {
+  tab = open_tab("/")
+  leave_waiting(tab, ["Iron ore", "Petrol", "Weedkiller"])
+  expect offer(tab) == []
+  answer(tab, ["Strike off tank 902", "Strike it off"])
+  for _ in 0..2 {
+    expect waiting(tab) == "901 903" and offer(tab) == ["Tank 902 was struck off.", "Put it back"]
+    tab.reload()
+  }
+
+  tab.click("Put it back")
+  expect waiting(tab) == "901 902 903" and offer(tab) == [] and tab.is_focused(css("#waiting"))
+  expect wagon_rows(tab, ".waiting-list")[1] == "902 | Tank | flammable | 55 t | Working | High Tor"
+}
+
+test "several wagons are put back among those that have been listed and coupled since" {
+  tab = open_tab("/")
+  answer(tab, empty_the_evening)
+  answer(tab, ["Select 631", "Select 207", "Strike off those ticked", "Strike them off"])
+  answer(tab, ["Petrol", "Leave it waiting", "Place it: chilled van 625", "Couple it in gap 1"])
+  expect offer(tab) == ["Chilled van 631 and van 207 were struck off.", "Put them back"]
+  tab.click("Put them back")
+  expect waiting(tab) == "631 508 141 147 207 853 901"
+  expect drawn_train(tab) == "625 S" and tab.is_visible("2 spacers on hand")
+
+  // The wrong ticks don't come back with them.
+  expect not tab.is_checked("Select 631") and tab.is_disabled("Strike off those ticked")
+}
+
+test "the offer shows when nothing is waiting, and using it keeps a later coupling" {
+  tab = open_tab("/")
+  answer(tab, strike_off_820)
+  expect tab.is_visible("No wagon is waiting")
+  expect offer(tab) == ["Empty van 820 was struck off.", "Put it back"]
+  answer(tab, ["Petrol", "Couple it in gap 10", "Put it back"])
+  expect wagon_rows(tab, ".waiting-list") == ["820 | Empty van | none | 16 t | Working | Millbrook"]
+  expect room(tab) == ["The 06:10, the 11:45 and the 19:20"]
+  expect drawn_train(tab) == "214 S|387 C|542 H|231 H|618 S|705 C|266 C|133 S|391 H|901 H"
+}
+
+test "the next strike-off replaces the offer, and one that's canceled doesn't" {
+  tab = open_tab("/")
+  answer(tab, empty_the_evening + ["Strike off chilled van 625", "Strike it off"])
+  answer(tab, ["Strike off tank 508", "Strike it off", "Strike off stock wagon 141", "Cancel"])
+  expect offer(tab) == ["Tank 508 was struck off.", "Put it back"]
+  tab.click("Put it back")
+  expect waiting(tab) == "631 508 141 147 207 853" and offer(tab) == []
+}
+
+test "every tab has the offer, and a placed wagon's waybill is good again once it's back" {
+  (first, second) = (open_tab("/"), open_tab("/"))
+  answer(first, ["Petrol", "Leave it waiting", "Place it: tank 901"])
+  answer(second, ["Strike off tank 901", "Strike it off"])
+  expect prompt(first) == hindered
+  for tab in [first, second] {
+    expect offer(tab) == ["Tank 901 was struck off.", "Put it back"]
+  }
+
+  second.click("Put it back")
+  for tab in [first, second] { expect offer(tab) == [] and waiting(tab) == "901" }
+  expect prompt(first) == "Put it in gap 11." and first.count(css(".alert.warning")) == 0
+  first.click("Couple it in gap 11")
+  expect waiting(first) == "" and first.is_visible("11 wagons coupled")
+}
+
+test "a new shift ends the offer" {
+  tab = open_tab("/")
+  answer(tab, strike_off_820 + ["New shift", "Start it"])
+  expect offer(tab) == [] and tab.is_visible("No wagon is waiting")
+  expect drawn_train(tab) == "214 S|387 C|542 H|231 H|618 S|705 C|266 C|133 S|391 H|820 M"
+}
+
+test "the offer stands when a second tab confirms a strike-off of the same wagon" {
+  (first, second) = (open_tab("/"), open_tab("/"))
+  answer(first, ["Petrol", "Leave it waiting", "Strike off tank 901"])
+  answer(second, ["Strike off tank 901", "Strike it off"])
+  answer(first, ["Strike it off", "Put it back"])
+  expect waiting(first) == "901"
+}
+
+test "a wagon comes back unticked in another tab too, where the other ticks stay" {
+  (first, second) = (open_tab("/"), open_tab("/"))
+  leave_waiting(first, ["Iron ore", "Petrol"])
+  answer(first, ["Select 901", "Select 902"])
+  answer(second, ["Strike off tank 902", "Strike it off", "Put it back"])
+  expect first.is_checked("Select 901") and not first.is_checked("Select 902")
 }
