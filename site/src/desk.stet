@@ -199,6 +199,9 @@ pub action strike_off(entries: List<Entry>) {
 pub fn put_back(shown: [Entry]) {
   if not @saved_yard.change(it => it.put_back(shown)) {
     toasts.show("The yard has just changed. Look at the waiting list again.", kind: :warning)
+  } else if not @yard.struck_off().is_empty() {
+    names = wording.names(@yard.struck_off().map(entry => entry.wagon))
+    toasts.show("A number that's taken has kept {names} off the list.", kind: :warning)
   }
 
   Window.focus("waiting")

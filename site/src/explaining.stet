@@ -141,6 +141,14 @@ pub fn hindrance(found: Hindrance, number: Int) -> Text {
   }
 }
 
+// Says why each of the wagons on offer that can't be put back has to stay out.
+pub fn kept_out(yard: Yard) -> List<Text> {
+  yard.struck_off().filter_map(entry => {
+    why = taken(entry.wagon.number, try yard.whereabouts(entry.wagon.number))
+    "{wording.capitalized(name(entry.wagon))} can't be put back yet. {why} If that's a different wagon, give it another number first."
+  })
+}
+
 pub fn objection(found: Objection, departure: Departure) -> Text {
   why: Text = match found {
     :train_changed =>

@@ -160,18 +160,27 @@ pub fn Yard.whereabouts(
 }
 
 // A number for the next late wagon: the first from 901 that no wagon in the yard has, and that
-// isn't `reserved` by a draft.
+// isn't `reserved` by a draft or needed by a wagon that can be put back.
 pub fn Yard.next_number(self, reserved: [Int] = []) -> Int {
   claim every departure: Departure {
     every wagon in @wagons(departure) { wagon.number != result }
   }
 
   claim every entry in @waiting { entry.wagon.number != result }
+  claim every entry in @struck_off() { entry.wagon.number != result }
   claim result >= 901 and not reserved.has(result)
-  claim every number in 901..result { reserved.has(number) or @whereabouts(number) is not none }
+  claim every number in 901..result {
+    reserved.has(number)
+      or @whereabouts(number) is not none
+      or any entry in @struck_off() { entry.wagon.number == number }
+  }
 
+  on_offer = Set.of(@struck.map(it => it.entry.wagon.number))
   var number = first_late_number
-  while reserved.has(number) or @whereabouts(number) is not none { number += 1 }
+  while reserved.has(number) or on_offer.has(number) or @whereabouts(number) is not none {
+    number += 1
+  }
+
   prove every departure: Departure { not has_number(self, :train(departure), number, none) }
   prove not has_number(self, :waiting_list, number, none)
   number

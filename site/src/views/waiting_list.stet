@@ -2,6 +2,7 @@
 import icons { Icon }
 import extra/data_table
 import ../desk
+import ../explaining
 import ../rules/advice
 import ../rules/yard { Entry }
 import ../wording
@@ -30,7 +31,12 @@ view Offer(entries: [Entry]) {
   live is_one = entries.size == 1
 
   <div class="offer">
-    <div role="status"><p>"{@names} {if @is_one { "was" } else { "were" }} struck off."</p></div>
+    <div role="status">
+      <p>"{@names} {if @is_one { "was" } else { "were" }} struck off."</p>
+      for at, reason in explaining.kept_out(desk.yard) key at {
+        <p class="warning">{reason}</p>
+      }
+    </div>
     <button on.click={desk.put_back(entries)}>
       <Icon name={icons.undo_2}/>
       if @is_one { "Put it back" } else { "Put them back" }

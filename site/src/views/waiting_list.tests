@@ -5,6 +5,18 @@ with test_tabs
 
 fn room(tab: BrowserTab) -> List<Text> { tab.texts(css(".waiting-list .room")) }
 
+// Gives the late wagon a number by hand.
+fn renumber(tab: BrowserTab, number: Int) {
+  tab.click(css(".waybill button[aria-label^='Number:']"))
+  give_number(tab, number)
+}
+
+fn leave_as(tab: BrowserTab, arrival: Str, number: Int) {
+  tab.click(arrival)
+  renumber(tab, number)
+  tab.click("Leave it waiting")
+}
+
 test "any verdict can leave its wagon waiting, and the list outlasts a reload, oldest first" {
   tab = open_tab("/")
   expect tab.is_visible("No wagon is waiting")
@@ -57,7 +69,8 @@ test "one entry or several are struck off, after a confirmation that names them"
 test "a confirmation doesn't strike off a wagon that has taken the number of the one that it named" {
   (first, second) = (open_tab("/"), open_tab("/"))
   answer(first, ["Petrol", "Leave it waiting", "Strike off tank 901"])
-  answer(second, ["Strike off tank 901", "Strike it off", "Weedkiller", "Leave it waiting"])
+  answer(second, ["Strike off tank 901", "Strike it off"])
+  leave_as(second, "Weedkiller", 901)
   first.click("Strike it off")
   expect wagon_rows(first, ".waiting-list") == ["901 | Tank | toxic | 38 t | Working | Saltmarsh"]
 }
@@ -133,7 +146,8 @@ test "a waybill whose wagon has left the list isn't revived by another wagon wit
   (first, second) = (open_tab("/"), open_tab("/"))
   answer(first, ["Petrol", "Leave it waiting", "Place it: tank 901"])
   ways: List<List<Text>> = [["Strike off tank 901", "Strike it off"], ["New shift", "Start it"]]
-  answer(second, ways[each(0..ways.size)] + ["Petrol", "Leave it waiting"])
+  answer(second, ways[each(0..ways.size)])
+  leave_as(second, "Petrol", 901)
   expect waiting(first) == "901" and prompt(first) == hindered and first.is_visible(has_left)
 }
 
@@ -260,4 +274,53 @@ test "a wagon comes back unticked in another tab too, where the other ticks stay
   answer(first, ["Select 901", "Select 902"])
   answer(second, ["Strike off tank 902", "Strike it off", "Put it back"])
   expect first.is_checked("Select 901") and not first.is_checked("Select 902")
+}
+
+test "the next late wagons don't get the number of one that can be put back" {
+  tab = open_tab("/")
+  answer(tab, ["Iron ore", "Leave it waiting", "Strike off hopper 901", "Strike it off"])
+  answer(tab, ["Petrol", "Couple it in gap 11", "Weedkiller", "Leave it waiting", "Put it back"])
+  expect waiting(tab) == "901 903" and drawn_train(tab).ends_with("820 M|902 H")
+
+  // The number is free again once its offer has been replaced.
+  answer(tab, ["Strike off hopper 901", "Strike it off", "Strike off tank 903", "Strike it off"])
+  leave_waiting(tab, ["Petrol"])
+  expect waiting(tab) == "901"
+}
+
+test "a wagon whose number was given to another stays on offer, says why, and comes back later" {
+  tab = open_tab("/")
+  leave_waiting(tab, ["Iron ore", "Petrol", "Weedkiller"])
+  answer(tab, ["Select 901", "Select 902", "Strike off those ticked", "Strike them off"])
+  leave_as(tab, "Blasting charges", 901)
+  why = "Hopper 901 can't be put back yet. Number 901 is taken, by a wagon that's on the waiting list. If that's a different wagon, give it another number first."
+  expect offer(tab) == ["Hopper 901 and tank 902 were struck off.", why, "Put them back"]
+  tab.click("Put them back")
+  expect tab.is_visible("A number that's taken has kept hopper 901 off the list.")
+  expect waiting(tab) == "902 903 901"
+  expect offer(tab) == ["Hopper 901 was struck off.", why, "Put it back"]
+
+  tab.click("Place it: van 901")
+  renumber(tab, 12)
+  answer(tab, ["Leave it waiting", "Put it back"])
+  expect waiting(tab) == "901 902 903 12" and offer(tab) == []
+}
+
+test "a draft that has a struck wagon's number is refused once it's back, or else keeps it out" {
+  tab = open_tab("/")
+  answer(tab, strike_off_820 + ["Correct this train", "Add a wagon"])
+  give_number(tab, 820)
+  answer(tab, ["Empty van", "16", "Working", "Millbrook", "Add it"])
+  if each(false, true) {
+    answer(tab, ["Put it back", "Save"])
+    expect tab.has_text(
+      css(".draft .alert"),
+      "Number 820 is taken, by a wagon that's on the waiting",
+    )
+    expect waiting(tab) == "820" and tab.is_visible("9 wagons coupled")
+  } else {
+    answer(tab, ["Save", "Put it back"])
+    expect offer(tab)[1].contains("Number 820 is taken, by a wagon that's on the 06:10.")
+    expect waiting(tab) == "" and tab.is_visible("10 wagons coupled")
+  }
 }
