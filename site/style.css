@@ -80,6 +80,17 @@ html, body { background: var(--paper) }
 
 .row-buttons { display: flex; justify-content: end; gap: 0.4rem }
 
+/* On a tablet the rows aren't cards yet, and the columns' set widths would push their buttons out of sight. */
+@media (48rem < width < 72rem) {
+  :is(.draft, .waiting-list) table { table-layout: auto; min-width: 0 }
+  :is(.draft, .waiting-list) :is(th, td) { width: auto; min-width: 0; max-width: none; padding-inline: 0.35rem }
+  :is(.draft, .waiting-list) td:not([data-label="Weight"]) { white-space: normal }
+}
+
+@media (48rem < width < 58rem) {
+  .waiting-list .row-buttons { flex-wrap: wrap; padding-block: 0.3rem }
+}
+
 .rule-code {
   flex: none;
   padding: 0.05rem 0.4rem;

@@ -1,5 +1,7 @@
-import test_tabs { BrowserTab, css, open_tab, role, wait }
+import test_tabs { BrowserTab, css, open_blank_tab, open_tab, role, wait }
 import ./helpers { answer, drafted, give_number, prompt, waiting }
+import ./rules/timetable
+import ./wording
 
 with test_tabs
 
@@ -33,11 +35,37 @@ test "nothing that a person presses or types makes the page panic" {
   tab.run_random_steps(80)
 }
 
-fn expect_in_sight(tab: BrowserTab, controls: [Text]) {
+fn expect_in_sight(tab: BrowserTab, controls: [Text], width: Int = 360) {
   expect not tab.overflows_horizontally(css("html"))
   for control in controls {
     box = tab.bounding_box(control)
-    expect 0.0 <= box.x and box.x + box.width <= 360.0
+    expect 0.0 <= box.x and box.x + box.width <= F64(width)
+  }
+}
+
+// The ticket's widths, and those on each side of where the layout changes.
+const widths: List<Int> = [360, 600, 768, 769, 820, 927, 928, 1024, 1151, 1152, 1280]
+
+test "the buttons of the waiting list and the draft are in sight at any width" {
+  set_time_limit(120s)
+  tab = open_blank_tab()
+  if each(false, true) { tab.add_touch_screen() }
+  tab.visit("/")
+  answer(tab, ["Iron ore", "Leave it waiting", "Weedkiller", "Leave it waiting"])
+
+  // This one has the longest word that each column can hold.
+  answer(tab, ["Liquid", "Yes", "Yes", "Not sure", "Yes", "88.888", "Working", "Saltmarsh"])
+  answer(tab, ["Leave it waiting", "Strike off hopper 901", "Strike it off", "Correct this train"])
+  names = timetable.booked_wagons(:morning).map(wording.name)
+  controls = names.flat_map(name => ["Correct {name}", "Take out {name}"])
+    + ["Put it back", "Place it: tank 902", "Strike off tank 902", "Strike off those ticked"]
+  for width in widths {
+    tab.resize(width, 900)
+    for sheet in [".draft", ".waiting-list"] {
+      expect not tab.overflows_horizontally(css("{sheet} .data-table"))
+    }
+
+    expect_in_sight(tab, controls, width: width)
   }
 }
 
@@ -82,7 +110,7 @@ fn key_in(tab: BrowserTab, controls: [Text]) {
   }
 }
 
-test "a train is corrected, and its wagons placed and struck off, by keyboard alone" {
+test "a train is corrected, and its wagons placed, struck off and put back, by keyboard alone" {
   set_time_limit(120s)
   tab = open_tab("/")
   key_in(tab, ["Correct this train", "Correct van 214"])
@@ -102,6 +130,8 @@ test "a train is corrected, and its wagons placed and struck off, by keyboard al
   tab.press("space")
   key_in(tab, ["Strike off those ticked", "Strike it off"])
   expect waiting(tab) == "214 542 231 618 705 266 133 391 820"
+  key_in(tab, ["Put it back"])
+  expect waiting(tab) == "214 387 542 231 618 705 266 133 391 820"
 }
 
 test "nothing that a person presses or types in a draft makes the page panic" {
