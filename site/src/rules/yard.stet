@@ -8,7 +8,7 @@ import ./placement { Placement, Spacers, is_insertion, max_spacers }
 import ./planner { works }
 import ./timetable { Departure }
 import ./train { Train }
-import ./turns { Struck, lineup }
+import ./turns { Struck, are_distinct, lineup }
 import ./wagon { Wagon }
 
 const first_late_number = 901
@@ -35,7 +35,7 @@ pub type Yard {
   // The wagons that were last struck off, and can still be put back. The oldest comes first.
   struck: List<Struck> = [],
 }
-  // Each of those has a turn in the list.
+  // Each wagon on offer has a turn in the list. A saved yard is checked for this as it's read.
   claim every it in @struck { it.ahead <= @waiting.size }
   claim every at in 1..@struck.size { @struck[at - 1].ahead <= @struck[at].ahead }
   // Short of Undo or saving a draft, nothing takes a wagon out of a train or moves it past another.
@@ -57,6 +57,13 @@ pub type Yard {
 // The waiting list as it would be if the wagons on offer had never been struck off.
 spec fn in_turn(yard: Yard) -> [Entry] { lineup(yard.waiting, yard.struck) }
 
+// Whether `after` is just `before`, with `others` where the one entry stood.
+spec fn replaces(after: [Entry], before: [Entry], entry: Entry, others: [Entry]) -> Bool {
+  any at in 0..before.size {
+    before[at] == entry and after == before[..at] + others + before[at + 1..]
+  }
+}
+
 // How many wagons in the trains and on the waiting list have the number.
 spec fn places(yard: Yard, number: Int) -> Int {
   holders(yard.morning.wagons, number)
@@ -65,7 +72,7 @@ spec fn places(yard: Yard, number: Int) -> Int {
     + listed(yard.waiting, number)
 }
 
-spec fn listed(entries: [Entry], number: Int) -> Int {
+pub spec fn listed(entries: [Entry], number: Int) -> Int {
   entries.count(entry => entry.wagon.number == number and entry.wagon.kind != :spacer)
 }
 
@@ -214,12 +221,24 @@ pub fn Yard.leave_waiting(edit self, late: Wagon, own: Text?, new_id: Str) -> Bo
         + before.waiting[at + 1..]
   }
 
+  // A newcomer is behind those on offer too, and an update moves none of them.
+  claim if result and own is none {
+    in_turn(self) == in_turn(before) + [Entry { id: new_id, wagon: late }]
+  }
+
+  claim if result and before.turn_of(own) is some(at) {
+    replaces(in_turn(self), in_turn(before), before.waiting[at], [@waiting[at]])
+  }
+
   claim @spacers == before.spacers
   claim every departure: Departure { @wagons(departure) == before.wagons(departure) }
 
   if @hindrance(late.number, own) is not none { return false }
   match @turn_of(own) {
-    some(at) => @waiting[at].wagon = late
+    some(at) => {
+      proof turns.updates_in_place(@waiting, @struck, at, Entry { ..@waiting[at], wagon: late })
+      @waiting[at].wagon = late
+    }
     none => @waiting.push(Entry { id: new_id, wagon: late })
   }
 
@@ -253,12 +272,33 @@ pub fn Yard.put_back(edit self, shown: [Entry]) -> Bool {
   claim result == (before.struck_off() == shown)
   claim if not result { identical(self, before) }
   claim in_turn(self) == in_turn(before)
+  claim if result and are_distinct(before.struck) {
+    @struck_off() == shown.filter(entry => before.whereabouts(entry.wagon.number) is not none)
+  }
+
+  // It costs no waiting wagon its place.
+  claim every entry in before.waiting { @waiting.has(entry) }
   claim @spacers == before.spacers
   claim every departure: Departure { @wagons(departure) == before.wagons(departure) }
 
   if @struck_off() != shown { return false }
-  taken = shown.map(entry => entry.wagon.number).filter(number => @whereabouts(number) is not none)
-  (@waiting, @struck) = turns.give_back(@waiting, @struck, Set.of(taken))
+  numbers = @struck.map(it => it.entry.wagon.number)
+  taken = Set.of(numbers.filter(number => @whereabouts(number) is not none))
+  prove every it in @struck {
+    taken.has(it.entry.wagon.number) == (@whereabouts(it.entry.wagon.number) is not none)
+  }
+
+  prove shown.filter(entry => taken.has(entry.wagon.number))
+    == shown.filter(entry => before.whereabouts(entry.wagon.number) is not none)
+  prove every number: Int {
+    taken.has(number)
+      or not @struck.any(it => it.entry.wagon.number == number)
+      or places(self, number) == 0
+  } by {
+    if @whereabouts(number) is none { is_free(self, number, none, none) }
+  }
+
+  (@waiting, @struck) = turns.give_back(@waiting, @struck, taken)
   true
 }
 
@@ -268,7 +308,7 @@ pub fn Yard.adjust_spacers(edit self, change: SpacerChange) {
   spec before = old self
   claim if change == :one_more { @spacers == min(before.spacers + 1, 4) }
   claim if change == :one_fewer { @spacers == max(before.spacers - 1, 0) }
-  claim @waiting == before.waiting
+  claim @waiting == before.waiting and in_turn(self) == in_turn(before)
   claim every departure: Departure { @wagons(departure) == before.wagons(departure) }
 
   match change {
@@ -300,6 +340,7 @@ pub fn Yard.couple_as_shown(
 
   claim if result { @spacers == shown.spacers - place.spacers() }
   claim if result { @waiting == waiting_without(shown, own) }
+  claim if result { keeps_turns(self, old self, own) }
   claim every other: Departure {
     other == departure or @wagons(other) == (old self).wagons(other)
   }
@@ -310,6 +351,12 @@ pub fn Yard.couple_as_shown(
 spec fn waiting_without(yard: Yard, own: Text?) -> [Entry] {
   at = yard.turn_of(own) else return yard.waiting
   yard.waiting[..at] + yard.waiting[at + 1..]
+}
+
+// Whether the wagons on offer have their turns among all that waited, apart from the late one.
+spec fn keeps_turns(after: Yard, before: Yard, own: Text?) -> Bool {
+  at = before.turn_of(own) else return in_turn(after) == in_turn(before)
+  replaces(in_turn(after), in_turn(before), before.waiting[at], [])
 }
 
 // Couples the late wagon into a train, and takes its spacers off the siding and its entry off the
@@ -332,6 +379,7 @@ fn Yard.couple(
 
   claim if result { @spacers == before.spacers - place.spacers() }
   claim if result { @waiting == waiting_without(before, own) }
+  claim if result { keeps_turns(self, before, own) }
   claim every other: Departure { other == departure or @wagons(other) == before.wagons(other) }
 
   if @hindrance(late.number, own) is not none or place.spacers() > @spacers { return false }
@@ -340,7 +388,13 @@ fn Yard.couple(
   proof adds_one_holder(longer.wagons, @wagons(departure), late, place)
   @train(departure) = longer
   @spacers -= place.spacers()
-  if @turn_of(own) is some(at) { turns.remove(edit @waiting, edit @struck, at) }
+  if @turn_of(own) is some(at) {
+    closed = turns.close_up(@struck, at)
+    proof turns.leaves_no_gap(@waiting, @struck, at, closed)
+    _ = @waiting.remove(at)
+    @struck = closed
+  }
+
   true
 }
 
@@ -387,6 +441,7 @@ pub fn Yard.save(edit self, draft: Draft, new_id: Str) -> Int {
       and @waiting[before.waiting.size..].map(entry => entry.wagon) == draft.to_wait()
   }
 
+  claim in_turn(self) == in_turn(before) + @waiting[before.waiting.size..]
   claim if succeeds {
     @spacers == min(before.spacers + draft.spacers_freed(), 4)
       and @spacers + result == before.spacers + draft.spacers_freed()
