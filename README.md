@@ -143,7 +143,8 @@ Correcting a train:
   milliseconds of each other, one's wagon may vanish with no warning. That's neither proved nor
   tested against.
 - A tab that's still running a build from before the waiting list drops that list if it saves the
-  yard. The browser then keeps the old text under the key "yard.replaced". Reload such a tab first.
+  yard, and one from before wagons could be put back drops the offer. The browser then keeps the old
+  text under the key "yard.replaced". Reload such a tab first.
 - A wagon that's taken out of a draft can't be put back in it. Cancel, or save and then place it.
 - A saved waybill's weight is taken as given. One from a build that kept the weight when the load
   changed may have another load's, and the page can't tell.
@@ -213,6 +214,19 @@ The waiting list:
   in site/src/app.stet, and relies on Stet's experimental model of a page.
 - Short of Undo or replacing the whole yard, nothing puts a number in two places, or on two wagons.
 
+Putting wagons back:
+
+- A strike-off offers just the entries that it removed, each as it was and with its turn. One that
+  removes none changes nothing. Only another strike-off, putting back, Undo or replacing the whole
+  yard changes which wagons are on offer.
+- A wagon on offer keeps its turn while others are listed, updated, coupled or taken out of a train.
+  Those that join the list later go behind it.
+- Putting back is refused exactly when the offer isn't the one that it was given, and then nothing
+  changes. It alters no entry and no turn, takes no wagon off the list, and changes no train and no
+  count of spacers.
+- If the wagons on offer have different numbers, just those whose numbers are in a train or on the list
+  stay out, and they stay on offer. All the others come back.
+
 The yard and the trip:
 
 - Coupling keeps every existing wagon in its order, adds just the late wagon and its spacers, takes
@@ -226,7 +240,7 @@ The yard and the trip:
   relies on Stet's experimental model of a page.
 - Adding or removing a spacer changes the siding's count by one, within 0 to 4, and changes no train.
 - The next late wagon's number is the first from 901 that no wagon in the yard has, and that isn't one
-  of those that it's told to keep for a draft.
+  of those that it's told to keep for a draft, or that of a wagon on offer.
 - The yard never holds an unfit train.
 - Every wagon leaves the yard, and at each stop the number that arrive is the number set down plus the
   number carried on. None is left after the last stop.
@@ -236,10 +250,10 @@ The yard and the trip:
 ## What's checked as it runs
 
 A train is inspected whenever one is made or read from the browser's storage. A saved yard with an
-unfit train, or with a weight or a count of spacers that's out of range, gives way to the booked one,
-as does one that's damaged. The page warns of that until the yard is next saved, and the browser then
-keeps the old text under the key "yard.unread". A build from before weights were kept to the kilogram
-can't read what this one saves.
+unfit train, or with a weight, a count of spacers or a struck wagon's turn that's out of range, gives
+way to the booked one, as does one that's damaged. The page warns of that until the yard is next saved,
+and the browser then keeps the old text under the key "yard.unread". A build from before weights were
+kept to the kilogram can't read what this one saves.
 
 ## What's only tested
 
@@ -249,10 +263,13 @@ These have tests alone:
   tables.
 - What the page hands to the rules: the chosen train, the reply that was pressed, the wagon's
   number, and the yard that it drew when the wagon is coupled.
-- That the page saves the draft that it drew, strikes off the entries that it named, and keeps a late
-  wagon from the draft's numbers. That an entry's id is never used again rests on its being random.
+- That the page saves the draft that it drew, strikes off and puts back the entries that it named, and
+  keeps a late wagon from the draft's numbers. That an entry's id is never used again rests on its
+  being random.
+- That a new shift ends the offer, that a yard from before there was one still opens, and that a
+  placed wagon's waybill is good again once it's back.
 - That every wagon stays in exactly one place over a whole shift. Each step is proved, and two foremen
-  with stale drafts and waybills are tested against a plain model.
+  with stale drafts, waybills and offers are tested against a plain model.
 - That Undo is refused just when the yard has changed since the coupling. The comparison is proved,
   but not which yard the page gives it to compare with.
 - That the page replaces the whole yard only for Undo, or for a new shift that's been confirmed, and
@@ -265,19 +282,21 @@ These have tests alone:
 - The order of the questions and of the reasons to wait, and a rejected gap's nearest miss.
 - That the weight's field begins empty, that a weight is read just as it was typed and comes back to
   the field unrounded, and that what was saved in whole tonnes is still read.
-- Reloads, fitting a phone, working by keyboard, and two tabs, even when one hasn't yet heard of the
-  other's change.
+- Reloads, working by keyboard, and two tabs, even when one hasn't yet heard of the other's change.
+- Fitting a phone, and that the buttons of the waiting list and the draft are in sight, at eleven
+  widths from 360 to 1,280 px.
 
 ## The code
 
 - site/src/rules has no vars or views. Read it in the order line, wagon, rulebook, fitness,
-  inspection, trip, placement, timing, shunting, planner, advice, train, numbers, draft, findings and
-  yard. questions, papers, interview and docket stand apart, and cutting has the proof that spacers add
-  no cut.
+  inspection, trip, placement, timing, shunting, planner, advice, train, numbers, draft, findings,
+  turns and yard. questions, papers, interview and docket stand apart, and cutting has the proof that
+  spacers add no cut.
 - site/src/desk.stet has the page's state, and drafting.stet that of a draft. The files beside them put
   the rules' answers into words.
 - site/src/views draws it, with each view's styles and page tests beside it.
 
 The page uses Stet's look, icons, tabs, dialogs, toasts, tooltips and extra/data_table. It leaves out
 extra/sortable, since the wagons mustn't be reordered; extra/undo, since a toast undoes one coupling,
-Cancel discards a draft, and there's no history to keep; and extra/zoomable, since a long train only has to scroll sideways.
+Cancel discards a draft, and putting wagons back has to keep whatever was done after the strike-off;
+and extra/zoomable, since a long train only has to scroll sideways.

@@ -27,6 +27,7 @@ pub fn strike(waiting: [Entry], ids: [Text]) -> (List<Entry>, List<Struck>) {
 
   var kept = List<Entry>(), struck = List<Struck>()
   for at, entry in waiting {
+    // Together, the two lists still make up all that's been passed.
     invariant are_in_turn(struck, kept.size) and lineup(kept, struck) == waiting[..at]
 
     if ids.has(entry.id) {
