@@ -163,7 +163,7 @@ test "a foreman enters his own train, and strikes off the one that was booked" {
   expect prompt(tab) == "Put it in gap 5." and tab.is_visible("11 minutes of shunting")
   answer(tab, ["Select all rows shown", "Strike off those ticked"])
   expect tab.is_visible(
-    "The yard will keep no record of chilled van 625, chilled van 631, tank 508, stock wagon 141, stock wagon 147, van 207 and empty tank 853."
+    "Chilled van 625, chilled van 631, tank 508, stock wagon 141, stock wagon 147, van 207 and empty tank 853 will leave the waiting list, and can be put back until the next strike-off or a new shift."
   )
   tab.click("Strike them off")
   expect tab.is_visible("No wagon is waiting")
