@@ -155,6 +155,9 @@ The claims hold for any train and any wagon, on calls that return. All but three
 They're proved against three files that say things a second time and never run: fitness.stet has the
 rulebook, timing.stet the minutes, and papers.stet what the interview has to ask and conclude.
 
+They're about the rules' answers, and about one change to the yard at a time. They don't cover what the
+page draws, or whether the browser keeps what was saved.
+
 The interview:
 
 - It asks just the follow-ups that the load and the replies call for, and gives a wagon exactly when
@@ -167,12 +170,16 @@ The interview:
 - An answer changes only its own line of the waybill, except that a different load clears the replies
   and the weight. So no answer leads to a wagon with a weight that was given for another load.
 
-Those are about a wagon whose marks come from its replies. For one that's already on record, and is
-being placed or corrected:
+That the waybill passes each answer on to those rules, and alters no other line, is only tested.
 
-- Its waybill describes that very wagon until something is changed. Its marks stay until the load or a
-  reply changes, and a different load leaves no reply, weight or mark of the old one.
-- The replies that are read back account for each of its marks that such a load can have.
+A wagon that's being placed or corrected isn't asked again, and has the marks that are on record:
+
+- A waybill that's made from a wagon describes that very wagon. That "Place it" uses that waybill
+  unaltered is only tested.
+- Its marks stay until the load or a reply changes, and a different load leaves no reply, weight or
+  mark of the old one.
+- The replies that its waybill shows would give it each of those marks again, if such a load can have
+  that mark.
 
 The verdict:
 
@@ -181,6 +188,7 @@ The verdict:
   those, the most ahead.
 - A rejected gap lists just the rules that the wagon would break there with no spacer, and there's at
   least one. They come leg by leg, in the rulebook's order, each with wagons that really break it.
+  The page then gives each rule once. That it keeps the earliest leg, and the order, is only tested.
 - The wagon waits only if no gap is permitted. Otherwise no permitted placement takes fewer minutes
   than the chosen one, and a tie is broken as it says above.
 - The minutes are as it says above, with the cuts counted in the train that has its spacers. Spacers
@@ -188,18 +196,18 @@ The verdict:
 - The reasons to wait are just the rules that the rejected gaps list, each with just the gaps that it
   closes. The spacers that a train is said to need are the fewest that would do, up to 4. The trains
   that are offered are exactly those with a place for it with the spacers on hand.
-- If some arrangement of the spacers on hand breaks no rule but length or weight, one with the fewest
-  is found, with just the limits that it passes.
+- If the spacers on hand would open a gap but for length or weight, the fewest such spacers are found,
+  with just the limits that the train would then exceed.
 - The advice about other trains, in site/src/explaining.stet, names each one that has no place now
   but would with more spacers, and says how many it takes.
 
 A draft:
 
-- Each wagon that the train had keeps its row, in order, whatever is done to the draft. Taking a wagon
-  out takes just it and its spacers. Correcting one changes just it, and its spacers' number and stop.
-  Adding one puts just it and its spacers in the chosen gap.
-- Its findings name just the rules that it breaks, each on its earliest leg, with just the wagons that
-  break it there. The cures are exactly the wagons that it would be fit without, spacers and all.
+- No change to a draft loses track of a wagon that the train had, or moves one past another. Taking a
+  wagon out takes just it and its spacers. Correcting one changes just it, and its spacers' number and
+  stop. Adding one puts just it and its spacers in the chosen gap.
+- It names just the rules that it breaks, each on its earliest leg, with just the wagons that break it
+  there. It also names exactly those wagons whose removal alone, with their spacers, would make it fit.
 - Save is refused exactly when the train isn't as the draft found it, the draft is unfit, or one of
   its numbers is elsewhere in the yard or on two of its wagons. Then nothing changes.
 - Otherwise the train is exactly the draft, and the other trains are untouched. The wagons that were
@@ -221,26 +229,27 @@ Putting wagons back:
   yard changes which wagons are on offer.
 - A wagon on offer keeps its turn while others are listed, updated, coupled or taken out of a train.
   Those that join the list later go behind it.
-- Putting back is refused exactly when the offer isn't the one that it was given, and then nothing
-  changes. It alters no entry and no turn, takes no wagon off the list, and changes no train and no
+- Putting back is refused exactly when the offer is no longer the one that was shown, and then nothing
+  changes. It alters no wagon and no turn, takes no wagon off the list, and changes no train and no
   count of spacers.
-- If the wagons on offer have different numbers, just those whose numbers are in a train or on the list
-  stay out, and they stay on offer. All the others come back.
+- Every wagon on offer comes back, unless its number is now in a train or on the list, and then it
+  stays on offer. The proof assumes that no two wagons on offer share a number.
 
 The yard and the trip:
 
 - Coupling keeps every existing wagon in its order, adds just the late wagon and its spacers, takes
   those spacers off the siding and its own entry off the waiting list, and leaves the other trains
   alone. It's refused exactly when the placement isn't permitted, the yard isn't the one that was
-  shown, or the wagon couldn't be left waiting either. Then nothing changes.
+  shown, the wagon's number is taken or out of range, or it was placed from an entry that has gone.
+  Then nothing changes.
 - Short of Undo, saving a draft or replacing the whole yard, nothing takes a wagon out of a train or
   changes the order.
 - An Undo that's accepted puts back the very yard that its wagon was coupled into, and one that's
   refused changes nothing. That the page asks for no other yard is claimed in site/src/app.stet, and
   relies on Stet's experimental model of a page.
 - Adding or removing a spacer changes the siding's count by one, within 0 to 4, and changes no train.
-- The next late wagon's number is the first from 901 that no wagon in the yard has, and that isn't one
-  of those that it's told to keep for a draft, or that of a wagon on offer.
+- The next late wagon's number is the first from 901 that isn't in a train, on the waiting list, on
+  offer, or set aside for a draft. Finding a draft's numbers is only tested.
 - The yard never holds an unfit train.
 - Every wagon leaves the yard, and at each stop the number that arrive is the number set down plus the
   number carried on. None is left after the last stop.
