@@ -44,3 +44,62 @@ None of these breaks a stated rule, but each could hurt a foreman. The worst com
    now says 901, with no notice, and the tank is coupled under the hopper's number.
 7. **A reload resets where a wagon that's being added stands.** In "Add a wagon", choose gap 4 and some
    spacers, and reload. Its answers are kept, but the form is back to the tail, with no spacer.
+
+## 2027-01-09, second review, of b54be55
+
+**Two bugs found,** both on the released site in Chromium. Touch was emulated, with no real tablet.
+
+### Bugs
+
+1. **Scrolling with a finger replaces the weight that was typed, and a forbidden gap is then chosen.**
+   - Input: a new shift, on a touch screen of 360 × 640, 820 × 1,100 or 1,024 × 700 px. On the 06:10,
+     choose Empty van, and type 16 as its weight. Put a finger on the middle of the slider, and swipe
+     150 px straight up to scroll the page. Press Next, Working and Cinder Cross.
+   - Right: "Put it in gap 11." for a 16 t van, with W2 at gaps 1 to 5, as it is when the same swipe
+     begins just above the slider. The foreman gave 16 t and only scrolled, and README.md says that a
+     verdict uses exactly the weight that was given.
+   - Seen: the page scrolls, and the field changes to 50, with no other sign. Every gap is green, the
+     verdict is "Put it in gap 2.", and the van is coupled there as 50 t. At its real weight it breaks
+     W2. If the field was empty, the same swipe fills in 50, and Next can be pressed.
+2. **With a small browser font, the waiting list's buttons are out of sight on a wide screen.**
+   - Input: set the browser's font size to 12 px, which is Chromium's "Small", and follow TICKET.md's
+     case 7.
+   - Right: "Place it" and "Strike off" are in sight without scrolling sideways, which the ticket asks
+     for at any width from 360 px.
+   - Seen: at 1,024, 1,280 and 1,920 px, both are wholly hidden until the table is scrolled sideways.
+     With a 14 px font, most of "Strike off" is hidden at 1,024 px. Fonts of 16, 20 and 24 px are fine.
+
+### For the owner to decide
+
+The numbers go on from the first review's. The worst comes first.
+
+8. **Coupling into a train whose draft is open costs the whole draft, with no warning first.** In one
+   tab, choose "Tools, no brakes", open a draft of the 06:10, take out van 820, and make van 214 43 t.
+   The verdict under the draft is for the uncorrected train, and doesn't say so. Press "Couple it", and
+   the draft can't be saved. Once Undo has run out, every correction has to be entered again. Should
+   coupling ask first?
+9. **One wrong "Take out" can cost the whole draft too.** README.md says to cancel, or to save and then
+   place the wagon. But take van 231 out of the 06:10, and the draft is unfit, so it can't be saved.
+   Adding 231 again is refused, since its number is taken. That leaves Cancel, or taking out more.
+10. **A ready-made wagon has a reply that nobody was shown.** Choose Weedkiller, whose waybill has no
+    Food line, and change Poisonous to No. It now reads "Food: No" and has a verdict, though nobody
+    was asked.
+11. **Some placards are cut off.** On the 19:20, enter Crates, Yes to all, 30 t, Weak, Millbrook. The
+    brakes' placard is nearly all hidden on the waybill. At 820 and 1,280 px, so are that one and the
+    food placard on the trip's first leg. The yard's picture and the words are right.
+12. **A signal's tooltip can go on saying that a closed gap is permitted.** On the 06:10, choose
+    Weedkiller, and rest the pointer on signal 11. In a second window, take away both spacers. The
+    verdict is now to wait, but the open tooltip still says "permitted with 1 spacer ahead".
+
+### Also tried, with no bug found
+
+- About 3,800 random presses and entries. After every second one, the train, verdict, waybill, draft,
+  waiting list, trip and gaps were compared with a fresh load of the same state. None was stale.
+- Yards and waybills made by four earlier builds, and a half-corrected draft made by the last of them,
+  opened in this one. A tab that still ran an earlier build was refused its save and said so, so the
+  loss that README.md warns of under Limits didn't happen.
+- Storage that's blocked, storage that's cleared from another tab, and a frozen tab that's woken after
+  its train has changed.
+- Ticking all or a range as wagons come and go, the sorted table of gaps as the train changes, the
+  "Add a wagon" lists by keyboard, and the dialogs and the focus on screens from 360 × 640 to
+  1,920 × 1,080 px. On a phone held sideways, toasts can cover a confirmation's buttons while they last.
