@@ -1,4 +1,4 @@
-import test_tabs { BrowserTab, css, open_tab, wait }
+import test_tabs { BrowserTab, css, open_blank_tab, open_tab, wait }
 import ../helpers { answer, prompt }
 import ../rules/questions { Load }
 
@@ -270,4 +270,50 @@ test "however the weight's question is reached, a press that was meant for the l
     expect tab.value("Weight in tonnes") == "50"
     tab.click("Start over")
   }
+}
+
+fn open_touch_screen(width: Int, height: Int) -> BrowserTab {
+  tab = open_blank_tab()
+  tab.add_touch_screen()
+  tab.resize(width, height)
+  tab.visit("/")
+  tab
+}
+
+// Puts a finger on the slider, at this share of its width, and moves it by each step in turn.
+// Returns whether the page scrolled.
+fn swipe(tab: BrowserTab, from: F64, steps: [(F64, F64)]) -> Bool {
+  tab.hover("Weight slider")
+  before = tab.bounding_box("Weight slider")
+  var x = before.width * from, y = before.height / 2.0
+  tab.finger_down("Weight slider", x, y)
+  for (right, down) in steps {
+    (x, y) = (x + right, y + down)
+    tab.finger_move("Weight slider", x, y)
+  }
+
+  tab.finger_up()
+  tab.bounding_box("Weight slider").y != before.y
+}
+
+test "a swipe that scrolls from the slider leaves the weight alone, and a drag sets it" {
+  set_time_limit(120s)
+  (width, height) = each((360, 640), (820, 1100), (1024, 700))
+  tab = open_touch_screen(width, height)
+  tab.click("Empty van")
+  wait(1s)
+  expect swipe(tab, 0.5, [(0.0, -150.0)])
+  expect tab.value("Weight in tonnes") == "" and tab.is_disabled("Next")
+
+  tab.type("Weight in tonnes", "16")
+  _ = swipe(tab, 0.5, [(0.0, -150.0)])
+  expect tab.value("Weight in tonnes") == "16" and tab.value("Weight slider") == "16"
+  answer(tab, ["Next", "Working", "Cinder Cross"])
+  expect tab.texts(css(".signal small"))[..5] == List.filled(5, "W2")
+  expect prompt(tab) == "Put it in gap 11." and tab.is_visible("11 minutes of shunting")
+
+  tab.click("Weight: 16 t. Change")
+  wait(1s)
+  _ = swipe(tab, 0.1, [(tab.bounding_box("Weight slider").width * 0.9, 0.0)])
+  expect tab.value("Weight in tonnes") == "90"
 }
