@@ -1,5 +1,5 @@
 import test_tabs { BrowserTab, css, open_blank_tab, open_tab, wait }
-import ../helpers { answer, prompt }
+import ../helpers { answer, give_number, prompt }
 import ../rules/questions { Load }
 
 with test_tabs
@@ -283,13 +283,16 @@ fn open_touch_screen(width: Int, height: Int) -> BrowserTab {
 // Puts a finger on the slider, at this share of its width, and moves it by each step in turn.
 // Returns whether the page scrolled.
 fn swipe(tab: BrowserTab, from: F64, steps: [(F64, F64)]) -> Bool {
+  // This leaves the finger room on the screen, above and below.
   tab.hover("Weight slider")
+  tab.scroll_by("Weight slider", 0.0, min(tab.bounding_box("Weight slider").y - 250.0, 0.0))
+
   before = tab.bounding_box("Weight slider")
   var x = before.width * from, y = before.height / 2.0
   tab.finger_down("Weight slider", x, y)
   for (right, down) in steps {
     (x, y) = (x + right, y + down)
-    tab.finger_move("Weight slider", x, y)
+    tab.finger_move("Weight slider", x, y + before.y - tab.bounding_box("Weight slider").y)
   }
 
   tab.finger_up()
@@ -316,4 +319,54 @@ test "a swipe that scrolls from the slider leaves the weight alone, and a drag s
   wait(1s)
   _ = swipe(tab, 0.1, [(tab.bounding_box("Weight slider").width * 0.9, 0.0)])
   expect tab.value("Weight in tonnes") == "90"
+}
+
+// Straight, slanting either side of the diagonal and along it, and turning one way or the other.
+const strokes: List<List<(F64, F64)>> = [
+  [(0.0, -120.0)],
+  [(0.0, 120.0)],
+  [(50.0, -120.0)],
+  [(-80.0, -80.0)],
+  [(80.0, -80.0)],
+  [(80.0, -70.0)],
+  [(8.0, 0.0), (0.0, -120.0)],
+  [(0.0, -60.0), (90.0, 0.0)],
+  [(40.0, 0.0), (0.0, -120.0)],
+]
+
+test "wherever a finger lands and however it moves, it never both scrolls and changes a weight" {
+  set_time_limit(120s)
+  tab = open_touch_screen(360, 480)
+  if each(false, true) {
+    answer(tab, ["Correct this train", "Add a wagon"])
+    give_number(tab, 7)
+  }
+
+  tab.click("Empty van")
+  wait(1s)
+  given = each("", "16.125")
+  var scrolls = 0
+
+  // The handle is at the left, so the first of these lands on it.
+  for from in [0.08, 0.6] {
+    for steps in strokes {
+      tab.type("Weight in tonnes", given)
+      if not swipe(tab, from, steps) { continue }
+      expect tab.value("Weight in tonnes") == given
+      scrolls += 1
+    }
+  }
+
+  expect scrolls >= 8
+
+  // None of that keeps the keys or the mouse from setting it.
+  _ = swipe(tab, 0.5, strokes[0])
+  tab.press_in("Weight slider", "end")
+  expect tab.value("Weight in tonnes") == "90"
+  tab.click("Weight slider")
+  expect tab.value("Weight in tonnes") == "50"
+  tab.pointer_down()
+  tab.point_at("Weight slider", 0.0, 10.0)
+  tab.pointer_up()
+  expect tab.value("Weight in tonnes") == "10"
 }
