@@ -37,6 +37,7 @@ this one has only been tried in Chromium.
 - **A load that could be explosive counts as explosive until someone says that it isn't,** whether
   it's in a van, a hopper, a tank or an unwashed tank.
 - **A verdict uses exactly the weight that was given for the wagon's present load.**
+- **A weight changes only when the foreman sets it.**
 - **Undo leaves the yard exactly as it was before that one coupling.**
 - **Wagons that stay in a train keep their order.**
 - **Every wagon is in exactly one place, a train or the waiting list,** until it's struck off, its
@@ -76,6 +77,8 @@ The brief left these open:
 - Until a weight has been given, its field begins empty, and an empty field shows no error. The load's
   usual weight is only a hint, and Next waits for a valid weight to be typed or the slider to be moved.
   The slider takes no press for its first half second, so a double click on a reply can't move it.
+- A finger or a pen moves the slider only by dragging sideways. A tap does nothing, and nor does a
+  swipe that scrolls the page.
 - Undo is offered for a few seconds after a coupling, and is refused if the yard has changed since.
   It brings back the wagon's waybill, so it asks first if you've begun the next one.
 - When a wagon must wait, and the spacers on hand would open a gap but for the train's length or

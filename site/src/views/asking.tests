@@ -239,13 +239,14 @@ test "a double click on a reply doesn't give a weight, but a click on the slider
   expect tab.value("Weight in tonnes") == "50"
 }
 
-// Presses the middle of the slider, which is 50 t.
+// Presses the middle of the slider, which is 50 t. A finger has to slide there.
 fn press_slider(tab: BrowserTab, is_touch: Bool) {
   track = tab.bounding_box("Weight slider")
   form = tab.bounding_box(css(".weighbridge"))
   (x, y) = (track.x - form.x + track.width / 2.0, track.y - form.y + track.height / 2.0)
   if is_touch {
-    tab.finger_down(css(".weighbridge"), x, y)
+    tab.finger_down(css(".weighbridge"), x - 40.0, y)
+    tab.finger_move(css(".weighbridge"), x, y)
     tab.finger_up()
   } else {
     tab.point_at(css(".weighbridge"), x, y)
