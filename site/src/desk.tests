@@ -194,6 +194,21 @@ test "a wagon isn't left waiting under the number that another tab has just used
   expect waiting(tab) == "901 902"
 }
 
+test "a waybill doesn't wipe out a mark that this tab hasn't heard of yet" {
+  set_time_limit(120s)
+  tab = open_tab("/")
+  answer(tab, ["Petrol", "Leave it waiting", "Place it: tank 901"])
+  marked = (tab.stored(:local, "yard") else panic("the yard wasn't saved")).replace(
+    `["flammable"]}}`,
+    `["explosive","flammable"]}}`,
+  )
+  tab.store(:local, "yard", marked, is_heard: false)
+  tab.click(each("Couple it in gap 11", "Leave it waiting"))
+  expect tab.stored(:local, "yard") == marked
+  expect prompt(tab) == "It can't be coupled or left waiting."
+  expect tab.texts(css(".waiting-list td[data-label=Marks]")) == ["explosive, flammable"]
+}
+
 test "a draft isn't saved over a coupling that this tab hasn't heard of yet" {
   tab = open_tab("/")
   answer(tab, ["Correct this train", "Take out empty van 820"])

@@ -172,6 +172,50 @@ test "a waybill warns when another tab has updated its entry" {
   expect first.count(css(".alert.warning")) == 0 and first.is_visible("Brakes: Weak. Change")
 }
 
+const place_plain_van: List<Text> = [
+  "Crates", "No", "No", "No", "No", "30", "Working", "Saltmarsh", "Leave it waiting",
+  "Place it: van 901",
+]
+
+test "a waybill has no verdict once another tab has marked its wagon, until it's placed again" {
+  set_time_limit(120s)
+  (first, second) = (open_tab("/"), open_tab("/"))
+  answer(first, place_plain_van)
+  answer(second, ["Place it: van 901", "Explosive: No. Change", "Yes", "Leave it waiting"])
+  for _ in 0..2 {
+    expect prompt(first) == hindered and first.has_text(css(".remedy"), "Place the wagon again")
+    expect first.count(css(".verdict button, button.signal, .gap-list")) == 0
+    expect wagon_rows(first, ".waiting-list")
+      == ["901 | Van | explosive | 30 t | Working | Saltmarsh"]
+    first.reload()
+  }
+
+  answer(first, ["Place it: van 901", "Replace it"])
+  expect prompt(first) == "Put it in gap 11, with 1 spacer ahead."
+  expect first.is_visible("9 minutes of shunting")
+}
+
+test "an update that leaves the entry as it was stops nothing" {
+  set_time_limit(120s)
+  (first, second) = (open_tab("/"), open_tab("/"))
+  answer(first, place_plain_van)
+  answer(second, ["Place it: van 901", "Leave it waiting"])
+  expect prompt(first) == "Put it in gap 11." and first.is_visible("5 minutes of shunting")
+  first.click("Couple it in gap 11")
+  expect waiting(first) == "" and first.is_visible("11 wagons coupled")
+}
+
+// Fresh replies give this wagon its marks in another order than it was booked with.
+test "a reply that another tab changes, and then changes back, stops nothing" {
+  set_time_limit(120s)
+  (first, second) = (open_tab("/"), open_tab("/"))
+  answer(first, empty_the_evening + ["Place it: chilled van 625"])
+  verdict = prompt(first)
+  answer(second, ["Place it: chilled van 625", "Diesel motor: Yes. Change", "No"])
+  answer(second, ["Diesel motor: No. Change", "Yes", "Leave it waiting"])
+  expect prompt(first) == verdict and first.count(css(".alert.warning")) == 0
+}
+
 fn leave_waiting(tab: BrowserTab, arrivals: [Text]) {
   for arrival in arrivals { answer(tab, [arrival, "Leave it waiting"]) }
 }
