@@ -36,7 +36,7 @@ pub live answers = @late_docket.answers
 pub live question = if @reopened is not none { @reopened } else { @answers.next_question() }
 pub live late_number = @answers.number else @yard.next_number(reserved: drafting.new_numbers)
 pub live late = @late_docket.wagon(@late_number)
-live own_entry: Text? = @late_docket.entry?.id
+live own_entry = @late_docket.entry
 
 pub live hindrance: Hindrance? = if @yard.hindrance(@late_number, @own_entry) is some(found) {
   found
@@ -46,7 +46,7 @@ pub live hindrance: Hindrance? = if @yard.hindrance(@late_number, @own_entry) is
 
 // Whether another tab has updated the entry that the late wagon was placed from.
 pub live is_entry_updated =
-  @yard.turn_of(@own_entry) is some(at) and @late_docket.entry != @yard.waiting[at]
+  @yard.turn_of(@own_entry?.id) is some(at) and @late_docket.entry != @yard.waiting[at]
 
 pub live plan = if @late is some(late) and @hindrance is none {
   some(planner.plan(@wagons, late, @yard.spacers))
@@ -68,7 +68,7 @@ pub live shown_wagons = if @late is some(late) and @shown is some(trial) {
 
 // Where a wagon other than the late one has this number.
 pub fn holder_of(number: Int) -> Whereabouts? {
-  if @yard.whereabouts(number, own: @own_entry) is some(place) { return place }
+  if @yard.whereabouts(number, own: @own_entry?.id) is some(place) { return place }
   if drafting.new_numbers.has(number) { drafting.current?.whereabouts(number) } else { none }
 }
 

@@ -9,7 +9,7 @@ import ./planner { works }
 import ./timetable { Departure }
 import ./train { Train }
 import ./turns { Struck, are_distinct, lineup }
-import ./wagon { Wagon }
+import ./wagon { Mark, Wagon }
 
 const first_late_number = 901
 
@@ -193,28 +193,49 @@ pub fn Yard.next_number(self, reserved: [Int] = []) -> Int {
   number
 }
 
-// Returns none if the yard can take in a late wagon with this number.
-pub fn Yard.hindrance(self, number: Int, own: Text?) -> Hindrance? {
-  claim (result is none)
-    == ((own is none or any entry in @waiting { own == entry.id })
-      and 1 <= number <= 9999
-      and @whereabouts(number, own: own) is none)
+// Whether the list still says of a wagon just what it did when the wagon was placed.
+spec fn is_up_to_date(yard: Yard, placed: Entry) -> Bool {
+  at = yard.turn_of(placed.id) else return false
+  (now, then) = (yard.waiting[at].wagon, placed.wagon)
+  (now.number, now.kind, now.tonnes, now.stop, now.brakes)
+      == (then.number, then.kind, then.tonnes, then.stop, then.brakes)
+    and every mark: Mark { now.marks.has(mark) == then.marks.has(mark) }
+}
 
+// Whether a wagon would lose a mark that the list has for it, and that its waybill never showed.
+spec fn drops_unseen_mark(yard: Yard, late: Wagon, placed: Entry?) -> Bool {
+  seen = placed else return false
+  at = yard.turn_of(seen.id) else return false
+  any mark in yard.waiting[at].wagon.marks {
+    not late.marks.has(mark) and not seen.wagon.marks.has(mark)
+  }
+}
+
+// Returns none if the yard can take in a late wagon with this number. If it has come from the
+// waiting list, `placed` is its entry as that was then.
+pub fn Yard.hindrance(self, number: Int, placed: Entry?) -> Hindrance? {
+  claim (result is none)
+    == ((if placed is some(entry) { is_up_to_date(self, entry) })
+      and 1 <= number <= 9999
+      and @whereabouts(number, own: placed?.id) is none)
+
+  own: Text? = placed?.id
   if own is not none and @turn_of(own) is none { return some(:left_the_list) }
   if WagonNumber.of(number) is none { return some(:out_of_range) }
   @whereabouts(number, own: own).map(place => Hindrance.taken(place))
 }
 
 // Puts the late wagon at the end of the waiting list, or updates the entry that it has there.
-pub fn Yard.leave_waiting(edit self, late: Wagon, own: Text?, new_id: Str) -> Bool {
+pub fn Yard.leave_waiting(edit self, late: Wagon, placed: Entry?, new_id: Str) -> Bool {
   spec before = old self
-  claim result == (before.hindrance(late.number, own) is none)
+  claim result == (before.hindrance(late.number, placed) is none)
+  claim if result { not drops_unseen_mark(before, late, placed) }
   claim if not result { identical(self, before) }
-  claim if result and own is none {
+  claim if result and placed is none {
     @waiting == before.waiting + [Entry { id: new_id, wagon: late }]
   }
 
-  claim if result and before.turn_of(own) is some(at) {
+  claim if result and before.turn_of(placed?.id) is some(at) {
     @waiting
       == before.waiting[..at]
         + [Entry { ..before.waiting[at], wagon: late }]
@@ -222,19 +243,19 @@ pub fn Yard.leave_waiting(edit self, late: Wagon, own: Text?, new_id: Str) -> Bo
   }
 
   // A newcomer is behind those on offer too, and an update moves none of them.
-  claim if result and own is none {
+  claim if result and placed is none {
     in_turn(self) == in_turn(before) + [Entry { id: new_id, wagon: late }]
   }
 
-  claim if result and before.turn_of(own) is some(at) {
+  claim if result and before.turn_of(placed?.id) is some(at) {
     replaces(in_turn(self), in_turn(before), before.waiting[at], [@waiting[at]])
   }
 
   claim @spacers == before.spacers
   claim every departure: Departure { @wagons(departure) == before.wagons(departure) }
 
-  if @hindrance(late.number, own) is not none { return false }
-  match @turn_of(own) {
+  if @hindrance(late.number, placed) is not none { return false }
+  match @turn_of(placed?.id) {
     some(at) => {
       proof turns.updates_in_place(@waiting, @struck, at, Entry { ..@waiting[at], wagon: late })
       @waiting[at].wagon = late
@@ -325,12 +346,13 @@ pub fn Yard.couple_as_shown(
   departure: Departure,
   late: Wagon,
   place: Placement,
-  own: Text?,
+  placed: Entry?,
 ) -> Bool {
   claim result
     == (old self == shown
-      and shown.hindrance(late.number, own) is none
+      and shown.hindrance(late.number, placed) is none
       and works(shown.wagons(departure), late, place, shown.spacers))
+  claim if result { not drops_unseen_mark(old self, late, placed) }
   claim if not result { identical(self, old self) }
 
   // The wagon goes between the two that the foreman saw on each side of the gap.
@@ -339,13 +361,13 @@ pub fn Yard.couple_as_shown(
   }
 
   claim if result { @spacers == shown.spacers - place.spacers() }
-  claim if result { @waiting == waiting_without(shown, own) }
-  claim if result { keeps_turns(self, old self, own) }
+  claim if result { @waiting == waiting_without(shown, placed?.id) }
+  claim if result { keeps_turns(self, old self, placed?.id) }
   claim every other: Departure {
     other == departure or @wagons(other) == (old self).wagons(other)
   }
 
-  self == shown and @couple(departure, late, place, own: own)
+  self == shown and @couple(departure, late, place, placed: placed)
 }
 
 spec fn waiting_without(yard: Yard, own: Text?) -> [Entry] {
@@ -366,11 +388,11 @@ fn Yard.couple(
   departure: Departure,
   late: Wagon,
   place: Placement,
-  own: Text? = none,
+  placed: Entry? = none,
 ) -> Bool {
   spec before = old self
   claim result
-    == (before.hindrance(late.number, own) is none
+    == (before.hindrance(late.number, placed) is none
       and works(before.wagons(departure), late, place, before.spacers))
   claim if not result { identical(self, before) }
   claim if result {
@@ -378,17 +400,17 @@ fn Yard.couple(
   }
 
   claim if result { @spacers == before.spacers - place.spacers() }
-  claim if result { @waiting == waiting_without(before, own) }
-  claim if result { keeps_turns(self, before, own) }
+  claim if result { @waiting == waiting_without(before, placed?.id) }
+  claim if result { keeps_turns(self, before, placed?.id) }
   claim every other: Departure { other == departure or @wagons(other) == before.wagons(other) }
 
-  if @hindrance(late.number, own) is not none or place.spacers() > @spacers { return false }
+  if @hindrance(late.number, placed) is not none or place.spacers() > @spacers { return false }
   longer = @train(departure).with_wagon(late, place) else return false
-  proof is_free(self, late.number, own, none)
+  proof is_free(self, late.number, placed?.id, none)
   proof adds_one_holder(longer.wagons, @wagons(departure), late, place)
   @train(departure) = longer
   @spacers -= place.spacers()
-  if @turn_of(own) is some(at) {
+  if @turn_of(placed?.id) is some(at) {
     closed = turns.close_up(@struck, at)
     proof turns.leaves_no_gap(@waiting, @struck, at, closed)
     _ = @waiting.remove(at)

@@ -139,7 +139,7 @@ test "whichever wagons are struck off, and whichever others are coupled, each ha
       expected.push(entry)
     } else {
       light = Wagon { ..entry.wagon, tonnes: 20, stop: :millbrook }
-      expect yard.couple(:evening, light, Placement { gap: 0 }, own: entry.id)
+      expect yard.couple(:evening, light, Placement { gap: 0 }, placed: entry)
     }
   }
 
@@ -157,7 +157,8 @@ test "a wagon whose number has been taken stays on offer, and keeps its turn unt
   expect yard.put_back(yard.struck_off())
   expect ids_of(yard.waiting) == "1 3 4 twin" and ids_of(yard.struck_off()) == "2"
 
-  expect yard.leave_waiting(van(), "twin", "unused") and yard.put_back(yard.struck_off())
+  expect yard.leave_waiting(van(), yard.waiting.last(), "unused")
+    and yard.put_back(yard.struck_off())
   expect ids_of(yard.waiting) == "1 2 3 4 twin" and yard.struck_off().is_empty()
 }
 
@@ -169,6 +170,25 @@ test "a saved yard is refused if a wagon on offer has no turn in the list" {
   expect json.try_decode<Yard>(saved.replace(`"ahead":1`, `"ahead":2`)) is none
   out_of_order = saved.replace(`"ahead":0`, `"ahead": 1`).replace(`"ahead":1`, `"ahead":0`)
   expect json.try_decode<Yard>(out_of_order) is none
+}
+
+test "a waybill is refused for any detail that its entry has changed in, until that's changed back" {
+  var yard = with_waiting([100])
+  placed = copy yard.waiting[0]
+  updates = [
+    Wagon { ..van(), number: 7 },
+    Wagon { ..van(), kind: :hopper },
+    van(tonnes: 30.001),
+    van(brakes: :weak),
+    van(stop: :millbrook),
+  ] + Mark.all.map(mark => marked(mark))
+  expect yard.leave_waiting(updates[each(0..updates.size)], placed, "unused")
+  before = copy yard
+  expect not yard.leave_waiting(van(), placed, "unused")
+  expect not yard.couple(:evening, van(), Placement { gap: 0 }, placed: placed) and yard == before
+
+  expect yard.leave_waiting(van(), before.waiting[0], "unused")
+  expect yard.couple(:evening, van(), Placement { gap: 0 }, placed: placed)
 }
 
 // Two foremen share a yard, and each has a draft, a waybill and an offer that the other can make
@@ -196,7 +216,7 @@ data Foreman {
   opened: List<Wagon>,
   standing: List<Car>,
   out: List<Car>,
-  placed: Text?,
+  placed: Entry?,
 }
 
 // `joined` has the id of every entry that the list has ever had, oldest first.
@@ -214,7 +234,7 @@ fn Model.has_twins(self) -> Bool {
   Set.of(numbers).size != numbers.size
 }
 
-fn opening(yard: Yard, departure: Departure, placed: Text?) -> Foreman {
+fn opening(yard: Yard, departure: Departure, placed: Entry?) -> Foreman {
   opened: List<Wagon> = yard.wagons(departure)
   standing = List.filled_by(opened.size, at => Car { wagon: opened[at], origin: at })
   Foreman { draft: Draft(departure, opened), opened, standing, out: [], placed }
@@ -276,16 +296,16 @@ fn Model.saved(self, foreman: Foreman, id: Str) -> Model? {
   after
 }
 
-fn Model.listed(self, late: Wagon, placed: Text?, id: Str) -> Model? {
+fn Model.listed(self, late: Wagon, placed: Entry?, id: Str) -> Model? {
   var after = self
   own = placed else return Model { ..after, waiting: @waiting + [Entry { id, wagon: late }] }
-  after.waiting[try @waiting.find_where(entry => entry.id == own)].wagon = late
+  after.waiting[try @waiting.find(own)].wagon = late
   after
 }
 
-fn Model.coupled(self, departure: Departure, late: Wagon, placed: Text?) -> Model? {
-  if placed is some(own) and not @waiting.any(entry => entry.id == own) { return none }
-  var after = Model { ..self, waiting: @waiting.filter(entry => placed != entry.id) }
+fn Model.coupled(self, departure: Departure, late: Wagon, placed: Entry?) -> Model? {
+  if placed is some(own) and not @waiting.has(own) { return none }
+  var after = Model { ..self, waiting: @waiting.filter(entry => placed != entry) }
   after.trains[Int(departure)].push(late)
   if trip.breaches(after.trains[Int(departure)]).is_empty() { after } else { none }
 }
@@ -323,7 +343,7 @@ test "two foremen's drafts and waybills leave each wagon just where a plain mode
     match step {
       :open(departure) => foreman = opening(yard, departure, placed)
       :add(_, _, _) | :renumber(_, _) | :take_out(_) => foreman.revise(step)
-      :place(which) => foreman.placed = yard.waiting.get(which)?.id
+      :place(which) => foreman.placed = copy yard.waiting.get(which)
       :save => {
         expected = model.saved(foreman, id)
         _ = yard.save(foreman.draft, id) catch _ { is_done = false }
@@ -336,7 +356,7 @@ test "two foremen's drafts and waybills leave each wagon just where a plain mode
       :couple(departure, few) => {
         expected = model.coupled(departure, light_van(few), placed)
         tail = Placement { gap: yard.wagons(departure).size }
-        is_done = yard.couple(departure, light_van(few), tail, own: placed)
+        is_done = yard.couple(departure, light_van(few), tail, placed: placed)
       }
       :strike_off(which, another) => {
         named = [which, another].filter_map(at => copy model.waiting.get(at))
