@@ -38,6 +38,7 @@ this one has only been tried in Chromium.
   it's in a van, a hopper, a tank or an unwashed tank.
 - **A verdict uses exactly the weight that was given for the wagon's present load.**
 - **A weight changes only when the foreman sets it.**
+- **No wagon is coupled or listed from out-of-date papers.**
 - **Undo leaves the yard exactly as it was before that one coupling.**
 - **Wagons that stay in a train keep their order.**
 - **Every wagon is in exactly one place, a train or the waiting list,** until it's struck off, its
@@ -101,8 +102,11 @@ The waiting list:
 - A placed wagon has its own number and exactly its marks. It stays listed until it's coupled, and Undo
   puts it back. Leaving it waiting again updates its entry, which keeps its turn.
 - Once it has left the list, its waybill can't be coupled or listed, even if that wagon or another with
-  its number is listed afresh. Only Undo or putting it back makes the waybill good again. If another
-  tab only updates its entry, the waybill warns of that.
+  its number is listed afresh. Only Undo or putting it back makes the waybill good again.
+- While its entry differs from the one that it was placed from, a waybill has no verdict, and can't be
+  coupled or left waiting, even in a tab that hasn't heard of the change. The page says to place the
+  wagon again. An update that leaves the entry as it was stops nothing, and the order of its marks
+  doesn't count.
 - A wagon keeps its marks and not its replies, so its waybill reads them back from the marks: Yes for a
   mark that it has, and No for one that it hasn't. A tank or a hopper that's marked both toxic and food
   reads "Not sure" for poison.
@@ -220,7 +224,10 @@ A draft:
 The waiting list:
 
 - Leaving a wagon waiting adds it at the end, or updates its own entry where it stands, and changes
-  nothing else. It's refused exactly when its number is taken or out of range, or its entry has gone.
+  nothing else. It's refused exactly when its number is taken or out of range, or its entry has gone
+  or is no longer as it was when the wagon was placed.
+- Neither that nor coupling drops a mark that the list has for a wagon, and that its entry didn't have
+  when it was placed. That the page hands over that very entry is only tested.
 - Striking off removes just the entries that were asked for. That a confirmation comes first is claimed
   in site/src/app.stet, and relies on Stet's experimental model of a page.
 - Short of Undo or replacing the whole yard, nothing puts a number in two places, or on two wagons.
@@ -243,8 +250,8 @@ The yard and the trip:
 - Coupling keeps every existing wagon in its order, adds just the late wagon and its spacers, takes
   those spacers off the siding and its own entry off the waiting list, and leaves the other trains
   alone. It's refused exactly when the placement isn't permitted, the yard isn't the one that was
-  shown, the wagon's number is taken or out of range, or it was placed from an entry that has gone.
-  Then nothing changes.
+  shown, the wagon's number is taken or out of range, or it was placed from an entry that has gone or
+  changed. Then nothing changes.
 - Short of Undo, saving a draft or replacing the whole yard, nothing takes a wagon out of a train or
   changes the order.
 - An Undo that's accepted puts back the very yard that its wagon was coupled into, and one that's

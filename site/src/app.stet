@@ -64,7 +64,7 @@ view Page() {
 
 // The question or the verdict, and beside it the waybill.
 view LateWagon() {
-  if desk.is_entry_updated {
+  if desk.hindrance is some(:out_of_date) {
     <p class="alert warning full-width" role="alert">
       "This wagon's entry on the waiting list has been updated in another tab. Place it again to use the new details."
     </p>

@@ -44,10 +44,6 @@ pub live hindrance: Hindrance? = if @yard.hindrance(@late_number, @own_entry) is
   holder_of(@late_number).map(place => Hindrance.taken(place))
 }
 
-// Whether another tab has updated the entry that the late wagon was placed from.
-pub live is_entry_updated =
-  @yard.turn_of(@own_entry?.id) is some(at) and @late_docket.entry != @yard.waiting[at]
-
 pub live plan = if @late is some(late) and @hindrance is none {
   some(planner.plan(@wagons, late, @yard.spacers))
 } else {

@@ -136,6 +136,7 @@ fn other_trains(yard: Yard, chosen: Departure, late: Wagon) -> Text {
 pub fn hindrance(found: Hindrance, number: Int) -> Text {
   match found {
     :left_the_list => "This wagon has left the waiting list since it was placed: it was coupled or struck off, or a new shift began."
+    :out_of_date => "This waybill is out of date. Place the wagon again from the waiting list."
     :out_of_range => "A wagon's number is from 1 to {max_number}."
     :taken(place) => taken(number, place)
   }

@@ -71,6 +71,12 @@ data WagonV1 {
 
 pub WagonV1 is Json
 
+// The order of their marks doesn't count, since fresh replies may give the same ones in another.
+pub fn Wagon.is_same_as(self, other: Wagon) -> Bool {
+  Wagon { ..self, marks: other.marks } == other
+    and Mark.all.all(mark => @marks.has(mark) == other.marks.has(mark))
+}
+
 // How much of its own weight the wagon's brakes can hold.
 pub fn Wagon.braked_tonnes(self) -> Weight {
   claim 0 <= result <= @tonnes

@@ -19,7 +19,7 @@ pub type SpacerChange = one_more | one_fewer
 pub data Entry { id: Text, wagon: Wagon }
 
 // Why a late wagon can be neither coupled nor listed.
-pub type Hindrance = left_the_list | out_of_range | taken(Whereabouts)
+pub type Hindrance = left_the_list | out_of_date | out_of_range | taken(Whereabouts)
 
 // Why a draft can't be saved.
 pub type Objection = train_changed | taken(number: Int, place: Whereabouts) | unfit
@@ -219,10 +219,13 @@ pub fn Yard.hindrance(self, number: Int, placed: Entry?) -> Hindrance? {
       and 1 <= number <= 9999
       and @whereabouts(number, own: placed?.id) is none)
 
-  own: Text? = placed?.id
-  if own is not none and @turn_of(own) is none { return some(:left_the_list) }
+  if placed is some(entry) {
+    at = @turn_of(entry.id) else return some(:left_the_list)
+    if not @waiting[at].wagon.is_same_as(entry.wagon) { return some(:out_of_date) }
+  }
+
   if WagonNumber.of(number) is none { return some(:out_of_range) }
-  @whereabouts(number, own: own).map(place => Hindrance.taken(place))
+  @whereabouts(number, own: placed?.id).map(place => Hindrance.taken(place))
 }
 
 // Puts the late wagon at the end of the waiting list, or updates the entry that it has there.

@@ -34,7 +34,7 @@ pub view Hindered(hindrance: Hindrance) {
     <h2 id="prompt" tabindex="-1">"It can't be coupled or left waiting."</h2>
     <p class="remedy">{explaining.hindrance(hindrance, desk.late_number)}</p>
     <footer>
-      if hindrance != :left_the_list {
+      if hindrance is :out_of_range | :taken(_) {
         <button class="primary" on.click={desk.reopen(:number)}>"Change its number"</button>
       }
     </footer>
