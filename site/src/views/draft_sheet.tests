@@ -1,4 +1,4 @@
-import test_tabs { css, open_tab }
+import test_tabs { BrowserTab, css, open_tab }
 import ../helpers { answer, drafted, drawn_train, findings, pick_gap, prompt, waiting }
 
 with test_tabs
@@ -77,4 +77,58 @@ test "a draft waits while another train is chosen, and is only replaced with con
   // This one has no changes to lose.
   answer(tab, ["06:10 Early Mixed", "Correct this train"])
   expect drafted(tab) == "214 387 542 231 618 705 266 133 391 820"
+}
+
+const draft_first = "Save or cancel the draft first."
+
+fn expect_no_verdict(tab: BrowserTab) {
+  expect prompt(tab) == draft_first and tab.texts(css(".verdict button")) == ["Leave it waiting"]
+  expect tab.count(css("button.signal, .scene .late, .gap-list")) == 0
+}
+
+test "the late wagon has no verdict for a train that's being corrected, but has for the others" {
+  set_time_limit(120s)
+  tab = open_tab("/")
+  answer(tab, ["Petrol", "Correct this train"])
+  expect prompt(tab) == "Put it in gap 11."
+  answer(tab, ["Correct van 214", "Weight: 42 t. Change", "50", "Done"])
+  for _ in 0..2 {
+    expect findings(tab) == ["It keeps every rule on every leg."]
+    expect_no_verdict(tab)
+    tab.reload()
+  }
+
+  tab.click("19:20 Night Market")
+  expect prompt(tab) == "Put it in gap 8, with 1 spacer ahead."
+  expect tab.is_visible("9 minutes of shunting")
+  answer(tab, ["Back to the draft", "Save"])
+  expect prompt(tab) == "It must wait. The 06:10 can't take it."
+  expect tab.texts(css(".signal small"))[10] == "W1"
+}
+
+test "Cancel brings the verdict back, and the wagon can be left waiting while there's none" {
+  set_time_limit(120s)
+  tab = open_tab("/")
+  answer(tab, ["Petrol", "Correct this train", "Take out empty van 820"])
+  expect_no_verdict(tab)
+  tab.click("Cancel")
+  expect prompt(tab) == "Put it in gap 11."
+  answer(tab, ["Correct this train", "Take out empty van 820", "Leave it waiting", "Save"])
+  expect tab.is_visible("9 wagons coupled") and waiting(tab) == "901 820"
+}
+
+test "a draft doesn't stop Undo, another train's coupling, another tab or the list of trains" {
+  set_time_limit(120s)
+  tab = open_tab("/")
+  answer(tab, ["Petrol", "Leave it waiting", "Correct this train", "Take out all"])
+  answer(tab, ["19:20 Night Market", "Weedkiller"])
+  tab.click(css(".verdict .primary"))
+  expect tab.is_visible("Tank 902 is coupled into the 19:20.")
+  answer(tab, ["Back to the draft", "Undo"])
+  expect tab.is_visible("7 wagons coupled")
+  expect tab.texts(css(".room")) == ["The 06:10, the 11:45 and the 19:20"]
+
+  other = open_tab("/")
+  answer(other, ["Place it: tank 901", "Couple it in gap 11"])
+  expect drawn_train(other) == "{booked}|901 H"
 }
