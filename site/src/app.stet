@@ -24,6 +24,11 @@ import ./views/waybill { Waybill }
 // Undo only ever goes back to the very yard that its wagon was coupled into.
 claim before Yard.restore(_, earlier, _) { Yard.couple_as_shown(shown: earlier) returned true }
 
+// No wagon is coupled into a train that this tab is correcting.
+claim before Yard.couple_as_shown(_, _, chosen, _, _, _) {
+  drafting.is_correcting(chosen) returned false
+}
+
 // No wagon is struck off without a confirmation.
 claim before Yard.strike_off(_, _) { dialog.confirm returned true }
 

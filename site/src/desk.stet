@@ -50,6 +50,11 @@ pub live plan = if @late is some(late) and @hindrance is none {
   none
 }
 
+// No gap is offered in a train that the foreman has said is wrong.
+tested claim if @plan is not none and drafting.current is some(draft) {
+  draft.departure != @departure or not draft.has_changes()
+}
+
 // The trial that the page is showing, and the train as that would leave it.
 pub live shown: Trial? = if @picked_gap is some(gap) { @plan?.gaps.get(gap) } else { @plan?.best }
 

@@ -11,6 +11,7 @@ import ./rules/interview { Answer }
 import ./rules/numbers { Whereabouts }
 import ./rules/placement { Placement }
 import ./rules/questions { Question }
+import ./rules/timetable { Departure }
 import ./rules/wagon { Wagon }
 
 // The papers that are open. `subject` is the wagon as the draft has it, or none if it's being
@@ -40,6 +41,11 @@ pub live question: Question? = if @reopened is not none {
 
 // The numbers that the draft has brought in, which the late wagon can't have.
 pub live new_numbers = @current?.new_numbers() else []
+
+// Whether this tab's draft says that the train isn't as it was saved.
+pub fn is_correcting(departure: Departure) -> Bool {
+  @current is some(draft) and draft.departure == departure and draft.has_changes()
+}
 
 // Opens a draft of the chosen train, or goes back to the one that's open.
 pub action open() {

@@ -1,5 +1,5 @@
 import test_tabs { BrowserTab, css, open_tab }
-import ../helpers { answer, drafted, drawn_train, findings, pick_gap, prompt, waiting }
+import ../helpers { answer, drafted, drawn_train, findings, give_number, pick_gap, prompt, waiting }
 
 with test_tabs
 
@@ -131,4 +131,36 @@ test "a draft doesn't stop Undo, another train's coupling, another tab or the li
   other = open_tab("/")
   answer(other, ["Place it: tank 901", "Couple it in gap 11"])
   expect drawn_train(other) == "{booked}|901 H"
+}
+
+test "any kind of change to a draft holds the verdict back, until it's reversed" {
+  set_time_limit(120s)
+  tab = open_tab("/")
+  answer(tab, ["Petrol", "Correct this train"])
+  pick_gap(tab, 3)
+
+  // The first of these gives the van its marks in another order than it was booked with.
+  changes: List<(Text, Text, Text)> = [
+    ("Diesel motor", "Yes", "No"),
+    ("Weight", "48", "48.001"),
+    ("Brakes", "Working", "Weak"),
+    ("Going to", "Saltmarsh", "High Tor"),
+  ]
+  for (topic, was, now) in changes {
+    for given in [now, was] {
+      tab.click("Correct chilled van 618")
+      tab.click(css("dialog button[aria-label^='{topic}:']"))
+      answer(tab, [given, "Done"])
+      if given == now { expect_no_verdict(tab) } else { expect prompt(tab) == "Gap 3 works too." }
+    }
+  }
+
+  tab.click("Add a wagon")
+  give_number(tab, 7)
+  answer(tab, ["Empty van", "16", "Working", "Millbrook", "Add it"])
+  expect_no_verdict(tab)
+  tab.click("Take out empty van 7")
+  expect prompt(tab) == "Gap 3 works too."
+  tab.click("Take out all")
+  expect_no_verdict(tab)
 }
