@@ -27,7 +27,7 @@ this one has only been tried in Chromium.
    mistake, "Put it back" returns them.
 5. "Wagon list" gives the chosen train in words. If that isn't the train that stands in the yard,
    "Correct this train" opens a draft, in which you can add wagons, correct them and take them out.
-   Nothing else changes until you save it.
+   The yard doesn't change until you save it.
 
 ## The rules that it keeps
 
@@ -38,7 +38,8 @@ this one has only been tried in Chromium.
   it's in a van, a hopper, a tank or an unwashed tank.
 - **A verdict uses exactly the weight that was given for the wagon's present load.**
 - **A weight changes only when the foreman sets it.**
-- **No wagon is coupled or listed from out-of-date papers.**
+- **No wagon is coupled or listed from out-of-date papers,** or coupled into a train that this tab is
+  correcting.
 - **Undo leaves the yard exactly as it was before that one coupling.**
 - **Wagons that stay in a train keep their order.**
 - **Every wagon is in exactly one place, a train or the waiting list,** until it's struck off, its
@@ -129,6 +130,9 @@ Correcting a train:
 
 - Each tab has one draft, which outlasts a reload. Opening another train's asks before it discards one
   that has changes.
+- While a draft has changes, this tab's late wagon has no verdict or lit signals for that train, and
+  can't be coupled into it. It can still be left waiting, or go on another train. Undo, other tabs and
+  the lists of trains that have a place go by the saved trains. A change that's been reversed is none.
 - A wagon can be added anywhere, with up to four spacers in all, which use none on hand. Wagons can't
   be moved past each other. A bare engine is a fit train.
 - A corrected wagon keeps its marks unless its load or a reply changes. A different load needs fresh

@@ -16,7 +16,7 @@ import ./views/journey { Journey }
 import ./views/ledger { Ledger }
 import ./views/rulebook_sheet { RulebookSheet }
 import ./views/scene { Scene }
-import ./views/verdict { Hindered, Verdict }
+import ./views/verdict { DraftFirst, Hindered, Verdict }
 import ./views/wagon_list { WagonList }
 import ./views/waiting_list { WaitingList }
 import ./views/waybill { Waybill }
@@ -86,6 +86,8 @@ view LateWagon() {
     />
   } else if desk.hindrance is some(hindrance) {
     <Hindered hindrance={hindrance}/>
+  } else if desk.is_being_corrected {
+    <DraftFirst/>
   } else {
     <Verdict/>
   }

@@ -44,7 +44,9 @@ pub live hindrance: Hindrance? = if @yard.hindrance(@late_number, @own_entry) is
   holder_of(@late_number).map(place => Hindrance.taken(place))
 }
 
-pub live plan = if @late is some(late) and @hindrance is none {
+pub live is_being_corrected = drafting.is_correcting(@departure)
+
+pub live plan = if @late is some(late) and @hindrance is none and not @is_being_corrected {
   some(planner.plan(@wagons, late, @yard.spacers))
 } else {
   none
@@ -117,6 +119,7 @@ pub action couple(place: Placement) {
 
   wagon = @late else return
   (before, chosen, its_docket, own) = (@yard, @departure, @late_docket, @own_entry)
+  if drafting.is_correcting(chosen) { return }
 
   if not @saved_yard.change(it => it.couple_as_shown(before, chosen, wagon, place, own)) {
     return toasts.show("The yard has just changed. Look at the gaps again.", kind: :warning)

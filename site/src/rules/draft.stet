@@ -56,7 +56,12 @@ pub fn Draft.spacers_freed(self) -> Int {
 // Every wagon that saving would leave in the yard, in the train or waiting.
 pub fn Draft.held(self) -> List<Wagon> { @wagons() + @to_wait() }
 
-pub fn Draft.has_changes(self) -> Bool { @wagons() != @opened() or not @taken_out().is_empty() }
+pub fn Draft.has_changes(self) -> Bool {
+  @rows.any(row => match row.was {
+    some(was) => row.is_out or not row.wagon.is_same_as(was)
+    none => not row.is_out
+  })
+}
 
 // The numbers that it holds, and that the train didn't have when it was opened.
 pub fn Draft.new_numbers(self) -> List<Int> {

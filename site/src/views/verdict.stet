@@ -41,6 +41,18 @@ pub view Hindered(hindrance: Hindrance) {
   </section>
 }
 
+// This takes the place of the verdict, while the chosen train's draft has changes.
+pub view DraftFirst() {
+  <section class="sheet verdict caution">
+    <p class="eyebrow">"No verdict yet"</p>
+    <h2 id="prompt" tabindex="-1">"Save or cancel the draft first."</h2>
+    <p class="remedy">
+      "The draft of the {desk.departure.time} has changes, and they could open or close any gap. Meanwhile, this wagon can be left waiting, or tried on another train."
+    </p>
+    <footer><LeaveWaiting/></footer>
+  </section>
+}
+
 view Order(late: Wagon, trial: Trial, best: Trial) {
   live number = gap_number(trial.place.gap)
   live has_spacers = trial.place.spacers() > 0
