@@ -7,10 +7,10 @@ it needs spacers, or why it must wait. The railway and its rulebook are invented
 It's written in Stet and runs in the browser, with no server. Stet's pages are experimental, and
 this one has only been tried in Chromium.
 
-    stet run --watch    # serves it at http://127.0.0.1:8080 (needs Node 22.15 or later)
-    stet test           # runs the tests, some of them in Chromium
-    stet prove          # proves the claims
-    stet release        # writes the site to site/dist
+    stet run --watch       # serves it at http://127.0.0.1:8080 (needs Node 22.15 or later)
+    stet test --scripts    # runs the tests, some of them in Chromium
+    stet prove             # proves the claims
+    stet release           # writes the site to site/dist
 
 ## Using it
 
@@ -41,6 +41,8 @@ this one has only been tried in Chromium.
 - **No wagon is coupled or listed from out-of-date papers,** or coupled into a train that this tab is
   correcting.
 - **Undo leaves the yard exactly as it was before that one coupling.**
+- **A change to the yard that's 3 s old isn't lost when the browser is killed.** Waybills and unsaved
+  drafts may be.
 - **Wagons that stay in a train keep their order.**
 - **Every wagon is in exactly one place, a train or the waiting list,** until it's struck off, its
   first coupling is undone, or a new shift begins.
@@ -153,9 +155,15 @@ Correcting a train:
 - Any tab may make changes. A browser has no lock on its storage, so if two tabs save within a few
   milliseconds of each other, one's wagon may vanish with no warning. That's neither proved nor
   tested against.
-- A tab that's still running a build from before the waiting list drops that list if it saves the
-  yard, and one from before wagons could be put back drops the offer. The browser then keeps the old
-  text under the key "yard.replaced". Reload such a tab first.
+- Each change to the yard is copied to disk a moment after it's made. A killed browser can lose one
+  from that last moment, with no warning, and so can one whose tab was closed in it. A power cut hasn't
+  been tried, and nor has a full disk.
+- After a kill, the page may open on an earlier yard for a fraction of a second. A change that's made
+  in that time is lost when the latest yard comes back.
+- The first time that this build opens, it moves the yard to where earlier builds can't see it. A tab
+  that's still running one then warns that the yard couldn't be read. Its changes show in that tab
+  alone, and it says that they couldn't be saved, so reload it. If the site goes back to an earlier
+  build, that opens with the booked trains and the same warning, and this one won't take up its work.
 - A wagon that's taken out of a draft can't be put back in it. Cancel, or save and then place it.
 - A saved waybill's weight is taken as given. One from a build that kept the weight when the load
   changed may have another load's, and the page can't tell.
@@ -275,8 +283,7 @@ The yard and the trip:
 A train is inspected whenever one is made or read from the browser's storage. A saved yard with an
 unfit train, or with a weight, a count of spacers or a struck wagon's turn that's out of range, gives
 way to the booked one, as does one that's damaged. The page warns of that until the yard is next saved,
-and the browser then keeps the old text under the key "yard.unread". A build from before weights were
-kept to the kilogram can't read what this one saves.
+and the browser then keeps the old text under the key "yard.unread", beside the yard.
 
 ## What's only tested
 
@@ -315,9 +322,10 @@ These have tests alone:
   inspection, trip, placement, timing, shunting, planner, advice, train, numbers, draft, findings,
   turns and yard. questions, papers, interview and docket stand apart, and cutting has the proof that
   spacers add no cut.
-- site/src/desk.stet has the page's state, and drafting.stet that of a draft. The files beside them put
-  the rules' answers into words.
+- site/src/desk.stet has the page's state, and drafting.stet that of a draft. moving.stet takes over an
+  earlier build's yard. The files beside them put the rules' answers into words.
 - site/src/views draws it, with each view's styles and page tests beside it.
+- site/test has scripts that drive the built site in Chromium, for what a page test can't do.
 
 The page uses Stet's look, icons, tabs, dialogs, toasts, tooltips and extra/data_table. It leaves out
 extra/sortable, since the wagons mustn't be reordered; extra/undo, since a toast undoes one coupling,

@@ -4,6 +4,7 @@ import storage
 import widgets/dialog
 import widgets/toasts
 import ./drafting
+import ./moving
 import ./rules/docket { Docket }
 import ./rules/draft { Draft }
 import ./rules/interview { Answer }
@@ -16,8 +17,11 @@ import ./rules/wagon { Wagon }
 import ./rules/yard { Entry, Hindrance, SpacerChange, Yard }
 import ./wording
 
-// Every tab shares the yard, but each has its own interview and train, which outlast a reload.
-live saved_yard = storage.slot("yard", Yard(), on.outside_change: @picked_gap = none)
+// Every tab shares the yard, which is in :unsent so that it outlasts a killed browser.
+live saved_yard =
+  storage.slot("yard", moving.unmoved_yard, area: :unsent, on.outside_change: @picked_gap = none)
+
+// Each tab has its own interview and train, which outlast a reload.
 live saved_docket = storage.slot("answers", Docket {}, area: :session)
 live saved_departure = storage.slot("departure", Departure.morning, area: :session)
 

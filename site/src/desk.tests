@@ -15,8 +15,8 @@ fn counts(tab: BrowserTab) -> List<Text> {
 fn change_unheard(tab: BrowserTab, steps: [Text]) {
   other = open_tab("/", browser: "other")
   answer(other, steps)
-  saved = other.stored(:local, "yard") else panic("the yard wasn't saved")
-  tab.store(:local, "yard", saved, is_heard: false)
+  saved = other.stored(:unsent, "yard") else panic("the yard wasn't saved")
+  tab.store(:unsent, "yard", saved, is_heard: false)
 }
 
 test "a coupled wagon and its spacer join the count, and are still there after a reload" {
@@ -66,7 +66,7 @@ test "Undo takes out only the last coupling" {
 }
 
 fn stored_yard(tab: BrowserTab) -> Yard {
-  saved = tab.stored(:local, "yard") else return Yard()
+  saved = tab.stored(:unsent, "yard") else return Yard()
   json.try_decode<Yard>(saved) else panic("the saved yard can't be read")
 }
 
@@ -136,8 +136,8 @@ test "a new shift asks before it puts the trains back" {
 test "a saved train that breaks a rule is never shown" {
   tab = open_tab("/")
   answer(tab, poison + ["Couple it in gap 11"])
-  saved = tab.stored(:local, "yard") else panic("the yard wasn't saved")
-  tab.store(:local, "yard", saved.replace(`"toxic"`, `"toxic","explosive"`))
+  saved = tab.stored(:unsent, "yard") else panic("the yard wasn't saved")
+  tab.store(:unsent, "yard", saved.replace(`"toxic"`, `"toxic","explosive"`))
   tab.reload()
   expect drawn_train(tab) == booked
 }
@@ -198,13 +198,13 @@ test "a waybill doesn't wipe out a mark that this tab hasn't heard of yet" {
   set_time_limit(120s)
   tab = open_tab("/")
   answer(tab, ["Petrol", "Leave it waiting", "Place it: tank 901"])
-  marked = (tab.stored(:local, "yard") else panic("the yard wasn't saved")).replace(
+  marked = (tab.stored(:unsent, "yard") else panic("the yard wasn't saved")).replace(
     `["flammable"]}}`,
     `["explosive","flammable"]}}`,
   )
-  tab.store(:local, "yard", marked, is_heard: false)
+  tab.store(:unsent, "yard", marked, is_heard: false)
   tab.click(each("Couple it in gap 11", "Leave it waiting"))
-  expect tab.stored(:local, "yard") == marked
+  expect tab.stored(:unsent, "yard") == marked
   expect prompt(tab) == "It can't be coupled or left waiting."
   expect tab.texts(css(".waiting-list td[data-label=Marks]")) == ["explosive, flammable"]
 }
@@ -431,21 +431,21 @@ const warning = "The saved yard couldn't be read, so wagons may be missing from 
 test "the foreman is warned when the saved yard is cut short, until the yard is next saved" {
   tab = open_tab("/")
   answer(tab, fuel + ["Couple it in gap 11"])
-  saved = tab.stored(:local, "yard") else panic("the yard wasn't saved")
-  tab.store(:local, "yard", saved[..200])
+  saved = tab.stored(:unsent, "yard") else panic("the yard wasn't saved")
+  tab.store(:unsent, "yard", saved[..200])
   tab.reload()
   expect drawn_train(tab) == booked and tab.has_text(css("main"), warning)
 
   answer(tab, fuel + ["Couple it in gap 11"])
   expect not tab.has_text(css("main"), warning)
-  expect tab.stored(:local, "yard.unread") == saved[..200]
+  expect tab.stored(:unsent, "yard.unread") == saved[..200]
 }
 
 test "whatever has happened to the saved yard, its wagons are shown or the foreman is warned" {
   set_time_limit(120s)
   tab = open_tab("/")
   answer(tab, ["Weedkiller", "Couple it in gap 11"])
-  saved = tab.stored(:local, "yard") else panic("the yard wasn't saved")
+  saved = tab.stored(:unsent, "yard") else panic("the yard wasn't saved")
   damaged: List<Text> = [
     "",
     "null",
@@ -461,7 +461,7 @@ test "whatever has happened to the saved yard, its wagons are shown or the forem
 
   // An open tab warns too, since the yard that it goes on showing may be out of date.
   for version in damaged + sound {
-    tab.store(:local, "yard", version)
+    tab.store(:unsent, "yard", version)
     expect tab.has_text(css("main"), warning) == damaged.has(version)
     tab.reload()
     expect tab.has_text(css("main"), warning) == damaged.has(version)
