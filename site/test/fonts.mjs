@@ -3,8 +3,13 @@
 import assert from "node:assert/strict"
 import { Browser, newProfile, serve } from "./support/chromium.mjs"
 
-const fonts = [9, 12, 14, 16, 24]
-const widths = [360, 600, 769, 820, 1024, 1280, 1920]
+const fonts = Array.from({ length: 16 }, (_, at) => 9 + at)
+
+// The usual screens, and each side of every place where the layout changes with this font.
+function widthsFor(font) {
+  const changes = [40, 48, 58, 72].flatMap(rems => [-1, 0, 1].map(side => rems * font + side))
+  return [360, 480, 600, 769, 820, 927, 928, 1024, 1151, 1152, 1280, 1920, ...changes].filter(it => it >= 360)
+}
 
 // This runs in the page. A button is out of sight if it passes the side of the window, or of any box
 // that scrolls or cuts it off.
@@ -30,15 +35,21 @@ async function look() {
 const browser = new Browser(newProfile())
 const tab = await browser.open(await serve())
 await tab.press("Iron ore", "Leave it waiting", "Weedkiller", "Leave it waiting")
-await tab.press("Strike off hopper 901", "Strike it off", "Correct this train")
+await tab.press("Strike off hopper 901", "Strike it off")
+
+// This one has the longest word that each column can hold.
+await tab.press("Liquid", "Yes", "Yes", "Not sure", "Yes")
+await tab.run(() => document.querySelector(".weighbridge input").focus())
+await tab.send("Input.insertText", { text: "88.888" })
+await tab.press("Next", "Working", "Saltmarsh", "Leave it waiting", "Correct this train")
 
 const faults = []
 for (const font of fonts) {
   await tab.send("Page.setFontSizes", { fontSizes: { standard: font } })
-  for (const width of widths) {
+  for (const width of widthsFor(font)) {
     await tab.send("Emulation.setDeviceMetricsOverride", { width, height: 900, deviceScaleFactor: 1, mobile: false })
     const seen = await tab.run(look)
-    assert.deepEqual([seen.font, seen.count], [font, 28])
+    assert.deepEqual([seen.font, seen.count], [font, 30])
     if (seen.hidden.length > 0) faults.push(`a ${font} px font, ${width} px wide, hides ${seen.hidden.at(-1)}`)
   }
 }
