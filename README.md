@@ -164,6 +164,8 @@ Correcting a train:
   that's still running one then warns that the yard couldn't be read. Its changes show in that tab
   alone, and it says that they couldn't be saved, so reload it. If the site goes back to an earlier
   build, that opens with the booked trains and the same warning, and this one won't take up its work.
+- With a browser font under 14 px, in a window of about 430 to 650 px, some columns of the waiting list
+  and the draft have to be scrolled to. Their buttons stay in sight.
 - A wagon that's taken out of a draft can't be put back in it. Cancel, or save and then place it.
 - A saved waybill's weight is taken as given. One from a build that kept the weight when the load
   changed may have another load's, and the page can't tell.
@@ -313,8 +315,8 @@ These have tests alone:
 - That the weight's field begins empty, that a weight is read just as it was typed and comes back to
   the field unrounded, and that what was saved in whole tonnes is still read.
 - Reloads, working by keyboard, and two tabs, even when one hasn't yet heard of the other's change.
-- Fitting a phone, and that the buttons of the waiting list and the draft are in sight, at eleven
-  widths from 360 to 1,280 px.
+- Fitting a phone, and that the buttons of the waiting list and the draft are in sight, with each
+  browser font from 9 to 24 px, at a dozen widths or more from 360 to 1,920 px.
 
 ## The code
 

@@ -44,13 +44,18 @@ await tab.send("Input.insertText", { text: "88.888" })
 await tab.press("Next", "Working", "Saltmarsh", "Leave it waiting", "Correct this train")
 
 const faults = []
-for (const font of fonts) {
-  await tab.send("Page.setFontSizes", { fontSizes: { standard: font } })
-  for (const width of widthsFor(font)) {
-    await tab.send("Emulation.setDeviceMetricsOverride", { width, height: 900, deviceScaleFactor: 1, mobile: false })
-    const seen = await tab.run(look)
-    assert.deepEqual([seen.font, seen.count], [font, 30])
-    if (seen.hidden.length > 0) faults.push(`a ${font} px font, ${width} px wide, hides ${seen.hidden.at(-1)}`)
+
+// A touch screen has larger buttons.
+for (const pointer of ["mouse", "finger"]) {
+  await tab.send("Emulation.setTouchEmulationEnabled", { enabled: pointer === "finger" })
+  for (const font of fonts) {
+    await tab.send("Page.setFontSizes", { fontSizes: { standard: font } })
+    for (const width of widthsFor(font)) {
+      await tab.send("Emulation.setDeviceMetricsOverride", { width, height: 900, deviceScaleFactor: 1, mobile: false })
+      const seen = await tab.run(look)
+      assert.deepEqual([seen.font, seen.count], [font, 30])
+      if (seen.hidden.length > 0) faults.push(`${pointer}, ${font} px font, ${width} px wide: ${seen.hidden.at(-1)}`)
+    }
   }
 }
 
