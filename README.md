@@ -169,10 +169,19 @@ Correcting a train:
 - A wagon that's taken out of a draft can't be put back in it. Cancel, or save and then place it.
 - A saved waybill's weight is taken as given. One from a build that kept the weight when the load
   changed may have another load's, and the page can't tell.
+- A hopper or a tank that was coupled before such loads were asked about explosives has no such mark.
+  If it's taken out and placed, its waybill says "Explosive: No", though nobody was asked, and it may
+  go right behind the engine.
+- A strike-off's confirmation says that all its wagons can be put back. If another tab strikes off some
+  of them first, only the rest are offered, and those are gone for good. Nor does it say that it ends
+  an earlier offer, even for a wagon that's only waiting for its number to be free.
+- A waybill's automatic number can change with no notice. When a strike-off replaces the offer, it may
+  become that of a wagon that was on offer until then.
+- A reload during "Add a wagon" keeps the answers, but puts the wagon back at the tail, with no spacer.
 
 ## What's proved
 
-The claims hold for any train and any wagon, on calls that return. All but three are in site/src/rules.
+The claims hold for any train and any wagon, on calls that return. All but four are in site/src/rules.
 They're proved against three files that say things a second time and never run: fitness.stet has the
 rulebook, timing.stet the minutes, and papers.stet what the interview has to ask and conclude.
 
@@ -266,6 +275,9 @@ The yard and the trip:
   alone. It's refused exactly when the placement isn't permitted, the yard isn't the one that was
   shown, the wagon's number is taken or out of range, or it was placed from an entry that has gone or
   changed. Then nothing changes.
+- The page couples a wagon only after finding that this tab has no changed draft of that train. That's
+  claimed in site/src/app.stet, and relies on Stet's experimental model of a page. Telling whether a
+  draft has changes is only tested.
 - Short of Undo, saving a draft or replacing the whole yard, nothing takes a wagon out of a train or
   changes the order.
 - An Undo that's accepted puts back the very yard that its wagon was coupled into, and one that's
@@ -310,13 +322,18 @@ These have tests alone:
   tables, the gauges, the shunting steps and the sentences that explain a rule.
 - That a picked gap never makes the page say to wait when there's a place. It's checked after every
   event in every page test.
+- That a train whose draft has changes gets no verdict, which is checked in the same way, and that an
+  out-of-date waybill gets none.
+- That each kind of change to the yard outlasts a Chromium that's killed 3 s later, and that an earlier
+  build's yard is taken over. What a tab on an earlier build then does was only tried by hand.
+- That no stroke of a finger both scrolls and changes a weight. Touch is emulated, and a pen is untried.
 - That the advice about other trains reaches the page, and names none that wouldn't take the wagon.
 - The order of the questions and of the reasons to wait, and a rejected gap's nearest miss.
 - That the weight's field begins empty, that a weight is read just as it was typed and comes back to
   the field unrounded, and that what was saved in whole tonnes is still read.
 - Reloads, working by keyboard, and two tabs, even when one hasn't yet heard of the other's change.
 - Fitting a phone, and that the buttons of the waiting list and the draft are in sight, with each
-  browser font from 9 to 24 px, at a dozen widths or more from 360 to 1,920 px.
+  browser font from 9 to 24 px, at a dozen widths or more from 360 to 1,920 px, with and without touch.
 
 ## The code
 
