@@ -258,6 +258,7 @@ pub fn Yard.leave_waiting(edit self, late: Wagon, placed: Entry?, new_id: Str) -
   claim every departure: Departure { @wagons(departure) == before.wagons(departure) }
 
   if @hindrance(late.number, placed) is not none { return false }
+  proof is_free(self, late.number, placed?.id, none)
   match @turn_of(placed?.id) {
     some(at) => {
       proof turns.updates_in_place(@waiting, @struck, at, Entry { ..@waiting[at], wagon: late })

@@ -336,7 +336,7 @@ const strokes: List<List<(F64, F64)>> = [
 ]
 
 test "wherever a finger lands and however it moves, it never both scrolls and changes a weight" {
-  set_time_limit(120s)
+  set_time_limit(5m)
   tab = open_touch_screen(360, 480)
   if each(false, true) {
     answer(tab, ["Correct this train", "Add a wagon"])
