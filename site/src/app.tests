@@ -1,5 +1,5 @@
 import test_tabs { BrowserTab, css, open_blank_tab, open_tab, role, wait }
-import ./helpers { answer, drafted, give_number, prompt, waiting }
+import ./helpers { answer, booked, drafted, give_number, prompt, waiting }
 import ./rules/timetable
 import ./wording
 
@@ -7,8 +7,7 @@ with test_tabs
 
 test "each train is drawn in its order, with its wagons' numbers and stops" {
   tab = open_tab("/")
-  expect tab.texts(css(".scene text"))
-    == ["214 S", "387 C", "542 H", "231 H", "618 S", "705 C", "266 C", "133 S", "391 H", "820 M"]
+  expect tab.texts(css(".scene text")).join("|") == booked
   expect tab.is_visible(role(:img, "Chilled van 618: 48 t for Saltmarsh, food, live flame"))
   expect tab.is_visible(role(:img, "Van 266: 34 t for Cinder Cross, brakes cut out"))
 

@@ -1,10 +1,11 @@
 import json
 import test_tabs { BrowserTab, css, open_tab, role, wait }
-import ./helpers { answer, drawn_train, fuel, offer, pick_gap, poison, prompt, waiting }
+import ./helpers {
+  answer, booked, coupled_train, drawn_train, fuel, offer, pick_gap, poison, prompt, saved_text,
+  waiting, waybill_lines,
+}
 
 with test_tabs
-
-const booked = "214 S|387 C|542 H|231 H|618 S|705 C|266 C|133 S|391 H|820 M"
 
 fn counts(tab: BrowserTab) -> List<Text> {
   tab.texts(css(".ledger .count, .ledger li span:last-child, .ledger output"))
@@ -15,7 +16,7 @@ fn counts(tab: BrowserTab) -> List<Text> {
 fn change_unheard(tab: BrowserTab, steps: [Text]) {
   other = open_tab("/", browser: "other")
   answer(other, steps)
-  saved = other.stored(:unsent, "yard") else panic("the yard wasn't saved")
+  saved = saved_text(other)
   tab.store(:unsent, "yard", saved, is_heard: false)
 }
 
@@ -60,7 +61,7 @@ test "Undo takes out only the last coupling" {
   wait(11s)
   answer(tab, ["Tools, no brakes", "Couple it in gap 2", "Undo"])
   expect counts(tab)[0] == "11 wagons coupled"
-  expect tab.texts(css(".scene .wagon:not(.late)")).join("|") == "{booked}|901 H"
+  expect coupled_train(tab) == "{booked}|901 H"
   expect tab.texts(css(".waybill h2")) == ["Waybill · wagon 902"]
   expect prompt(tab) == "Put it in gap 2."
 }
@@ -136,7 +137,7 @@ test "a new shift asks before it puts the trains back" {
 test "a saved train that breaks a rule is never shown" {
   tab = open_tab("/")
   answer(tab, poison + ["Couple it in gap 11"])
-  saved = tab.stored(:unsent, "yard") else panic("the yard wasn't saved")
+  saved = saved_text(tab)
   tab.store(:unsent, "yard", saved.replace(`"toxic"`, `"toxic","explosive"`))
   tab.reload()
   expect drawn_train(tab) == booked
@@ -198,13 +199,10 @@ test "a waybill doesn't wipe out a mark that this tab hasn't heard of yet" {
   set_time_limit(120s)
   tab = open_tab("/")
   answer(tab, ["Petrol", "Leave it waiting", "Place it: tank 901"])
-  marked = (tab.stored(:unsent, "yard") else panic("the yard wasn't saved")).replace(
-    `["flammable"]}}`,
-    `["explosive","flammable"]}}`,
-  )
+  marked = saved_text(tab).replace(`["flammable"]}}`, `["explosive","flammable"]}}`)
   tab.store(:unsent, "yard", marked, is_heard: false)
   tab.click(each("Couple it in gap 11", "Leave it waiting"))
-  expect tab.stored(:unsent, "yard") == marked
+  expect saved_text(tab) == marked
   expect prompt(tab) == "It can't be coupled or left waiting."
   expect tab.texts(css(".waiting-list td[data-label=Marks]")) == ["explosive, flammable"]
 }
@@ -240,7 +238,7 @@ test "Undo keeps the offer and its wagon's turn, and doesn't erase a putting bac
   if each(false, true) {
     answer(tab, ["Undo", "Put it back"])
     expect waiting(tab) == "901 902"
-    expect tab.texts(css(".scene .wagon:not(.late)")).join("|") == booked
+    expect coupled_train(tab) == booked
   } else {
     answer(tab, ["Put it back", "Undo"])
     expect tab.is_visible("That can't be undone, since the yard has changed.")
@@ -341,7 +339,7 @@ test "a yard and a waybill that were saved in whole tonnes are still read" {
   )
   tab.reload()
   expect tab.is_visible(role(:img, "Van 901: 42 t for High Tor, food, brakes weak"))
-  expect tab.texts(css(".waybill li button")) == ["Long load", "Yes", "38 t", "Weak", "Millbrook"]
+  expect waybill_lines(tab) == ["Long load", "Yes", "38 t", "Weak", "Millbrook"]
 
   // Once it's saved again, the old wagons and a new one's kilograms are all kept.
   answer(tab, ["Weight: 38 t. Change", "38.25", "Couple it in gap 3"])
@@ -349,8 +347,6 @@ test "a yard and a waybill that were saved in whole tonnes are still read" {
   expect drawn_train(tab) == "901 H|387 S|902 M"
   expect tab.texts(css(".leg-millbrook dd"))[1] == "154.25 of 720 t"
 }
-
-fn waybill(tab: BrowserTab) -> List<Text> { tab.texts(css(".waybill li button")) }
 
 test "a saved waybill that doesn't say whether it could explode is asked, and no wagon is re-marked" {
   tab = open_tab("/")
@@ -383,11 +379,11 @@ test "a saved waybill that doesn't say whether it could explode is asked, and no
 test "Undo asks before it replaces the next wagon's waybill" {
   tab = open_tab("/")
   answer(tab, fuel + ["Couple it in gap 11", "Crates", "Yes", "Undo"])
-  expect waybill(tab) == ["Crates", "Yes"] and tab.is_visible("Take tank 901 out again?")
+  expect waybill_lines(tab) == ["Crates", "Yes"] and tab.is_visible("Take tank 901 out again?")
   tab.click("Take it out")
   expect tab.is_focused(css("#prompt"))
   expect prompt(tab) == "Put it in gap 11." and counts(tab)[0] == "10 wagons coupled"
-  expect waybill(tab) == ["Liquid", "No", "Yes", "No", "No", "55 t", "Working", "High Tor"]
+  expect waybill_lines(tab) == ["Liquid", "No", "Yes", "No", "No", "55 t", "Working", "High Tor"]
 }
 
 test "an Undo that's declined, or overtaken while it asks, leaves the wagon and the waybill alone" {
@@ -401,7 +397,7 @@ test "an Undo that's declined, or overtaken while it asks, leaves the wagon and 
     tab.click("Cancel")
   }
 
-  expect drawn_train(tab) == "{booked}|901 H" and waybill(tab) == ["Crates"]
+  expect drawn_train(tab) == "{booked}|901 H" and waybill_lines(tab) == ["Crates"]
 }
 
 // Each of these is about the yard or the view, and not about the wagon that's being described.
@@ -418,12 +414,12 @@ test "nothing that's done to the yard costs an answer, unless the foreman agrees
   set_time_limit(120s)
   tab = open_tab("/")
   answer(tab, ["Petrol", "Couple it in gap 11"] + poison[..each(1, 4, poison.size)])
-  begun = waybill(tab)
+  begun = waybill_lines(tab)
   answer(tab, errands[each(0..errands.size)])
   tab.press("escape")
-  expect waybill(tab) == begun
+  expect waybill_lines(tab) == begun
   tab.reload()
-  expect waybill(tab) == begun and not begun.is_empty()
+  expect waybill_lines(tab) == begun and not begun.is_empty()
 }
 
 const warning = "The saved yard couldn't be read, so wagons may be missing from these trains."
@@ -431,7 +427,7 @@ const warning = "The saved yard couldn't be read, so wagons may be missing from 
 test "the foreman is warned when the saved yard is cut short, until the yard is next saved" {
   tab = open_tab("/")
   answer(tab, fuel + ["Couple it in gap 11"])
-  saved = tab.stored(:unsent, "yard") else panic("the yard wasn't saved")
+  saved = saved_text(tab)
   tab.store(:unsent, "yard", saved[..200])
   tab.reload()
   expect drawn_train(tab) == booked and tab.has_text(css("main"), warning)
@@ -445,7 +441,7 @@ test "whatever has happened to the saved yard, its wagons are shown or the forem
   set_time_limit(120s)
   tab = open_tab("/")
   answer(tab, ["Weedkiller", "Couple it in gap 11"])
-  saved = tab.stored(:unsent, "yard") else panic("the yard wasn't saved")
+  saved = saved_text(tab)
   damaged: List<Text> = [
     "",
     "null",

@@ -14,6 +14,14 @@ pub fn answer(tab: BrowserTab, replies: [Text]) {
 
 pub fn prompt(tab: BrowserTab) -> Text { tab.texts(css("#prompt")).join("") }
 
+// The answer on each line of the waybill.
+pub fn waybill_lines(tab: BrowserTab) -> List<Text> { tab.texts(css(".waybill li button")) }
+
+// The yard's text, as the browser has it.
+pub fn saved_text(tab: BrowserTab) -> Text {
+  tab.stored(:unsent, "yard") else panic("the yard wasn't saved")
+}
+
 // A 38 t tank of poison for Saltmarsh, which the 06:10 can only take behind a spacer.
 pub const poison: List<Text> = ["Liquid", "No", "No", "Yes", "38", "Working", "Saltmarsh"]
 
@@ -29,6 +37,14 @@ pub fn pick_gap(tab: BrowserTab, number: Int) {
 
 // The lettering on each wagon in the yard's picture, in which a spacer has none.
 pub fn drawn_train(tab: BrowserTab) -> Text { tab.texts(css(".scene .wagon")).join("|") }
+
+// The same, without a late wagon that's only being shown in a gap.
+pub fn coupled_train(tab: BrowserTab) -> Text {
+  tab.texts(css(".scene .wagon:not(.late)")).join("|")
+}
+
+// The 06:10 as it's drawn when a shift begins.
+pub const booked = "214 S|387 C|542 H|231 H|618 S|705 C|266 C|133 S|391 H|820 M"
 
 // Each row of a table of wagons, as its number, kind, marks, weight, brakes and destination.
 pub fn wagon_rows(tab: BrowserTab, sheet: Str) -> List<Text> {

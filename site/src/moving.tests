@@ -1,5 +1,5 @@
 import test_tabs { BrowserTab, css, open_blank_tab, open_tab }
-import ./helpers { answer, drawn_train, waiting }
+import ./helpers { answer, drawn_train, saved_text, waiting }
 
 with test_tabs
 
@@ -7,7 +7,7 @@ with test_tabs
 fn old_yard() -> Text {
   other = open_tab("/", browser: "other")
   answer(other, ["Iron ore", "Leave it waiting", "Petrol", "Couple it in gap 11"])
-  other.stored(:unsent, "yard") else panic("the yard wasn't saved")
+  saved_text(other)
 }
 
 fn open_with(saved: Str, is_full: Bool = false) -> BrowserTab {
@@ -39,7 +39,7 @@ test "it opens even if there's no room to move it, and is moved once there is" {
   expect tab.is_visible("11 wagons coupled") and tab.stored(:local, "yard") == saved
   tab.set_storage_full(false)
   tab.reload()
-  expect tab.is_visible("11 wagons coupled") and tab.stored(:unsent, "yard") == saved
+  expect tab.is_visible("11 wagons coupled") and saved_text(tab) == saved
 }
 
 test "one that's damaged is warned of, and kept" {

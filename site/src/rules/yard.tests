@@ -192,7 +192,7 @@ test "a waybill is refused for any detail that its entry has changed in, until t
 }
 
 // Two foremen share a yard, and each has a draft, a waybill and an offer that the other can make
-// stale. The model is written from the tickets, on plain lists. With so few numbers, they often
+// stale. The model follows the rules in README.md, on plain lists. With so few numbers, they often
 // clash.
 type Few = Int where 0 <= it <= 4
 

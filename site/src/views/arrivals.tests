@@ -1,5 +1,5 @@
 import test_tabs { css, open_tab }
-import ../helpers { prompt }
+import ../helpers { prompt, waybill_lines }
 
 with test_tabs
 
@@ -30,7 +30,7 @@ test "each ready-made wagon comes with the waybill that its name promises" {
   tab = open_tab("/")
   for (title, entries) in waybills {
     tab.click(title)
-    expect tab.texts(css(".waybill li button")).join(", ") == entries
+    expect waybill_lines(tab).join(", ") == entries
     tab.click("Start over")
   }
 }

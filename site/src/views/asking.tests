@@ -1,5 +1,5 @@
 import test_tabs { BrowserTab, css, open_blank_tab, open_tab, wait }
-import ../helpers { answer, give_number, prompt }
+import ../helpers { answer, give_number, prompt, waybill_lines }
 import ../rules/questions { Load }
 
 with test_tabs
@@ -15,8 +15,7 @@ test "the follow-ups suit the load, and the waybill keeps the answers" {
   expect prompt(tab) == "Was its last load flammable?"
   answer(tab, ["No", "Yes", "18.2", "Weak"])
   expect prompt(tab) == "Where is it going?"
-  expect tab.texts(css(".waybill li button"))
-    == ["Empty tank", "Not sure", "No", "No", "Yes", "18.2 t", "Weak"]
+  expect waybill_lines(tab) == ["Empty tank", "Not sure", "No", "No", "Yes", "18.2 t", "Weak"]
   expect tab.count(css(".waybill .placard")) == 2 and tab.count(css(".waybill .is-toxic")) == 1
 }
 
@@ -38,7 +37,7 @@ test "a weight that no wagon has is refused, with a reason" {
 
   tab.type("Weight slider", "23")
   tab.click("Next")
-  expect tab.texts(css(".waybill li button")) == ["Empty van", "23 t"]
+  expect waybill_lines(tab) == ["Empty van", "23 t"]
 }
 
 test "a weight can be given to the kilogram, as a weighbridge prints it" {
@@ -47,7 +46,7 @@ test "a weight can be given to the kilogram, as a weighbridge prints it" {
   tab.type("Weight in tonnes", "16.125")
   expect tab.is_enabled("Next")
   tab.click("Next")
-  expect tab.texts(css(".waybill li button")) == ["Empty van", "16.125 t"]
+  expect waybill_lines(tab) == ["Empty van", "16.125 t"]
 }
 
 test "going back changes one answer, and then carries on from where the interview was" {
@@ -59,7 +58,7 @@ test "going back changes one answer, and then carries on from where the intervie
 
   answer(tab, ["Load: Long load. Change", "Chilled food"])
   expect prompt(tab) == "Does the cooling run on a diesel motor?"
-  expect tab.texts(css(".waybill li button")) == ["Chilled food"]
+  expect waybill_lines(tab) == ["Chilled food"]
 }
 
 test "a double click doesn't answer a question that nobody has read" {
@@ -176,7 +175,7 @@ test "a petrol tank that's changed to an empty van has no verdict until the van 
   expect prompt(tab) == "What does it weigh, with its load?"
   expect tab.count(css("button.signal")) == 0
   expect tab.value("Weight in tonnes") == "" and tab.is_disabled("Next")
-  expect tab.texts(css(".waybill li button")) == ["Empty van", "Working", "High Tor"]
+  expect waybill_lines(tab) == ["Empty van", "Working", "High Tor"]
 
   answer(tab, ["16"])
   expect tab.texts(css(".signal small"))[..5] == List.filled(5, "W2")
@@ -187,8 +186,7 @@ test "choosing the same load again clears nothing" {
   tab = open_tab("/")
   answer(tab, ["Petrol", "Load: Liquid. Change", "Liquid"])
   expect prompt(tab) == "Put it in gap 11."
-  expect tab.texts(css(".waybill li button"))
-    == ["Liquid", "No", "Yes", "No", "No", "55 t", "Working", "High Tor"]
+  expect waybill_lines(tab) == ["Liquid", "No", "Yes", "No", "No", "55 t", "Working", "High Tor"]
 }
 
 test "the weight begins empty and with no error, and Next waits for the field or the slider" {
@@ -201,7 +199,7 @@ test "the weight begins empty and with no error, and Next waits for the field or
 
   tab.type(each("Weight in tonnes", "Weight slider"), "23")
   tab.click("Next")
-  expect tab.texts(css(".waybill li button")) == ["Empty van", "23 t"]
+  expect waybill_lines(tab) == ["Empty van", "23 t"]
 }
 
 fn expect_no_weight(tab: BrowserTab) {

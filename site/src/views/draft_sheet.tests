@@ -1,9 +1,10 @@
 import test_tabs { BrowserTab, css, open_tab }
-import ../helpers { answer, drafted, drawn_train, findings, give_number, pick_gap, prompt, waiting }
+import ../helpers {
+  answer, booked, drafted, drawn_train, findings, give_number, pick_gap, prompt, waiting,
+  waybill_lines,
+}
 
 with test_tabs
-
-const booked = "214 S|387 C|542 H|231 H|618 S|705 C|266 C|133 S|391 H|820 M"
 
 test "a draft that breaks a rule says which and can't be saved, outlasts a reload, and is canceled" {
   tab = open_tab("/")
@@ -22,7 +23,7 @@ test "a draft that breaks a rule says which and can't be saved, outlasts a reloa
   tab.click("Cancel")
   tab.reload()
   expect tab.count(css(".draft")) == 0 and drawn_train(tab) == booked and waiting(tab) == ""
-  expect tab.texts(css(".waybill li button")) == ["Crates", "Yes"]
+  expect waybill_lines(tab) == ["Crates", "Yes"]
 }
 
 test "Save is refused once another tab has changed the train" {

@@ -1,5 +1,5 @@
 import test_tabs { BrowserTab, css, open_tab, role, wait }
-import ../helpers { answer, drawn_train, fuel, pick_gap, poison }
+import ../helpers { answer, booked, drawn_train, fuel, pick_gap, poison }
 import ../rules/timetable { Departure }
 import ../rules/wagon { Wagon }
 
@@ -22,11 +22,11 @@ test "the wagon is drawn in the best gap with its spacer, and then in whichever 
   tab = open_tab("/")
   answer(tab, poison)
   expect tab.texts(css(".signal.caution .lamp")) == ["9", "10", "11"]
-  expect drawn_train(tab) == "214 S|387 C|542 H|231 H|618 S|705 C|266 C|133 S|391 H|820 M||901 S"
+  expect drawn_train(tab) == "{booked}||901 S"
   expect tab.count(css(".scene .culprit")) == 0
 
   pick_gap(tab, 2)
-  expect drawn_train(tab) == "214 S|901 S|387 C|542 H|231 H|618 S|705 C|266 C|133 S|391 H|820 M"
+  expect drawn_train(tab) == booked.replace("214 S", "214 S|901 S")
   expect tab.texts(css(".scene .culprit")) == ["901 S"]
 }
 

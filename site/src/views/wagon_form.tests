@@ -1,6 +1,7 @@
 import test_tabs { BrowserTab, css, open_tab, wait }
 import ../helpers {
-  answer, drafted, drawn_train, findings, give_number, prompt, wagon_rows, waiting,
+  answer, booked, drafted, drawn_train, findings, give_number, prompt, wagon_rows, waiting,
+  waybill_lines,
 }
 
 with test_tabs
@@ -57,7 +58,6 @@ test "a draft is too heavy by a kilogram, and a wagon that's reweighed keeps its
 test "a spacer follows its wagon's destination, and is sent away if the siding is full" {
   set_time_limit(120s)
   tab = open_tab("/")
-  booked = drawn_train(tab)
   answer(tab, ["Weedkiller", "Number: 901. Change"])
   give_number(tab, 5150)
   answer(tab, ["Couple it in gap 11", "Correct this train", "Correct tank 5150"])
@@ -139,12 +139,12 @@ fn describe(tab: BrowserTab, number: Int, replies: [Text]) {
 
 test "a foreman enters his own train, and strikes off the one that was booked" {
   set_time_limit(120s)
-  poison: List<Text> = ["Liquid", "No", "No", "Yes", "50", "Working", "Saltmarsh"]
+  heavy_poison: List<Text> = ["Liquid", "No", "No", "Yes", "50", "Working", "Saltmarsh"]
   tab = open_tab("/")
   answer(tab, ["19:20 Night Market", "Correct this train", "Take out all"])
   describe(tab, 4410, ["Chilled food", "Yes", "40", "Working", "Saltmarsh", "Add it"])
   describe(tab, 77, ["Loose bulk", "No", "No", "No", "No", "61.5", "Weak", "Millbrook", "Add it"])
-  describe(tab, 1203, poison + ["Add it"])
+  describe(tab, 1203, heavy_poison + ["Add it"])
   expect findings(tab) == [
     "S4",
     "Poison by food or animals. After Millbrook, tank 1203 (toxic) would be next to chilled van 4410 (food).",
@@ -152,7 +152,7 @@ test "a foreman enters his own train, and strikes off the one that was booked" {
   ]
 
   tab.click("Take out tank 1203")
-  describe(tab, 1203, poison)
+  describe(tab, 1203, heavy_poison)
   tab.type("Spacers ahead", "1")
   answer(tab, ["Add it", "Save"])
   expect drawn_train(tab) == "4410 S|77 M||1203 S" and tab.is_visible("4 wagons leave.")
@@ -187,5 +187,5 @@ test "a wagon is added where it stands, with four spacers at most, and the waybi
     "5 | Empty van | none | 20 t | Weak | Millbrook",
     "5 | Spacer | none | 20 t | Working | Millbrook",
   ]
-  expect tab.texts(css(".waybill li button")) == ["Long load"]
+  expect waybill_lines(tab) == ["Long load"]
 }

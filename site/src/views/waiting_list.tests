@@ -1,5 +1,8 @@
 import test_tabs { BrowserTab, css, open_tab }
-import ../helpers { answer, drawn_train, give_number, offer, pick_gap, prompt, wagon_rows, waiting }
+import ../helpers {
+  answer, booked, drawn_train, give_number, offer, pick_gap, prompt, wagon_rows, waiting,
+  waybill_lines,
+}
 
 with test_tabs
 
@@ -154,12 +157,12 @@ test "a waybill whose wagon has left the list isn't revived by another wagon wit
 test "Place it asks before it replaces a waybill, and doesn't place a wagon that has gone meanwhile" {
   tab = open_tab("/")
   answer(tab, ["Petrol", "Leave it waiting", "Crates", "Place it: tank 901", "Cancel"])
-  expect tab.texts(css(".waybill li button")) == ["Crates"]
+  expect waybill_lines(tab) == ["Crates"]
   tab.click("Place it: tank 901")
   answer(open_tab("/"), ["Strike off tank 901", "Strike it off"])
   tab.click("Replace it")
   expect tab.is_visible("That wagon has just left the waiting list.")
-  expect tab.texts(css(".waybill li button")) == ["Crates"]
+  expect waybill_lines(tab) == ["Crates"]
 }
 
 test "a waybill warns when another tab has updated its entry" {
@@ -269,7 +272,7 @@ test "the offer shows when nothing is waiting, and using it keeps a later coupli
   answer(tab, ["Petrol", "Couple it in gap 10", "Put it back"])
   expect wagon_rows(tab, ".waiting-list") == ["820 | Empty van | none | 16 t | Working | Millbrook"]
   expect room(tab) == ["The 06:10, the 11:45 and the 19:20"]
-  expect drawn_train(tab) == "214 S|387 C|542 H|231 H|618 S|705 C|266 C|133 S|391 H|901 H"
+  expect drawn_train(tab) == booked.replace("820 M", "901 H")
 }
 
 test "the next strike-off replaces the offer, and one that's canceled doesn't" {
@@ -301,7 +304,7 @@ test "a new shift ends the offer" {
   tab = open_tab("/")
   answer(tab, strike_off_820 + ["New shift", "Start it"])
   expect offer(tab) == [] and tab.is_visible("No wagon is waiting")
-  expect drawn_train(tab) == "214 S|387 C|542 H|231 H|618 S|705 C|266 C|133 S|391 H|820 M"
+  expect drawn_train(tab) == booked
 }
 
 test "the offer stands when a second tab confirms a strike-off of the same wagon" {
