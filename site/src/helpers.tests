@@ -46,6 +46,11 @@ pub fn coupled_train(tab: BrowserTab) -> Text {
 // The 06:10 as it's drawn when a shift begins.
 pub const booked = "214 S|387 C|542 H|231 H|618 S|705 C|266 C|133 S|391 H|820 M"
 
+// The count of the train's wagons, then those for each stop, and then the spacers on hand.
+pub fn counts(tab: BrowserTab) -> List<Text> {
+  tab.texts(css(".ledger .count, .ledger li span:last-child, .ledger output"))
+}
+
 // Each row of a table of wagons, as its number, kind, marks, weight, brakes and destination.
 pub fn wagon_rows(tab: BrowserTab, sheet: Str) -> List<Text> {
   cells = tab.texts(
