@@ -1,6 +1,7 @@
-import test_tabs { css, open_tab }
+import test_tabs { BrowserTab, css, open_tab }
 import ./helpers {
-  answer, booked, counts, drawn_train, fuel, pick_gap, poison, prompt, waybill_lines,
+  answer, booked, counts, draft_first, drawn_train, fuel, give_number, hindered, pick_gap, poison,
+  prompt, waiting, waybill_lines,
 }
 
 with test_tabs
@@ -76,4 +77,51 @@ test "nothing that's done to the yard costs an answer, unless the foreman agrees
   expect waybill_lines(tab) == begun
   tab.reload()
   expect waybill_lines(tab) == begun and not begun.is_empty()
+}
+
+fn warnings(tab: BrowserTab) -> List<Text> { tab.texts(css(".alert.warning")) }
+
+test "an out-of-date waybill is told of before a draft, and is warned of under a question too" {
+  updated: List<Text> = [
+    "This wagon's entry on the waiting list has been updated in another tab. Place it again to use the new details.",
+  ]
+  tab = open_tab("/")
+  answer(tab, ["Petrol", "Leave it waiting", "Place it: tank 901"])
+  answer(tab, ["Correct this train", "Take out empty van 820"])
+  expect prompt(tab) == draft_first
+
+  answer(open_tab("/"), ["Place it: tank 901", "Weight: 55 t. Change", "50", "Leave it waiting"])
+  expect prompt(tab) == hindered and warnings(tab) == updated
+  tab.click("Weight: 55 t. Change")
+  expect prompt(tab) == "What does it weigh, with its load?" and warnings(tab) == updated
+  answer(tab, ["50"])
+  expect prompt(tab) == hindered and warnings(tab) == updated
+
+  // The warning doesn't wait for the interview to be finished, either.
+  answer(tab, ["Load: Liquid. Change", "Crates"])
+  expect prompt(tab) == "Could any of it explode?" and warnings(tab) == updated
+
+  answer(tab, ["Place it: tank 901", "Replace it"])
+  expect prompt(tab) == draft_first and warnings(tab) == []
+  tab.click("Save")
+  expect prompt(tab) == "Put it in gap 10." and tab.is_visible("5 minutes of shunting")
+  expect waiting(tab) == "901 820"
+}
+
+test "a number that a draft has brought in holds the verdict back on every train" {
+  tab = open_tab("/")
+  answer(tab, ["Petrol", "Number: 901. Change"])
+  give_number(tab, 7)
+  answer(tab, ["19:20 Night Market", "Correct this train", "Add a wagon"])
+  give_number(tab, 7)
+  answer(tab, ["Empty van", "16", "Working", "Millbrook", "Add it"])
+  for train in ["19:20 Night Market", "06:10 Early Mixed"] {
+    tab.click(train)
+    expect prompt(tab) == hindered and tab.is_visible("Change its number")
+    expect tab.is_visible("Number 7 is taken, by a wagon that's in the draft.")
+  }
+
+  answer(tab, ["Back to the draft", "Take out empty van 7"])
+  expect prompt(tab) == "Put it in gap 8, with 1 spacer ahead."
+  expect tab.is_visible("9 minutes of shunting")
 }

@@ -14,6 +14,10 @@ pub fn answer(tab: BrowserTab, replies: [Text]) {
 
 pub fn prompt(tab: BrowserTab) -> Text { tab.texts(css("#prompt")).join("") }
 
+// The two headings that take the place of a verdict.
+pub const hindered = "It can't be coupled or left waiting."
+pub const draft_first = "Save or cancel the draft first."
+
 // The answer on each line of the waybill.
 pub fn waybill_lines(tab: BrowserTab) -> List<Text> { tab.texts(css(".waybill li button")) }
 

@@ -28,3 +28,23 @@ test "a new shift forgets a picked gap, which the booked train may not have" {
   answer(tab, ["New shift", "Start it"])
   expect prompt(tab) == "Put it in gap 11."
 }
+
+test "a picked gap outlasts changes that leave the train alone, but not the saving of a draft" {
+  tab = open_tab("/")
+  answer(tab, ["Iron ore", "Leave it waiting", "Petrol"])
+  pick_gap(tab, 3)
+  changes: List<List<Text>> = [
+    [],
+    ["Strike off hopper 901", "Strike it off"],
+    ["Put it back"],
+    ["One spacer more"],
+    ["Correct this train", "Cancel"],
+  ]
+  for change in changes {
+    answer(tab, change)
+    expect prompt(tab) == "Gap 3 works too." and tab.is_visible("12 minutes of shunting")
+  }
+
+  answer(tab, ["Correct this train", "Save"])
+  expect tab.is_visible("The 06:10 is saved.") and prompt(tab) == "Put it in gap 11."
+}

@@ -1,7 +1,8 @@
 // Two tabs share the yard, and one may act before it has heard of the other's change.
 import test_tabs { BrowserTab, css, open_tab }
 import ./helpers {
-  answer, booked, counts, drawn_train, fuel, offer, pick_gap, poison, prompt, saved_text, waiting,
+  answer, booked, counts, drawn_train, fuel, hindered, offer, pick_gap, poison, prompt, saved_text,
+  waiting,
 }
 
 with test_tabs
@@ -86,7 +87,7 @@ test "a waybill doesn't wipe out a mark that this tab hasn't heard of yet" {
   tab.store(:unsent, "yard", marked, is_heard: false)
   tab.click(each("Couple it in gap 11", "Leave it waiting"))
   expect saved_text(tab) == marked
-  expect prompt(tab) == "It can't be coupled or left waiting."
+  expect prompt(tab) == hindered
   expect tab.texts(css(".waiting-list td[data-label=Marks]")) == ["explosive, flammable"]
 }
 

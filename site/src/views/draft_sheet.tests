@@ -1,7 +1,7 @@
 import test_tabs { BrowserTab, css, open_tab }
 import ../helpers {
-  answer, booked, drafted, drawn_train, findings, give_number, pick_gap, prompt, waiting,
-  waybill_lines,
+  answer, booked, draft_first, drafted, drawn_train, findings, give_number, pick_gap, poison,
+  prompt, waiting, waybill_lines,
 }
 
 with test_tabs
@@ -79,8 +79,6 @@ test "a draft waits while another train is chosen, and is only replaced with con
   answer(tab, ["06:10 Early Mixed", "Correct this train"])
   expect drafted(tab) == "214 387 542 231 618 705 266 133 391 820"
 }
-
-const draft_first = "Save or cancel the draft first."
 
 fn expect_no_verdict(tab: BrowserTab) {
   expect prompt(tab) == draft_first and tab.texts(css(".verdict button")) == ["Leave it waiting"]
@@ -164,4 +162,45 @@ test "any kind of change to a draft holds the verdict back, until it's reversed"
   expect prompt(tab) == "Gap 3 works too."
   tab.click("Take out all")
   expect_no_verdict(tab)
+}
+
+test "a rejected gap names the first place where a rule is broken, and a draft names them all" {
+  tab = open_tab("/")
+  answer(tab, ["19:20 Night Market", "One spacer fewer", "One spacer fewer", "Weedkiller"])
+  pick_gap(tab, 2)
+  expect tab.texts(css(".reasons li > span")) == [
+    "S4",
+    "Poison by food or animals. From the start, tank 901 (toxic) would be next to chilled van 625 (food).",
+  ]
+
+  answer(tab, ["Correct this train", "Add a wagon"])
+  give_number(tab, 7)
+  answer(tab, poison)
+  tab.type("Where it stands", "Gap 2, between chilled van 625 and chilled van 631")
+  tab.click("Add it")
+  expect findings(tab)[..2] == [
+    "S4",
+    "Poison by food or animals. From the start, tank 7 (toxic) would be next to chilled van 625 (food), and tank 7 (toxic) would be next to chilled van 631 (food).",
+  ]
+}
+
+test "a draft that breaks several rules gives them leg by leg, with every wagon at fault" {
+  tab = open_tab("/")
+  answer(tab, ["Correct this train", "Correct van 214", "Weight: 42 t. Change", "19.999", "Done"])
+  answer(tab, ["Correct hopper 387", "Weight: 74 t. Change", "19", "Done"])
+  for name in ["flat 705", "stock wagon 133"] {
+    answer(tab, ["Correct {name}", "Brakes: Working. Change", "Cut out", "Done"])
+  }
+
+  expect findings(tab) == [
+    "W2",
+    "Light wagon too far forward. From the start, van 214 would have 387 t behind it, and at 19.999 t it may only have 250 t, and hopper 387 would have 368 t behind it, and at 19 t it may only have 250 t.",
+    "B3",
+    "Two unbraked wagons together. From the start, flat 705 and van 266 would be side by side, both with their brakes cut out, and van 266 and stock wagon 133 would be side by side, both with their brakes cut out.",
+    "B1",
+    "Too little braking. After Millbrook, the brakes would hold 58% of the weight, and the least for the short loop is 65%.",
+    "B2",
+    "No brakes on the last wagon. After High Tor, stock wagon 133 would be last, with its brakes cut out.",
+    "No one wagon's removal would make it fit.",
+  ]
 }

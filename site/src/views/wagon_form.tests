@@ -189,3 +189,23 @@ test "a wagon is added where it stands, with four spacers at most, and the waybi
   ]
   expect waybill_lines(tab) == ["Long load"]
 }
+
+test "the form and the late wagon each have their own weight field, hint and slider" {
+  (late_field, form_field) =
+    (css("[aria-describedby=weight-hint]"), css("[aria-describedby=weight-form-hint]"))
+  tab = open_tab("/")
+  tab.click("Empty van")
+  tab.type(late_field, "9")
+  answer(tab, ["Correct this train", "Correct van 214", "Weight: 42 t. Change"])
+  expect tab.value(form_field) == "42"
+  expect tab.texts(css("#weight-form-hint")) == ["Part of a tonne counts, to the kilogram."]
+  tab.type(form_field, "19.5")
+  tab.press_in(css("dialog input[type=range]"), "right")
+  expect tab.value(form_field) == "21"
+
+  tab.click("Close without saving")
+  expect wagon_rows(tab, ".draft")[0] == "214 | Van | food | 42 t | Working | Saltmarsh"
+  expect tab.value(late_field) == "9"
+  expect tab.texts(css("#weight-hint.danger"))
+    == ["Enter a weight from 10 to 90 t, with at most three decimal places."]
+}

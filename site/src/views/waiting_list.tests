@@ -1,6 +1,6 @@
 import test_tabs { BrowserTab, css, open_tab }
 import ../helpers {
-  answer, booked, drawn_train, give_number, offer, pick_gap, prompt, wagon_rows, waiting,
+  answer, booked, drawn_train, give_number, hindered, offer, pick_gap, prompt, wagon_rows, waiting,
   waybill_lines,
 }
 
@@ -86,7 +86,6 @@ test "a new shift empties the list, and says that it will" {
   expect tab.is_visible("No wagon is waiting") and tab.is_disabled("New shift")
 }
 
-const hindered = "It can't be coupled or left waiting."
 const has_left = "This wagon has left the waiting list since it was placed: it was coupled or struck off, or a new shift began."
 
 test "a placed wagon has its number and its marks, and only one tab can couple it" {
@@ -370,4 +369,16 @@ test "a draft that has a struck wagon's number is refused once it's back, or els
     expect offer(tab)[1].contains("Number 820 is taken, by a wagon that's on the 06:10.")
     expect waiting(tab) == "" and tab.is_visible("10 wagons coupled")
   }
+}
+
+test "a wagon is put back ahead of those that a draft has listed since, even one that waited before" {
+  tab = open_tab("/")
+  leave_waiting(tab, ["Petrol", "Iron ore", "Weedkiller"])
+  answer(tab, ["Strike off hopper 902", "Strike it off"])
+  answer(tab, ["Place it: tank 901", "Couple it in gap 11", "Correct this train"])
+  answer(tab, ["Take out tank 901", "Take out empty van 820", "Save"])
+  expect waiting(tab) == "903 820 901"
+  tab.reload()
+  tab.click("Put it back")
+  expect waiting(tab) == "902 903 820 901" and tab.is_visible("9 wagons coupled")
 }

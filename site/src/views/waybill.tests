@@ -1,5 +1,5 @@
 import test_tabs { css, open_tab }
-import ../helpers { answer, drawn_train, give_number, prompt }
+import ../helpers { answer, drawn_train, give_number, hindered, prompt }
 
 with test_tabs
 
@@ -37,7 +37,7 @@ test "a wagon whose number is then taken in another tab has no verdict until it 
   }
 
   second.click("Couple it in gap 11")
-  expect prompt(first) == "It can't be coupled or left waiting."
+  expect prompt(first) == hindered
   expect first.is_visible("Number 77 is taken, by a wagon that's on the 06:10.")
   expect first.count(css("button.signal, .late")) == 0 and not first.is_visible("Leave it waiting")
 
