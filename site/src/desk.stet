@@ -7,6 +7,7 @@ import ./drafting
 import ./moving
 import ./rules/docket { Docket }
 import ./rules/draft { Draft }
+import ./rules/entry { Entry }
 import ./rules/interview { Answer }
 import ./rules/numbers { Whereabouts }
 import ./rules/placement { Placement }
@@ -14,7 +15,7 @@ import ./rules/planner { Trial }
 import ./rules/questions { Question }
 import ./rules/timetable { Departure }
 import ./rules/wagon { Wagon }
-import ./rules/yard { Entry, Hindrance, SpacerChange, Yard }
+import ./rules/yard { Hindrance, SpacerChange, Yard }
 import ./wording
 
 // Every tab shares the yard, which is in :unsent so that it outlasts a killed browser.
@@ -40,9 +41,9 @@ pub live answers = @late_docket.answers
 pub live question = if @reopened is not none { @reopened } else { @answers.next_question() }
 pub live late_number = @answers.number else @yard.next_number(reserved: drafting.new_numbers)
 pub live late = @late_docket.wagon(@late_number)
-live own_entry = @late_docket.entry
 
-pub live hindrance: Hindrance? = if @yard.hindrance(@late_number, @own_entry) is some(found) {
+pub live hindrance: Hindrance? = if @yard.hindrance(@late_number, @late_docket.placed)
+    is some(found) {
   found
 } else {
   holder_of(@late_number).map(place => Hindrance.taken(place))
@@ -75,7 +76,7 @@ pub live shown_wagons = if @late is some(late) and @shown is some(trial) {
 
 // Where a wagon other than the late one has this number.
 pub fn holder_of(number: Int) -> Whereabouts? {
-  if @yard.whereabouts(number, own: @own_entry?.id) is some(place) { return place }
+  if @yard.whereabouts(number, placed: @late_docket.placed) is some(place) { return place }
   if drafting.new_numbers.has(number) { drafting.current?.whereabouts(number) } else { none }
 }
 
@@ -122,10 +123,12 @@ pub action couple(place: Placement) {
   overlap if running
 
   wagon = @late else return
-  (before, chosen, its_docket, own) = (@yard, @departure, @late_docket, @own_entry)
+  (before, chosen, its_docket) = (@yard, @departure, @late_docket)
   if drafting.is_correcting(chosen) { return }
 
-  if not @saved_yard.change(it => it.couple_as_shown(before, chosen, wagon, place, own)) {
+  if not @saved_yard.change(
+    it => it.couple_as_shown(before, chosen, wagon, place, its_docket.placed)
+  ) {
     return toasts.show("The yard has just changed. Look at the gaps again.", kind: :warning)
   }
 
@@ -157,8 +160,8 @@ fn may_replace_waybill(returning: Wagon) -> Bool {
 // Lists the late wagon, and begins the next interview.
 pub fn leave_waiting() {
   wagon = @late else return
-  (own, new_id) = (@own_entry, page.uuid())
-  if not @saved_yard.change(it => it.leave_waiting(wagon, own, new_id)) {
+  (its_docket, new_id) = (@late_docket, page.uuid())
+  if not @saved_yard.change(it => it.leave_waiting(wagon, its_docket.placed, new_id)) {
     return toasts.show("The yard has just changed. Look at the waybill again.", kind: :warning)
   }
 
@@ -182,7 +185,7 @@ pub action place(entry: Entry) {
   }
 
   // Another tab may have changed the list while that was asked.
-  at = @yard.turn_of(entry.id)
+  at = @yard.turn_of(copy entry)
     else return toasts.show("That wagon has just left the waiting list.", kind: :warning)
 
   start_interview(docket.of_entry(@yard.waiting[at]))

@@ -70,3 +70,17 @@ test "a yard that was saved before wagons could be put back opens with no offer"
   answer(tab, ["Strike off van 7", "Strike it off", "Put it back"])
   expect waiting(tab) == "7 5"
 }
+
+test "a saved waybill of a placed wagon still knows its entry, and takes it off the list" {
+  tab = open_tab("/")
+  van = `{"stet_version":2,"number":7,"kind":"empty_van","tonnes":20.000,"stop":"millbrook"}`
+  entry = "\{\"id\":\"first\",\"wagon\":{van}\}"
+  trains = `"morning":{"wagons":[]},"noon":{"wagons":[]},"evening":{"wagons":[]}`
+  answers = `{"stet_version":2,"load":"empty_van","replies":[],"tonnes":20.000,"brakes":"working","stop":"millbrook","number":7}`
+  tab.store(:unsent, "yard", "\{{trains},\"spacers\":1,\"waiting\":[{entry}]\}")
+  tab.store(:session, "answers", "\{\"stet_version\":3,\"answers\":{answers},\"entry\":{entry}\}")
+  tab.reload()
+  expect waiting(tab) == "7"
+  tab.click("Couple it in gap 1")
+  expect waiting(tab) == "" and drawn_train(tab) == "7 M"
+}

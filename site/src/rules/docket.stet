@@ -1,24 +1,25 @@
 // A wagon's papers while they're being filled in or corrected: the answers, and the marks that a
 // wagon which is already on record came with.
 import json { Json }
+import ./entry { Entry }
 import ./interview { Answer, Answers }
 import ./papers { is_complete, must_carry }
 import ./questions { FollowUp, Load, Reply }
 import ./wagon { Mark, Wagon }
-import ./yard { Entry }
 
 pub data Docket {
   answers: Answers = Answers {},
   // These stand in for the marks that the replies would give, until the load or a reply changes.
   kept_marks: List<Mark>? = none,
   // The wagon's entry on the waiting list, as it was when the wagon was placed.
-  entry: Entry? = none,
+  placed: Entry? = none,
 }
 
 // A tab may still hold a waybill that was saved as its answers alone.
 pub Docket is Json {
   is_saved = true
   version = 3
+  placed as "entry"
   fn upgrade(take old: Answers) -> Docket { Docket { answers: old } }
 }
 
@@ -52,7 +53,7 @@ pub fn of(wagon: Wagon) -> Docket {
   Docket { answers, kept_marks: wagon.marks }
 }
 
-pub fn of_entry(entry: Entry) -> Docket { Docket { ..of(entry.wagon), entry } }
+pub fn of_entry(placed: Entry) -> Docket { Docket { ..of(placed.wagon), placed } }
 
 spec fn unsure_of_all(answers: Answers) -> Answers { Answers { load: answers.load } }
 
@@ -73,7 +74,7 @@ pub fn Docket.record(edit self, answer: Answer) {
     else => before.kept_marks
   }
 
-  claim @entry == before.entry
+  claim @placed == before.placed
 
   // Nothing that was said of one load, or marked on it, is carried over to another.
   claim if answer is :load(load) and before.answers.load != load {

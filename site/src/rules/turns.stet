@@ -1,5 +1,5 @@
 // How a wagon that's been struck off keeps its turn, while the waiting list changes without it.
-import ./yard { Entry, listed }
+import ./entry { Entry, listed }
 
 // `ahead` is how many of the wagons that are now waiting joined the list before this one.
 pub data Struck { entry: Entry, ahead: Size }

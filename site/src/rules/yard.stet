@@ -2,6 +2,7 @@
 // that are waiting.
 import json { Json }
 import ./draft { Draft }
+import ./entry { Entry, listed }
 import ./fitness { is_fit }
 import ./numbers { WagonNumber, Whereabouts }
 import ./placement { Placement, Spacers, is_insertion, max_spacers }
@@ -14,9 +15,6 @@ import ./wagon { Mark, Wagon }
 const first_late_number = 901
 
 pub type SpacerChange = one_more | one_fewer
-
-// One wagon's stay on the waiting list. A number can be changed, or used again, but an id never is.
-pub data Entry { id: Text, wagon: Wagon }
 
 // Why a late wagon can be neither coupled nor listed.
 pub type Hindrance = left_the_list | out_of_date | out_of_range | taken(Whereabouts)
@@ -72,10 +70,6 @@ spec fn places(yard: Yard, number: Int) -> Int {
     + listed(yard.waiting, number)
 }
 
-pub spec fn listed(entries: [Entry], number: Int) -> Int {
-  entries.count(entry => entry.wagon.number == number and entry.wagon.kind != :spacer)
-}
-
 // How many of these wagons have the number, not counting spacers.
 spec fn holders(wagons: [Wagon], number: Int) -> Int {
   wagons.count(wagon => wagon.number == number and wagon.kind != :spacer)
@@ -118,20 +112,20 @@ fn Yard.train(self, departure: Departure) -> edit Train {
   }
 }
 
-// `own` is the id of a late wagon's entry, if it has come from the waiting list. Returns none if it
-// hasn't, or if that entry has left the list.
-pub fn Yard.turn_of(self, own: Text?) -> Int? {
-  claim if result is some(at) { 0 <= at < @waiting.size and own == @waiting[at].id }
-  claim (result is none) == every entry in @waiting { own != entry.id }
+// Where a placed wagon's entry now stands on the list. Returns none if it has left the list, or if
+// the wagon didn't come from there.
+pub fn Yard.turn_of(self, placed: Entry?) -> Int? {
+  claim if result is some(at) { 0 <= at < @waiting.size and placed?.id == @waiting[at].id }
+  claim (result is none) == every entry in @waiting { placed?.id != entry.id }
 
-  @waiting.find_where(entry => own == entry.id)
+  @waiting.find_where(entry => placed?.id == entry.id)
 }
 
-spec fn has_number(yard: Yard, place: Whereabouts, number: Int, own: Text?) -> Bool {
+spec fn has_number(yard: Yard, place: Whereabouts, number: Int, placed: Entry?) -> Bool {
   match place {
     :train(departure) => any wagon in yard.wagons(departure) { wagon.number == number }
     :waiting_list => any at in 0..yard.waiting.size {
-      yard.turn_of(own) != at and yard.waiting[at].wagon.number == number
+      yard.turn_of(placed) != at and yard.waiting[at].wagon.number == number
     }
     :draft | :taken_out => false
   }
@@ -142,13 +136,13 @@ spec fn has_number(yard: Yard, place: Whereabouts, number: Int, own: Text?) -> B
 pub fn Yard.whereabouts(
   self,
   number: Int,
-  own: Text? = none,
+  placed: Entry? = none,
   corrected: Departure? = none,
 ) -> Whereabouts? {
-  claim if result is some(place) { has_number(self, place, number, own) }
+  claim if result is some(place) { has_number(self, place, number, placed) }
   claim if result is some(:train(departure)) { corrected != departure }
   claim every place: Whereabouts {
-    if result is none and has_number(self, place, number, own) {
+    if result is none and has_number(self, place, number, placed) {
       place is :train(departure) and corrected == departure
     }
   }
@@ -158,7 +152,7 @@ pub fn Yard.whereabouts(
     if @wagons(departure).any(wagon => wagon.number == number) { return some(:train(departure)) }
   }
 
-  turn = @turn_of(own)
+  turn = @turn_of(placed)
   for at, entry in @waiting {
     if turn != at and entry.wagon.number == number { return some(:waiting_list) }
   }
@@ -193,39 +187,38 @@ pub fn Yard.next_number(self, reserved: [Int] = []) -> Int {
   number
 }
 
-// Whether the list still says of a wagon just what it did when the wagon was placed.
-spec fn is_up_to_date(yard: Yard, placed: Entry) -> Bool {
-  at = yard.turn_of(placed.id) else return false
-  (now, then) = (yard.waiting[at].wagon, placed.wagon)
+// Whether the list still says of a wagon just what it did when the wagon was placed, if it was.
+spec fn is_up_to_date(yard: Yard, placed: Entry?) -> Bool {
+  seen = placed?.wagon else return true
+  at = yard.turn_of(placed) else return false
+  now = yard.waiting[at].wagon
   (now.number, now.kind, now.tonnes, now.stop, now.brakes)
-      == (then.number, then.kind, then.tonnes, then.stop, then.brakes)
-    and every mark: Mark { now.marks.has(mark) == then.marks.has(mark) }
+      == (seen.number, seen.kind, seen.tonnes, seen.stop, seen.brakes)
+    and every mark: Mark { now.marks.has(mark) == seen.marks.has(mark) }
 }
 
 // Whether a wagon would lose a mark that the list has for it, and that its waybill never showed.
 spec fn drops_unseen_mark(yard: Yard, late: Wagon, placed: Entry?) -> Bool {
-  seen = placed else return false
-  at = yard.turn_of(seen.id) else return false
-  any mark in yard.waiting[at].wagon.marks {
-    not late.marks.has(mark) and not seen.wagon.marks.has(mark)
-  }
+  seen = placed?.wagon else return false
+  at = yard.turn_of(placed) else return false
+  any mark in yard.waiting[at].wagon.marks { not late.marks.has(mark) and not seen.marks.has(mark) }
 }
 
 // Returns none if the yard can take in a late wagon with this number. If it has come from the
-// waiting list, `placed` is its entry as that was then.
+// waiting list, `placed` is its entry as that was seen.
 pub fn Yard.hindrance(self, number: Int, placed: Entry?) -> Hindrance? {
   claim (result is none)
-    == ((if placed is some(entry) { is_up_to_date(self, entry) })
+    == (is_up_to_date(self, placed)
       and 1 <= number <= 9999
-      and @whereabouts(number, own: placed?.id) is none)
+      and @whereabouts(number, placed: placed) is none)
 
-  if placed is some(entry) {
-    at = @turn_of(entry.id) else return some(:left_the_list)
-    if not @waiting[at].wagon.is_same_as(entry.wagon) { return some(:out_of_date) }
+  if placed?.wagon is some(seen) {
+    at = @turn_of(placed) else return some(:left_the_list)
+    if not @waiting[at].wagon.is_same_as(seen) { return some(:out_of_date) }
   }
 
   if WagonNumber.of(number) is none { return some(:out_of_range) }
-  @whereabouts(number, own: placed?.id).map(place => Hindrance.taken(place))
+  @whereabouts(number, placed: placed).map(place => Hindrance.taken(place))
 }
 
 // Puts the late wagon at the end of the waiting list, or updates the entry that it has there.
@@ -238,7 +231,7 @@ pub fn Yard.leave_waiting(edit self, late: Wagon, placed: Entry?, new_id: Str) -
     @waiting == before.waiting + [Entry { id: new_id, wagon: late }]
   }
 
-  claim if result and before.turn_of(placed?.id) is some(at) {
+  claim if result and before.turn_of(placed) is some(at) {
     @waiting
       == before.waiting[..at]
         + [Entry { ..before.waiting[at], wagon: late }]
@@ -250,7 +243,7 @@ pub fn Yard.leave_waiting(edit self, late: Wagon, placed: Entry?, new_id: Str) -
     in_turn(self) == in_turn(before) + [Entry { id: new_id, wagon: late }]
   }
 
-  claim if result and before.turn_of(placed?.id) is some(at) {
+  claim if result and before.turn_of(placed) is some(at) {
     replaces(in_turn(self), in_turn(before), before.waiting[at], [@waiting[at]])
   }
 
@@ -258,8 +251,8 @@ pub fn Yard.leave_waiting(edit self, late: Wagon, placed: Entry?, new_id: Str) -
   claim every departure: Departure { @wagons(departure) == before.wagons(departure) }
 
   if @hindrance(late.number, placed) is not none { return false }
-  proof is_free(self, late.number, placed?.id, none)
-  match @turn_of(placed?.id) {
+  proof is_free(self, late.number, placed, none)
+  match @turn_of(placed) {
     some(at) => {
       proof turns.updates_in_place(@waiting, @struck, at, Entry { ..@waiting[at], wagon: late })
       @waiting[at].wagon = late
@@ -365,8 +358,8 @@ pub fn Yard.couple_as_shown(
   }
 
   claim if result { @spacers == shown.spacers - place.spacers() }
-  claim if result { @waiting == waiting_without(shown, placed?.id) }
-  claim if result { keeps_turns(self, old self, placed?.id) }
+  claim if result { @waiting == waiting_without(shown, placed) }
+  claim if result { keeps_turns(self, old self, placed) }
   claim every other: Departure {
     other == departure or @wagons(other) == (old self).wagons(other)
   }
@@ -374,14 +367,14 @@ pub fn Yard.couple_as_shown(
   self == shown and @couple(departure, late, place, placed: placed)
 }
 
-spec fn waiting_without(yard: Yard, own: Text?) -> [Entry] {
-  at = yard.turn_of(own) else return yard.waiting
+spec fn waiting_without(yard: Yard, placed: Entry?) -> [Entry] {
+  at = yard.turn_of(placed) else return yard.waiting
   yard.waiting[..at] + yard.waiting[at + 1..]
 }
 
 // Whether the wagons on offer have their turns among all that waited, apart from the late one.
-spec fn keeps_turns(after: Yard, before: Yard, own: Text?) -> Bool {
-  at = before.turn_of(own) else return in_turn(after) == in_turn(before)
+spec fn keeps_turns(after: Yard, before: Yard, placed: Entry?) -> Bool {
+  at = before.turn_of(placed) else return in_turn(after) == in_turn(before)
   replaces(in_turn(after), in_turn(before), before.waiting[at], [])
 }
 
@@ -404,17 +397,17 @@ fn Yard.couple(
   }
 
   claim if result { @spacers == before.spacers - place.spacers() }
-  claim if result { @waiting == waiting_without(before, placed?.id) }
-  claim if result { keeps_turns(self, before, placed?.id) }
+  claim if result { @waiting == waiting_without(before, placed) }
+  claim if result { keeps_turns(self, before, placed) }
   claim every other: Departure { other == departure or @wagons(other) == before.wagons(other) }
 
   if @hindrance(late.number, placed) is not none or place.spacers() > @spacers { return false }
   longer = @train(departure).with_wagon(late, place) else return false
-  proof is_free(self, late.number, placed?.id, none)
+  proof is_free(self, late.number, placed, none)
   proof adds_one_holder(longer.wagons, @wagons(departure), late, place)
   @train(departure) = longer
   @spacers -= place.spacers()
-  if @turn_of(placed?.id) is some(at) {
+  if @turn_of(placed) is some(at) {
     closed = turns.close_up(@struck, at)
     proof turns.leaves_no_gap(@waiting, @struck, at, closed)
     _ = @waiting.remove(at)
@@ -514,19 +507,19 @@ pub fn Yard.restore(edit self, before: Yard, after: Yard) -> Bool {
 
 // The rest are lemmas for the claim that no number is in two places.
 
-proof fn is_free(yard: Yard, number: Int, own: Text?, corrected: Departure?) {
-  require yard.whereabouts(number, own: own, corrected: corrected) is none
+proof fn is_free(yard: Yard, number: Int, placed: Entry?, corrected: Departure?) {
+  require yard.whereabouts(number, placed: placed, corrected: corrected) is none
   claim every departure: Departure {
     corrected == departure or holders(yard.wagons(departure), number) == 0
   }
 
-  claim listed(waiting_without(yard, own), number) == 0
+  claim listed(waiting_without(yard, placed), number) == 0
 
   prove every departure: Departure {
-    corrected == departure or not has_number(yard, :train(departure), number, own)
+    corrected == departure or not has_number(yard, :train(departure), number, placed)
   }
 
-  prove not has_number(yard, :waiting_list, number, own)
+  prove not has_number(yard, :waiting_list, number, placed)
 }
 
 proof fn adds_one_holder(after: [Wagon], before: [Wagon], late: Wagon, place: Placement) {

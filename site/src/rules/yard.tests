@@ -298,13 +298,16 @@ fn Model.saved(self, foreman: Foreman, id: Str) -> Model? {
 
 fn Model.listed(self, late: Wagon, placed: Entry?, id: Str) -> Model? {
   var after = self
-  own = placed else return Model { ..after, waiting: @waiting + [Entry { id, wagon: late }] }
-  after.waiting[try @waiting.find(own)].wagon = late
+  if placed is none {
+    return Model { ..after, waiting: @waiting + [Entry { id, wagon: late }] }
+  }
+
+  after.waiting[try @waiting.find_where(entry => placed == entry)].wagon = late
   after
 }
 
 fn Model.coupled(self, departure: Departure, late: Wagon, placed: Entry?) -> Model? {
-  if placed is some(own) and not @waiting.has(own) { return none }
+  if placed is not none and not @waiting.any(entry => placed == entry) { return none }
   var after = Model { ..self, waiting: @waiting.filter(entry => placed != entry) }
   after.trains[Int(departure)].push(late)
   if trip.breaches(after.trains[Int(departure)]).is_empty() { after } else { none }

@@ -4,7 +4,7 @@ import extra/data_table
 import ../desk
 import ../explaining
 import ../rules/advice
-import ../rules/yard { Entry }
+import ../rules/entry { Entry }
 import ../wording
 import ./wagon_rows
 
