@@ -70,3 +70,11 @@ test "whatever has happened to the saved yard, its wagons are shown or the forem
     expect drawn_train(tab) == if damaged.has(version) { booked } else { "{booked}||901 S" }
   }
 }
+
+test "the foreman is warned of a saved yard whose struck wagon has no turn in the list" {
+  tab = open_tab("/")
+  answer(tab, ["Petrol", "Leave it waiting", "Strike off tank 901", "Strike it off"])
+  tab.store(:unsent, "yard", saved_text(tab).replace(`"ahead":0`, `"ahead":1`))
+  tab.reload()
+  expect tab.has_text(css("main"), warning) and not tab.is_visible("Put it back")
+}

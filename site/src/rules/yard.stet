@@ -9,7 +9,7 @@ import ./placement { Placement, Spacers, is_insertion, max_spacers }
 import ./planner { works }
 import ./timetable { Departure }
 import ./train { Train }
-import ./turns { Struck, are_distinct, lineup }
+import ./turns { Struck, are_distinct, are_in_turn, lineup }
 import ./wagon { Mark, Wagon }
 
 const first_late_number = 901
@@ -34,8 +34,7 @@ pub type Yard {
   struck: List<Struck> = [],
 }
   // Each wagon on offer has a turn in the list. A saved yard is checked for this as it's read.
-  claim every it in @struck { it.ahead <= @waiting.size }
-  claim every at in 1..@struck.size { @struck[at - 1].ahead <= @struck[at].ahead }
+  claim are_in_turn(@struck, @waiting.size)
   // Short of Undo or saving a draft, nothing takes a wagon out of a train or moves it past another.
   // `train` only finds a train for the other methods, and is private.
   claim every method except [restore, save, train] {
@@ -335,8 +334,9 @@ pub fn Yard.adjust_spacers(edit self, change: SpacerChange) {
   }
 }
 
-// Couples the late wagon in, unless the yard is no longer the one that the foreman was shown.
-// Another tab may have changed it a moment ago, and the gap would then be a different one.
+// Couples the late wagon into a train, and takes its spacers off the siding and its entry off the
+// waiting list. It's refused if that isn't permitted, or if the yard is no longer the one that the
+// foreman was shown, since the gap might then be a different one.
 pub fn Yard.couple_as_shown(
   edit self,
   shown: Yard,
@@ -364,43 +364,7 @@ pub fn Yard.couple_as_shown(
     other == departure or @wagons(other) == (old self).wagons(other)
   }
 
-  self == shown and @couple(departure, late, place, placed: placed)
-}
-
-spec fn waiting_without(yard: Yard, placed: Entry?) -> [Entry] {
-  at = yard.turn_of(placed) else return yard.waiting
-  yard.waiting[..at] + yard.waiting[at + 1..]
-}
-
-// Whether the wagons on offer have their turns among all that waited, apart from the late one.
-spec fn keeps_turns(after: Yard, before: Yard, placed: Entry?) -> Bool {
-  at = before.turn_of(placed) else return in_turn(after) == in_turn(before)
-  replaces(in_turn(after), in_turn(before), before.waiting[at], [])
-}
-
-// Couples the late wagon into a train, and takes its spacers off the siding and its entry off the
-// waiting list. Returns false, and changes nothing, if that isn't permitted.
-fn Yard.couple(
-  edit self,
-  departure: Departure,
-  late: Wagon,
-  place: Placement,
-  placed: Entry? = none,
-) -> Bool {
-  spec before = old self
-  claim result
-    == (before.hindrance(late.number, placed) is none
-      and works(before.wagons(departure), late, place, before.spacers))
-  claim if not result { identical(self, before) }
-  claim if result {
-    is_insertion(@wagons(departure), before.wagons(departure), late, place)
-  }
-
-  claim if result { @spacers == before.spacers - place.spacers() }
-  claim if result { @waiting == waiting_without(before, placed) }
-  claim if result { keeps_turns(self, before, placed) }
-  claim every other: Departure { other == departure or @wagons(other) == before.wagons(other) }
-
+  if self != shown { return false }
   if @hindrance(late.number, placed) is not none or place.spacers() > @spacers { return false }
   longer = @train(departure).with_wagon(late, place) else return false
   proof is_free(self, late.number, placed, none)
@@ -415,6 +379,17 @@ fn Yard.couple(
   }
 
   true
+}
+
+spec fn waiting_without(yard: Yard, placed: Entry?) -> [Entry] {
+  at = yard.turn_of(placed) else return yard.waiting
+  yard.waiting[..at] + yard.waiting[at + 1..]
+}
+
+// Whether the wagons on offer have their turns among all that waited, apart from the late one.
+spec fn keeps_turns(after: Yard, before: Yard, placed: Entry?) -> Bool {
+  at = before.turn_of(placed) else return in_turn(after) == in_turn(before)
+  replaces(in_turn(after), in_turn(before), before.waiting[at], [])
 }
 
 // Returns none if the draft can be saved.

@@ -1,6 +1,17 @@
 import ./helpers { marked, van }
 import ./trip
 
+// Couples a wagon for a foreman who has just looked at the yard.
+fn Yard.couple(
+  edit self,
+  departure: Departure,
+  late: Wagon,
+  place: Placement,
+  placed: Entry? = none,
+) -> Bool {
+  @couple_as_shown(copy self, departure, late, place, placed)
+}
+
 test "the booked trains are fit, and no two wagons share a number" {
   yard = Yard()
   numbers = Departure.all.flat_map(departure => yard.wagons(departure).map(wagon => wagon.number))
