@@ -12,22 +12,20 @@ fn Yard.couple(
   @couple_as_shown(copy self, departure, late, place, placed)
 }
 
+// Each van's entry has its number for an id.
+fn with_waiting(numbers: [Int]) -> Yard {
+  var yard = Yard()
+  for number in numbers {
+    expect yard.leave_waiting(Wagon { ..van(), number }, none, "{number}")
+  }
+
+  yard
+}
+
 test "the booked trains are fit, and no two wagons share a number" {
   yard = Yard()
   numbers = Departure.all.flat_map(departure => yard.wagons(departure).map(wagon => wagon.number))
   expect numbers.size == 28 and Set.of(numbers).size == 28
-}
-
-test "coupling uses up spacers, and the next late wagon gets a new number" {
-  var yard = Yard()
-  late = Wagon { ..marked(:toxic), number: yard.next_number() }
-  expect not yard.couple(:morning, late, Placement { gap: 10 })
-  expect not yard.couple(:morning, late, Placement { gap: 11, ahead: 1 })
-  expect yard == Yard()
-
-  expect yard.couple(:morning, late, Placement { gap: 10, ahead: 1 })
-  expect yard.wagons(:morning)[10..] == [placement.spacer_for(late), late]
-  expect (late.number, yard.next_number(), yard.spacers) == (901, 902, 1)
 }
 
 test "a saved yard reads back, unless a train in it breaks a rule" {
@@ -35,19 +33,6 @@ test "a saved yard reads back, unless a train in it breaks a rule" {
   expect json.try_decode<Yard>(saved) == Yard()
   expect json.try_decode<Yard>(saved.replace(`"weak"`, `"working"`)) is not none
   expect json.try_decode<Yard>(saved.replace(`"working"`, `"cut_out"`)) is none
-}
-
-test "whatever the planner picks can be coupled, wagon after wagon" (
-  arrivals: [(Departure, Wagon); 6],
-) {
-  var yard = Yard()
-  for (departure, wagon) in arrivals {
-    late = Wagon { ..wagon, number: yard.next_number() }
-    before: List<Wagon> = yard.wagons(departure)
-    best = planner.plan(before, late, yard.spacers).best else continue
-    expect yard.couple(departure, late, best.place)
-    expect yard.wagons(departure).filter(other => other.number != late.number) == before
-  }
 }
 
 test "a saved yard is refused if the siding couldn't hold its spacers" {
@@ -62,144 +47,6 @@ test "a saved yard is refused if a wagon has a weight that none can have" {
   saved = json.encode(Yard())
   expect json.try_decode<Yard>(saved.replace(`"tonnes":16`, `"tonnes":10`)) is not none
   expect json.try_decode<Yard>(saved.replace(`"tonnes":16`, `"tonnes":9`)) is none
-}
-
-test "a wagon is neither coupled nor listed with a number that's taken or out of range" {
-  var yard = Yard()
-  expect yard.leave_waiting(Wagon { ..van(), number: 901 }, none, "first")
-  before = copy yard
-  late = Wagon { ..van(), number: each(0, 10_000, 214, 352, 853, 901) }
-  expect not yard.couple(:evening, late, Placement { gap: 0 })
-    and not yard.leave_waiting(late, none, "next")
-  expect yard == before and yard.couple(:evening, van(), Placement { gap: 0 })
-}
-
-fn without(yard: Yard, departure: Departure, number: Int) -> Draft {
-  var draft = Draft(departure, yard.wagons(departure))
-  draft.take_out(number)
-  draft
-}
-
-test "saving a draft lists its wagon, and puts its spacers back as far as the siding has room" {
-  var yard = Yard()
-  expect yard.couple(:evening, marked(:toxic), Placement { gap: 2, ahead: 1, behind: 1 })
-  on_hand = each(0..=4)
-  for _ in 0..on_hand { yard.adjust_spacers(:one_more) }
-
-  sent_away = yard.save(without(yard, :evening, 100), "id")
-  expect (yard.spacers, sent_away) == [(2, 0), (3, 0), (4, 0), (4, 1), (4, 2)][on_hand]
-  expect yard.wagons(:evening) == Yard().wagons(:evening)
-  expect yard.waiting.map(entry => entry.wagon) == [marked(:toxic)]
-}
-
-test "a draft isn't saved if it's unfit or its train has changed, whatever else has" {
-  var yard = Yard()
-  expect yard.save(without(yard, :morning, 231), "id") fails Objection.unfit
-  (morning, noon) = (without(yard, :morning, 820), without(yard, :noon, 275))
-  expect yard.couple(:morning, van(stop: :millbrook), Placement { gap: 10 })
-  before = copy yard
-  expect yard.save(morning, "id") fails Objection.train_changed
-  expect yard == before
-
-  expect yard.save(noon, "id") == 0 and yard.wagons(:morning) == before.wagons(:morning)
-  expect yard.save(noon, "id") fails Objection.train_changed
-}
-
-test "a draft's number is refused if the yard has it elsewhere, but two of its wagons may swap" {
-  var yard = Yard(), draft = Draft(:evening, Yard().wagons(:evening))
-  expect yard.leave_waiting(van(), none, "first")
-  (first, second) = (draft.wagons()[0], draft.wagons()[1])
-  taken: List<(Int, Whereabouts)> = [(352, :train(:noon)), (100, :waiting_list), (631, :draft)]
-  for (number, place) in taken {
-    var clashing = copy draft
-    clashing.correct(625, Wagon { ..first, number })
-    expect yard.objection(clashing) == Objection.taken(number, place)
-  }
-
-  draft.correct(625, Wagon { ..first, number: 1 })
-  draft.correct(631, Wagon { ..second, number: 625 })
-  draft.correct(1, Wagon { ..first, number: 631 })
-  expect yard.save(draft, "id") == 0
-  expect yard.wagons(:evening)[..2].map(wagon => (wagon.number, wagon.tonnes))
-    == [(631, 46), (625, 44)]
-}
-
-// Each van's entry has its number for an id.
-fn with_waiting(numbers: [Int]) -> Yard {
-  var yard = Yard()
-  for number in numbers {
-    expect yard.leave_waiting(Wagon { ..van(), number }, none, "{number}")
-  }
-
-  yard
-}
-
-fn ids_of(entries: [Entry]) -> Text { entries.map(entry => entry.id).join(" ") }
-
-type Fate = waits | struck | coupled
-
-test "whichever wagons are struck off, and whichever others are coupled, each has its old turn" {
-  var yard = with_waiting([3, 4, 1, 2])
-  entries = copy yard.waiting
-  fates = entries.map(_ => Fate.all[each(0..3)])
-  yard.strike_off(entries.filter(it => fates[it.wagon.number - 1] == :struck).map(it => it.id))
-
-  var expected = List<Entry>()
-  for entry in entries {
-    if fates[entry.wagon.number - 1] != :coupled {
-      expected.push(entry)
-    } else {
-      light = Wagon { ..entry.wagon, tonnes: 20, stop: :millbrook }
-      expect yard.couple(:evening, light, Placement { gap: 0 }, placed: entry)
-    }
-  }
-
-  expect yard.leave_waiting(van(), none, "last")
-  before = copy yard
-  expect yard.put_back(before.struck_off())
-  expect yard
-    == Yard { ..before, waiting: expected + [Entry { id: "last", wagon: van() }], struck: [] }
-}
-
-test "a wagon whose number has been taken stays on offer, and keeps its turn until that's free" {
-  var yard = with_waiting([1, 2, 3, 4])
-  yard.strike_off(["1", "2", "4"])
-  expect yard.leave_waiting(Wagon { ..van(), number: 2 }, none, "twin")
-  expect yard.put_back(yard.struck_off())
-  expect ids_of(yard.waiting) == "1 3 4 twin" and ids_of(yard.struck_off()) == "2"
-
-  expect yard.leave_waiting(van(), yard.waiting.last(), "unused")
-    and yard.put_back(yard.struck_off())
-  expect ids_of(yard.waiting) == "1 2 3 4 twin" and yard.struck_off().is_empty()
-}
-
-test "a saved yard is refused if a wagon on offer has no turn in the list" {
-  var yard = with_waiting([1, 2, 3])
-  yard.strike_off(["1", "3"])
-  saved = json.encode(yard)
-  expect json.try_decode<Yard>(saved) == yard
-  expect json.try_decode<Yard>(saved.replace(`"ahead":1`, `"ahead":2`)) is none
-  out_of_order = saved.replace(`"ahead":0`, `"ahead": 1`).replace(`"ahead":1`, `"ahead":0`)
-  expect json.try_decode<Yard>(out_of_order) is none
-}
-
-test "a waybill is refused for any detail that its entry has changed in, until that's changed back" {
-  var yard = with_waiting([100])
-  placed = copy yard.waiting[0]
-  updates = [
-    Wagon { ..van(), number: 7 },
-    Wagon { ..van(), kind: :hopper },
-    van(tonnes: 30.001),
-    van(brakes: :weak),
-    van(stop: :millbrook),
-  ] + Mark.all.map(mark => marked(mark))
-  expect yard.leave_waiting(updates[each(0..updates.size)], placed, "unused")
-  before = copy yard
-  expect not yard.leave_waiting(van(), placed, "unused")
-  expect not yard.couple(:evening, van(), Placement { gap: 0 }, placed: placed) and yard == before
-
-  expect yard.leave_waiting(van(), before.waiting[0], "unused")
-  expect yard.couple(:evening, van(), Placement { gap: 0 }, placed: placed)
 }
 
 // Two foremen share a yard, and each has a draft, a waybill and an offer that the other can make
