@@ -8,6 +8,7 @@ import ./drafting
 import ./rules/docket { Docket }
 import ./rules/timetable { Departure }
 import ./rules/yard { Yard }
+import ./shift
 import ./views/arrivals { Arrivals }
 import ./views/asking { Asking }
 import ./views/draft_sheet { DraftReminder, DraftSheet }
@@ -40,14 +41,14 @@ view Page() {
     <main>
       <tabs.Panel id="trains"><Scene/><Ledger is_listing={edit @is_listing}/></tabs.Panel>
       <div class="desk">
-        if desk.is_yard_unreadable {
+        if shift.is_yard_unreadable {
           <p class="alert danger full-width" role="alert">
             "The saved yard couldn't be read, so wagons may be missing from these trains."
           </p>
         }
         if @is_listing { <WagonList/> }
         if drafting.current is some(draft) {
-          if draft.departure == desk.departure {
+          if draft.departure == shift.departure {
             <DraftSheet draft={draft}/>
           } else {
             <DraftReminder draft={draft}/>
@@ -114,8 +115,8 @@ view Masthead() {
       id="trains"
       aria-label="Today's trains"
       items={Departure.all}
-      selected={desk.departure}
-      on.select={desk.choose_train(value)}
+      selected={shift.departure}
+      on.select={shift.choose_train(value)}
     >
       view label(departure) {
         <b>{departure.time}</b>

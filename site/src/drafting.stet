@@ -3,7 +3,6 @@ import json { Json }
 import storage
 import widgets/dialog
 import widgets/toasts
-import ./desk
 import ./explaining
 import ./rules/docket { Docket }
 import ./rules/draft { Draft }
@@ -13,6 +12,7 @@ import ./rules/placement { Placement }
 import ./rules/questions { Question }
 import ./rules/timetable { Departure }
 import ./rules/wagon { Wagon }
+import ./shift
 
 // The papers that are open. `subject` is the wagon as the draft has it, or none if it's being
 // added.
@@ -51,7 +51,7 @@ pub fn is_correcting(departure: Departure) -> Bool {
 pub action open() {
   skip if running
 
-  chosen = desk.departure
+  chosen = shift.departure
   if @current is some(other) and other.departure != chosen and other.has_changes() {
     if not await dialog.confirm(
       "Discard the draft of the {other.departure.time}?",
@@ -64,14 +64,14 @@ pub action open() {
   }
 
   if @current?.departure != chosen {
-    @saved.set(Correction { draft: Draft(chosen, desk.yard.wagons(chosen)) })
+    @saved.set(Correction { draft: Draft(chosen, shift.yard.wagons(chosen)) })
   }
 
   Window.focus("draft")
 }
 
 pub fn go_back() {
-  desk.choose_train(@current?.departure else return)
+  shift.choose_train(@current?.departure else return)
   Window.focus("draft")
 }
 
@@ -96,7 +96,7 @@ pub fn close_form() { @saved.change(it => it.form = none) }
 // Where a wagon other than the form's has this number.
 pub fn holder_of(number: Int) -> Whereabouts? {
   draft = try @current
-  if desk.yard.whereabouts(number, corrected: draft.departure) is some(place) { return place }
+  if shift.yard.whereabouts(number, corrected: draft.departure) is some(place) { return place }
   if @form?.subject?.number == number { none } else { draft.whereabouts(number) }
 }
 
@@ -120,7 +120,7 @@ fn revise(change: fn(edit Draft)) {
 }
 
 pub fn save(shown: Draft) {
-  sent_away = desk.save_draft(shown) catch objection {
+  sent_away = shift.save_draft(shown) catch objection {
     return toasts.show(explaining.objection(objection, shown.departure), kind: :warning)
   }
 

@@ -1,13 +1,13 @@
 // The draft of a train: what it breaks, its wagons, and the ways to change them.
 import icons { Icon }
 import extra/data_table
-import ../desk
 import ../drafting
 import ../explaining
 import ../rules/draft { Draft }
 import ../rules/findings
 import ../rules/inspection
 import ../rules/wagon { Wagon }
+import ../shift
 import ../wording
 import ./verdict { Reason }
 import ./wagon_form { WagonForm }
@@ -15,7 +15,7 @@ import ./wagon_rows
 
 pub view DraftSheet(draft: Draft) {
   live wagons = draft.wagons()
-  live objection = desk.yard.objection(draft)
+  live objection = shift.yard.objection(draft)
 
   <section class="sheet listing draft full-width">
     <hgroup>

@@ -6,6 +6,7 @@ import ../explaining
 import ../rules/placement
 import ../rules/planner { Plan, Trial }
 import ../rules/wagon { Wagon }
+import ../shift
 import ../wording
 
 data GapRow { number: Int, position: Text, rule: Text, verdict: Text, minutes: Int? }
@@ -25,7 +26,7 @@ fn row_for(trial: Trial, wagons: [Wagon], late: Wagon) -> GapRow {
 }
 
 pub view GapList(plan: Plan, late: Wagon) {
-  live rows = plan.gaps.map(trial => row_for(trial, desk.wagons, late))
+  live rows = plan.gaps.map(trial => row_for(trial, shift.wagons, late))
   live columns = [
     data_table.column("number", "Gap", width: 80),
     data_table.column("position", "Where", sortable: false, width: 370),

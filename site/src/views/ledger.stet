@@ -1,20 +1,20 @@
 // The strip under the track, which counts the train's wagons and the yard's spacers.
 import icons { Icon }
-import ../desk
 import ../drafting
 import ../rules/line { Stop }
 import ../rules/placement { max_spacers }
 import ../rules/trip
 import ../rules/yard { Yard }
+import ../shift
 
 pub view Ledger(edit is_listing: Bool) {
   <div class="ledger dark">
-    <b class="count">"{desk.wagons.size.with_noun("wagon", "wagons")} coupled"</b>
+    <b class="count">"{shift.wagons.size.with_noun("wagon", "wagons")} coupled"</b>
     <ul aria-label="Wagons for each stop">
       for stop in Stop.all {
         <li>
           <span class="roundel to-{stop.name}" aria-hidden="true">{stop.title[..1]}</span>
-          <span>"{trip.set_down(desk.wagons, stop).size} for {stop.title}"</span>
+          <span>"{trip.set_down(shift.wagons, stop).size} for {stop.title}"</span>
         </li>
       }
     </ul>
@@ -22,8 +22,8 @@ pub view Ledger(edit is_listing: Bool) {
       "Wagon list"
     </button>
     <button id="correct" class="small" on.click={drafting.open()}>"Correct this train"</button>
-    <SpacerSiding count={desk.yard.spacers}/>
-    <button class="ghost small" disabled={desk.yard == Yard()} on.click={desk.start_shift()}>
+    <SpacerSiding count={shift.yard.spacers}/>
+    <button class="ghost small" disabled={shift.yard == Yard()} on.click={shift.start_new()}>
       <Icon name={icons.rotate_ccw}/>"New shift"
     </button>
   </div>
@@ -35,7 +35,7 @@ view SpacerSiding(count: Int) {
       class="icon small"
       aria-label="One spacer fewer"
       disabled={count == 0}
-      on.click={desk.adjust_spacers(:one_fewer)}
+      on.click={shift.adjust_spacers(:one_fewer)}
     >
       <Icon name={icons.minus}/>
     </button>
@@ -44,7 +44,7 @@ view SpacerSiding(count: Int) {
       class="icon small"
       aria-label="One spacer more"
       disabled={count == max_spacers}
-      on.click={desk.adjust_spacers(:one_more)}
+      on.click={shift.adjust_spacers(:one_more)}
     >
       <Icon name={icons.plus}/>
     </button>

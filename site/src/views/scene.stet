@@ -4,6 +4,7 @@ import page
 import ../desk
 import ../rules/inspection
 import ../rules/planner { Trial }
+import ../shift
 import ../wording
 import ./vehicles { Engine, Vehicle }
 
@@ -14,13 +15,13 @@ pub view Scene() {
   <section class="scene" aria-label="The train in the yard">
     <Backdrop/>
     <div class="viewport" id="viewport">
-      <div class="train" style.--span={inspection.metres(desk.wagons) + spare_metres}>
+      <div class="train" style.--span={inspection.metres(shift.wagons) + spare_metres}>
         <Engine/>
-        for at, wagon in desk.wagons key at {
+        for at, wagon in shift.wagons key at {
           <Gap gap={at}/>
           <Vehicle wagon={wagon} is_tab_stop={true}/>
         }
-        <Gap gap={desk.wagons.size}/>
+        <Gap gap={shift.wagons.size}/>
       </div>
     </div>
   </section>

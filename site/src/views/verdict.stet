@@ -10,6 +10,7 @@ import ../rules/rulebook { Rule }
 import ../rules/trip
 import ../rules/wagon { Wagon }
 import ../rules/yard { Hindrance }
+import ../shift
 import ../wording { gap_number }
 
 pub view Verdict() {
@@ -47,7 +48,7 @@ pub view DraftFirst() {
     <p class="eyebrow">"No verdict yet"</p>
     <h2 id="prompt" tabindex="-1">"Save or cancel the draft first."</h2>
     <p class="remedy">
-      "The draft of the {desk.departure.time} has changes, and they could open or close any gap. Meanwhile, this wagon can be left waiting, or tried on another train."
+      "The draft of the {shift.departure.time} has changes, and they could open or close any gap. Meanwhile, this wagon can be left waiting, or tried on another train."
     </p>
     <footer><LeaveWaiting/></footer>
   </section>
@@ -72,7 +73,7 @@ view Order(late: Wagon, trial: Trial, best: Trial) {
       <p class="muted">"It needs no spacer, and the train keeps every rule on every leg."</p>
     }
     <ol class="steps">
-      for at, step in orders.steps(desk.wagons, late, trial.place) key at {
+      for at, step in orders.steps(shift.wagons, late, trial.place) key at {
         <li><span>{step.words}</span><span class="minutes">"{step.minutes} min"</span></li>
       }
     </ol>
@@ -107,9 +108,9 @@ view Refusal(late: Wagon, trial: Trial, plan: Plan) {
   <section class="sheet verdict stop">
     <p class="eyebrow">"Rejected"</p>
     <h2 id="prompt" tabindex="-1">"It can't go in gap {gap_number(@gap)}."</h2>
-    <p class="muted">"That's {wording.position(desk.wagons, @gap)}."</p>
+    <p class="muted">"That's {wording.position(shift.wagons, @gap)}."</p>
     <Breaches late={late} place={trial.place}/>
-    if advice.nearest_miss(desk.wagons, late, @gap, desk.yard.spacers) is some(miss) {
+    if advice.nearest_miss(shift.wagons, late, @gap, shift.yard.spacers) is some(miss) {
       <p class="muted">
         "The spacers on hand don't mend it. The nearest miss is {wording.spacers(miss.place)}:"
       </p>
@@ -141,7 +142,7 @@ view LeaveWaiting() {
 }
 
 view Breaches(late: Wagon, place: Placement) {
-  live after = placement.insert(desk.wagons, late, place)
+  live after = placement.insert(shift.wagons, late, place)
 
   <ul class="reasons">
     for at, breach in advice.first_of_each_rule(trip.breaches(@after)) key at {
@@ -155,23 +156,23 @@ pub view Reason(rule: Rule, words: Str) {
 }
 
 view Waiting(late: Wagon, plan: Plan) {
-  live others = advice.trains_with_room(desk.yard, late)
+  live others = advice.trains_with_room(shift.yard, late)
 
   <section class="sheet verdict stop">
     <p class="eyebrow">"No gap is permitted"</p>
-    <h2 id="prompt" tabindex="-1">"It must wait. The {desk.departure.time} can't take it."</h2>
+    <h2 id="prompt" tabindex="-1">"It must wait. The {shift.departure.time} can't take it."</h2>
     <ul class="reasons">
       for obstacle in advice.obstacles(plan) key obstacle.rule {
         <Reason
           rule={obstacle.rule}
-          words={explaining.obstacle(obstacle, plan, desk.wagons, late)}
+          words={explaining.obstacle(obstacle, plan, shift.wagons, late)}
         />
       }
     </ul>
-    if explaining.hidden_limit(desk.wagons, late, desk.yard.spacers) is some(words) {
+    if explaining.hidden_limit(shift.wagons, late, shift.yard.spacers) is some(words) {
       <p class="hidden-limit">{words}</p>
     }
-    <p class="remedy">{explaining.remedy(desk.yard, desk.departure, late)}</p>
+    <p class="remedy">{explaining.remedy(shift.yard, shift.departure, late)}</p>
     <footer>
       for other in @others {
         <button on.click={desk.try_train(other)}>

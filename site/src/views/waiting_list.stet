@@ -5,12 +5,13 @@ import ../desk
 import ../explaining
 import ../rules/advice
 import ../rules/entry { Entry }
+import ../shift
 import ../wording
 import ./wagon_rows
 
 pub view WaitingList() {
-  live count = desk.yard.waiting.size
-  live struck = desk.yard.struck_off()
+  live count = shift.yard.waiting.size
+  live struck = shift.yard.struck_off()
 
   <section class="sheet listing waiting-list full-width">
     <h2 id="waiting" tabindex="-1">
@@ -21,7 +22,7 @@ pub view WaitingList() {
       }
     </h2>
     if not @struck.is_empty() { <Offer entries={@struck}/> }
-    if @count > 0 { <Entries entries={desk.yard.waiting}/> }
+    if @count > 0 { <Entries entries={shift.yard.waiting}/> }
   </section>
 }
 
@@ -33,11 +34,11 @@ view Offer(entries: [Entry]) {
   <div class="offer">
     <div role="status">
       <p>"{@names} {if @is_one { "was" } else { "were" }} struck off."</p>
-      for at, reason in explaining.kept_out(desk.yard) key at {
+      for at, reason in explaining.kept_out(shift.yard) key at {
         <p class="warning">{reason}</p>
       }
     </div>
-    <button on.click={desk.put_back(entries)}>
+    <button on.click={shift.put_back(entries)}>
       <Icon name={icons.undo_2}/>
       if @is_one { "Put it back" } else { "Put them back" }
     </button>
@@ -64,14 +65,14 @@ view Entries(entries: [Entry]) {
     }
   </data_table.Table>
   <footer class="row">
-    <button disabled={@ticked.is_empty()} on.click={desk.strike_off(@ticked)}>
+    <button disabled={@ticked.is_empty()} on.click={shift.strike_off(@ticked)}>
       "Strike off those ticked"
     </button>
   </footer>
 }
 
 view Room(entry: Entry) {
-  live times = advice.trains_with_room(desk.yard, entry.wagon).map(it => "the {it.time}")
+  live times = advice.trains_with_room(shift.yard, entry.wagon).map(it => "the {it.time}")
 
   <span class="room">
     if @times.is_empty() { "No train" } else { {wording.capitalized(wording.listed(@times))} }
@@ -85,7 +86,11 @@ view Buttons(entry: Entry) {
     <button class="small" aria-label="Place it: {@name}" on.click={desk.place(entry)}>
       "Place it"
     </button>
-    <button class="ghost small" aria-label="Strike off {@name}" on.click={desk.strike_off([entry])}>
+    <button
+      class="ghost small"
+      aria-label="Strike off {@name}"
+      on.click={shift.strike_off([entry])}
+    >
       "Strike off"
     </button>
   </span>
