@@ -80,8 +80,9 @@ view LateWagon() {
       question={question}
       answers={desk.answers}
       number={desk.late_number}
-      holder_of={desk.holder_of}
-      is_late={true}
+      whose={:late(desk.late_docket.placed)}
+      prompt_id="prompt"
+      hint_id="hint"
       on.answer={desk.record(value)}
       on.reopen={desk.reopen(value)}
     />

@@ -5,8 +5,8 @@ import widgets/toasts
 import ./drafting
 import ./rules/docket { Docket }
 import ./rules/entry { Entry }
+import ./rules/holders
 import ./rules/interview { Answer }
-import ./rules/numbers { Whereabouts }
 import ./rules/placement { Placement }
 import ./rules/planner { Trial }
 import ./rules/questions { Question }
@@ -32,7 +32,8 @@ pub live hindrance: Hindrance? = if shift.yard.hindrance(@late_number, @late_doc
     is some(found) {
   found
 } else {
-  holder_of(@late_number).map(place => Hindrance.taken(place))
+  holders.holder_of(@late_number, :late(@late_docket.placed), shift.yard, drafting.current)
+    .map(place => Hindrance.taken(place))
 }
 
 pub live is_being_corrected = drafting.is_correcting(shift.departure)
@@ -62,12 +63,6 @@ pub live shown_wagons = if @late is some(late) and @shown is some(trial) {
   placement.insert(shift.wagons, late, trial.place)
 } else {
   shift.wagons
-}
-
-// Where a wagon other than the late one has this number.
-pub fn holder_of(number: Int) -> Whereabouts? {
-  if shift.yard.whereabouts(number, placed: @late_docket.placed) is some(place) { return place }
-  if drafting.new_numbers.has(number) { drafting.current?.whereabouts(number) } else { none }
 }
 
 // With none, the page goes back to its own verdict.

@@ -7,7 +7,6 @@ import ./explaining
 import ./rules/docket { Docket }
 import ./rules/draft { Draft }
 import ./rules/interview { Answer }
-import ./rules/numbers { Whereabouts }
 import ./rules/placement { Placement }
 import ./rules/questions { Question }
 import ./rules/timetable { Departure }
@@ -92,13 +91,6 @@ pub fn reopen(earlier: Question?) {
 }
 
 pub fn close_form() { @saved.change(it => it.form = none) }
-
-// Where a wagon other than the form's has this number.
-pub fn holder_of(number: Int) -> Whereabouts? {
-  draft = try @current
-  if shift.yard.whereabouts(number, corrected: draft.departure) is some(place) { return place }
-  if @form?.subject?.number == number { none } else { draft.whereabouts(number) }
-}
 
 pub fn add(wagon: Wagon, place: Placement) { revise((edit draft) => draft.add(wagon, place)) }
 

@@ -1,38 +1,42 @@
 // One question of the interview, with the ways to answer it.
 import icons { Icon }
+import ../drafting
 import ../explaining
 import ../prompts
+import ../rules/holders { Whose }
 import ../rules/interview { Answer, Answers }
 import ../rules/line { Stop }
-import ../rules/numbers { Whereabouts, max_number }
+import ../rules/numbers { max_number }
 import ../rules/questions { FollowUp, Load, Question, Reply }
 import ../rules/wagon { Brakes, Tonnes, max_tonnes, min_tonnes }
+import ../shift
 import ../wording
 import ./wagon_art { WagonArt }
 
-// This asks about the late wagon, or about one in a draft. Both can be on the page at once, so each
-// has its own ids. `holder_of` finds any other wagon that has a number.
+// This asks about the late wagon, or about one in a draft. Both can be on the page at once, so the
+// caller gives each its own ids.
 pub view Asking(
   question: Question,
   answers: Answers,
   number: Int?,
-  holder_of: fn(Int) -> Whereabouts?,
-  is_late: Bool,
+  whose: Whose,
+  prompt_id: HtmlName,
+  hint_id: HtmlName,
   on.answer: Answer,
   on.reopen: Question?,
 ) {
   live all = answers.questions()
   live position = @all.find(question) else 0
-  live hint: HtmlName = if is_late { "hint" } else { "form-hint" }
+  live is_late = whose is :late(_)
 
   <section class="sheet asking">
     <p class="eyebrow">
       if question is :follow_up(_) { "Follow-up" } else { {prompts.topic(question)} }
     </p>
-    <h2 id={if is_late { "prompt" } else { "form-prompt" }} class="prompt" tabindex="-1">
-      {prompts.prompt(question, answers, is_late)}
+    <h2 id={prompt_id} class="prompt" tabindex="-1">
+      {prompts.prompt(question, answers, @is_late)}
     </h2>
-    if is_late or question != :load { <p class="muted">{prompts.reason(question)}</p> }
+    if @is_late or question != :load { <p class="muted">{prompts.reason(question)}</p> }
     match question {
       :load => <Loads chosen={answers.load} on.answer={on.answer(value)}/>
       // Each follow-up gets new buttons, so the second half of a double click isn't taken as a
@@ -43,13 +47,17 @@ pub view Asking(
         chosen={answers.replies.get(follow_up)}
         on.answer={on.answer(value)}
       />
-      :weight => <Weighbridge answers={answers} hint="weight-{@hint}" on.answer={on.answer(value)}/>
+      :weight => <Weighbridge
+        answers={answers}
+        hint="weight-{hint_id}"
+        on.answer={on.answer(value)}
+      />
       :brakes => <BrakeTest chosen={answers.brakes} on.answer={on.answer(value)}/>
       :destination => <Destinations chosen={answers.stop} on.answer={on.answer(value)}/>
       :number => <Numbering
         current={number}
-        holder_of={holder_of}
-        hint="number-{@hint}"
+        whose={whose}
+        hint="number-{hint_id}"
         on.answer={on.answer(value)}
       />
     }
@@ -245,18 +253,14 @@ view Destinations(chosen: Stop?, on.answer: Answer) {
   </div>
 }
 
-view Numbering(
-  current: Int?,
-  holder_of: fn(Int) -> Whereabouts?,
-  hint: HtmlName,
-  on.answer: Answer,
-) {
+view Numbering(current: Int?, whose: Whose, hint: HtmlName, on.answer: Answer) {
   var typed = current.map(number => "{number}") else ""
   live number = numbers.read(@typed)
   live refusal: Text? = match @number {
     none if @typed.is_empty() and current is none => none
     none => "Enter a number from 1 to {max_number}."
-    some(number) => holder_of(number).map(place => explaining.taken(number, place))
+    some(number) => holders.holder_of(number, whose, shift.yard, drafting.current)
+      .map(place => explaining.taken(number, place))
   }
 
   <form

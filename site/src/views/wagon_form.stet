@@ -34,8 +34,9 @@ pub view WagonForm(form: Form, wagons: [Wagon]) {
           question={question}
           answers={form.docket.answers}
           number={@number}
-          holder_of={drafting.holder_of}
-          is_late={false}
+          whose={:drafted(copy form.subject)}
+          prompt_id="form-prompt"
+          hint_id="form-hint"
           on.answer={drafting.record(value)}
           on.reopen={drafting.reopen(value)}
         />
