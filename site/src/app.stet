@@ -17,7 +17,7 @@ import ./views/journey { Journey }
 import ./views/ledger { Ledger }
 import ./views/rulebook_sheet { RulebookSheet }
 import ./views/scene { Scene }
-import ./views/verdict { DraftFirst, Hindered, Verdict }
+import ./views/verdict { HoldupWarning, Verdict }
 import ./views/wagon_list { WagonList }
 import ./views/waiting_list { WaitingList }
 import ./views/waybill { Waybill }
@@ -70,11 +70,7 @@ view Page() {
 
 // The question or the verdict, and beside it the waybill.
 view LateWagon() {
-  if desk.hindrance is some(:out_of_date) {
-    <p class="alert warning full-width" role="alert">
-      "This wagon's entry on the waiting list has been updated in another tab. Place it again to use the new details."
-    </p>
-  }
+  <HoldupWarning/>
   if desk.question is some(question) {
     <Asking
       question={question}
@@ -86,10 +82,6 @@ view LateWagon() {
       on.answer={desk.record(value)}
       on.reopen={desk.reopen(value)}
     />
-  } else if desk.hindrance is some(hindrance) {
-    <Hindered hindrance={hindrance}/>
-  } else if desk.is_being_corrected {
-    <DraftFirst/>
   } else {
     <Verdict/>
   }

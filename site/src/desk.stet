@@ -5,14 +5,13 @@ import widgets/toasts
 import ./drafting
 import ./rules/docket { Docket }
 import ./rules/entry { Entry }
-import ./rules/holders
+import ./rules/holdups
 import ./rules/interview { Answer }
 import ./rules/placement { Placement }
 import ./rules/planner { Trial }
 import ./rules/questions { Question }
 import ./rules/timetable { Departure }
 import ./rules/wagon { Wagon }
-import ./rules/yard { Hindrance }
 import ./shift
 import ./wording
 
@@ -28,17 +27,11 @@ pub live question = if @reopened is not none { @reopened } else { @answers.next_
 pub live late_number = @answers.number else shift.yard.next_number(reserved: drafting.new_numbers)
 pub live late = @late_docket.wagon(@late_number)
 
-pub live hindrance: Hindrance? = if shift.yard.hindrance(@late_number, @late_docket.placed)
-    is some(found) {
-  found
-} else {
-  holders.holder_of(@late_number, :late(@late_docket.placed), shift.yard, drafting.current)
-    .map(place => Hindrance.taken(place))
-}
+// Why there's no verdict. There's a plan just when this is none.
+pub live holdup =
+  holdups.find(@late_docket, @late_number, shift.departure, shift.yard, drafting.current)
 
-pub live is_being_corrected = drafting.is_correcting(shift.departure)
-
-pub live plan = if @late is some(late) and @hindrance is none and not @is_being_corrected {
+pub live plan = if @holdup is none and @late is some(late) {
   some(planner.plan(shift.wagons, late, shift.yard.spacers))
 } else {
   none
@@ -107,6 +100,9 @@ pub action couple(place: Placement) {
 
   wagon = @late else return
   (before, chosen, its_docket) = (shift.yard, shift.departure, @late_docket)
+
+  // A train that's being corrected has no button for this. But no claim can see what's drawn, so
+  // the one in app.stet needs the draft to be asked about here.
   if drafting.is_correcting(chosen) { return }
 
   if not shift.couple(before, chosen, wagon, place, its_docket.placed) {

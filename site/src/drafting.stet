@@ -41,9 +41,8 @@ pub live question: Question? = if @reopened is not none {
 // The numbers that the draft has brought in, which the late wagon can't have.
 pub live new_numbers = @current?.new_numbers() else []
 
-// Whether this tab's draft says that the train isn't as it was saved.
 pub fn is_correcting(departure: Departure) -> Bool {
-  @current is some(draft) and draft.departure == departure and draft.has_changes()
+  @current is some(draft) and draft.is_correcting(departure)
 }
 
 // Opens a draft of the chosen train, or goes back to the one that's open.

@@ -2,6 +2,7 @@
 import ./rules/advice { Obstacle }
 import ./rules/draft { Draft }
 import ./rules/findings { Finding }
+import ./rules/holdups { Holdup }
 import ./rules/inspection { Fault }
 import ./rules/line { Stop }
 import ./rules/numbers { Whereabouts, max_number }
@@ -140,6 +141,16 @@ pub fn hindrance(found: Hindrance, number: Int) -> Text {
     :out_of_range => "A wagon's number is from 1 to {max_number}."
     :taken(place) => taken(number, place)
   }
+}
+
+pub fn draft_has_changes(departure: Departure) -> Text {
+  "The draft of the {departure.time} has changes, and they could open or close any gap. Meanwhile, this wagon can be left waiting, or tried on another train."
+}
+
+// What the foreman has to know at once, even if he's in the middle of a question.
+pub table warning(holdup: Holdup) -> Str? {
+  :hindered(:out_of_date) => "This wagon's entry on the waiting list has been updated in another tab. Place it again to use the new details."
+  else                    => none
 }
 
 // Says why each of the wagons on offer that can't be put back has to stay out.

@@ -63,6 +63,11 @@ pub fn Draft.has_changes(self) -> Bool {
   })
 }
 
+// Whether it says that this train isn't as it was saved.
+pub fn Draft.is_correcting(self, departure: Departure) -> Bool {
+  @departure == departure and @has_changes()
+}
+
 // The numbers that it holds, and that the train didn't have when it was opened.
 pub fn Draft.new_numbers(self) -> List<Int> {
   opened = @opened()

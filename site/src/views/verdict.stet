@@ -1,4 +1,4 @@
-// What the foreman is told, once the interview is over.
+// What the foreman is told once the interview is over: the verdict, or why there's none.
 import icons { Icon }
 import ../desk
 import ../explaining
@@ -14,6 +14,23 @@ import ../shift
 import ../wording { gap_number }
 
 pub view Verdict() {
+  match desk.holdup {
+    none => <Planned/>
+    some(:hindered(hindrance)) => <Hindered hindrance={hindrance}/>
+    some(:draft_has_changes) => <DraftFirst/>
+    // The next question is drawn in its place.
+    some(:unanswered) => {}
+  }
+}
+
+// This goes above the question or the verdict.
+pub view HoldupWarning() {
+  words = explaining.warning(desk.holdup else return) else return
+
+  <p class="alert warning full-width" role="alert">{words}</p>
+}
+
+view Planned() {
   late = desk.late else return
   plan = desk.plan else return
 
@@ -28,8 +45,7 @@ pub view Verdict() {
   }
 }
 
-// This takes the place of the verdict, for a wagon that the yard can't take in at all.
-pub view Hindered(hindrance: Hindrance) {
+view Hindered(hindrance: Hindrance) {
   <section class="sheet verdict stop">
     <p class="eyebrow">"Check the waybill"</p>
     <h2 id="prompt" tabindex="-1">"It can't be coupled or left waiting."</h2>
@@ -42,14 +58,11 @@ pub view Hindered(hindrance: Hindrance) {
   </section>
 }
 
-// This takes the place of the verdict, while the chosen train's draft has changes.
-pub view DraftFirst() {
+view DraftFirst() {
   <section class="sheet verdict caution">
     <p class="eyebrow">"No verdict yet"</p>
     <h2 id="prompt" tabindex="-1">"Save or cancel the draft first."</h2>
-    <p class="remedy">
-      "The draft of the {shift.departure.time} has changes, and they could open or close any gap. Meanwhile, this wagon can be left waiting, or tried on another train."
-    </p>
+    <p class="remedy">{explaining.draft_has_changes(shift.departure)}</p>
     <footer><LeaveWaiting/></footer>
   </section>
 }
