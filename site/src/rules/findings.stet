@@ -2,9 +2,9 @@
 import ./fitness { are_to_blame, is_fit, obeys, remaining }
 import ./inspection
 import ./line { Stop }
-import ./rulebook { Rule, Separation }
+import ./rulebook { Rule }
 import ./trip
-import ./wagon { Wagon, Weight }
+import ./wagon { Wagon }
 
 // A rule, the first leg that it's broken on, and the wagons at each place where it's broken there.
 // Their positions are among the wagons that are aboard on that leg.
@@ -45,82 +45,7 @@ fn find(wagons: [Wagon], rule: Rule) -> Finding? {
   leg = try Stop.all.first_where(
     leg => inspection.check(trip.aboard(wagons, leg), leg, rule) is not none
   )
-  Finding { rule, leg, culprits: all_culprits(trip.aboard(wagons, leg), rule) }
-}
-
-// An inspection stops at the first place where a rule is broken. This goes on to the others.
-fn all_culprits(wagons: [Wagon], rule: Rule) -> List<List<Int>> {
-  claim every culprits: List<Int> { result.has(culprits) == are_to_blame(wagons, culprits, rule) }
-
-  prove every culprits: List<Int> {
-    (if culprits.size == 1 { culprits == [culprits[0]] })
-      and (if culprits.size == 2 {
-        culprits == [culprits[1] - 1, culprits[1]] or culprits[0] + 1 != culprits[1]
-      })
-  }
-
-  match rule {
-    :length | :weight | :brake_share => [[]]
-    :light_wagon => positions(wagons).filter(at => is_overloaded(wagons, at)).map(at => [at])
-    :last_wagon => if wagons.is_empty() { [] } else { [[wagons.size - 1]] }
-    :unbraked_pair =>
-      positions(wagons).filter(at => follows_unbraked(wagons, at)).map(at => [at - 1, at])
-    :engine => positions(wagons).filter(at => is_near_engine(wagons, at)).map(at => [at])
-    :explosives => all_too_close(wagons, :explosives)
-    :fire => all_too_close(wagons, :fire)
-    :poison => all_too_close(wagons, :poison)
-    :shifting => all_too_close(wagons, :shifting)
-  }
-}
-
-fn positions(wagons: [Wagon]) -> List<Int> {
-  claim every at: Int { result.has(at) == (0 <= at < wagons.size) }
-
-  List.filled_by(wagons.size, at => Int(at))
-}
-
-fn is_overloaded(wagons: [Wagon], at: Int) -> Bool {
-  wagons[at].tonnes < rulebook.light_under_tonnes
-    and inspection.tonnes(wagons[at + 1..]) > Weight(rulebook.max_tonnes_behind_light)
-}
-
-fn follows_unbraked(wagons: [Wagon], at: Int) -> Bool {
-  at > 0 and wagons[at - 1].brakes == :cut_out and wagons[at].brakes == :cut_out
-}
-
-fn is_near_engine(wagons: [Wagon], at: Int) -> Bool {
-  wagons[at].marks.any(mark => at < rulebook.clearance_from_engine(mark))
-}
-
-fn all_too_close(wagons: [Wagon], separation: Separation) -> List<List<Int>> {
-  claim every culprits: List<Int> {
-    result.has(culprits) == are_to_blame(wagons, culprits, separation.rule)
-  }
-
-  var pairs = List<List<Int>>()
-  for at in 0..wagons.size {
-    for other in 0..wagons.size {
-      invariant every pair: List<Int> {
-        pairs.has(pair)
-          == (are_to_blame(wagons, pair, separation.rule)
-            and (pair[0] < at or (pair[0] == at and pair[1] < other)))
-      }
-
-      if is_too_close(wagons, at, other, separation) { pairs.push([at, other]) }
-    }
-  }
-
-  pairs
-}
-
-fn is_too_close(wagons: [Wagon], at: Int, other: Int, separation: Separation) -> Bool {
-  require 0 <= at < wagons.size and 0 <= other < wagons.size
-  claim result == fitness.endangers(wagons, at, other, separation.rule)
-
-  other != at
-    and (other - at).abs() <= separation.between
-    and wagons[at].marks.has(separation.hazard)
-    and wagons[other].marks.any(mark => rulebook.keeps_away(separation, mark))
+  Finding { rule, leg, culprits: inspection.all_culprits(trip.aboard(wagons, leg), rule) }
 }
 
 // The wagons whose removal alone, with their spacers, would leave the train fit.
