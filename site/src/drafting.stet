@@ -3,7 +3,7 @@ import json { Json }
 import storage
 import widgets/dialog
 import widgets/toasts
-import ./explaining
+import ./refusals
 import ./rules/docket { Docket }
 import ./rules/draft { Draft }
 import ./rules/interview { Answer }
@@ -112,14 +112,31 @@ fn revise(change: fn(edit Draft)) {
 
 pub fn save(shown: Draft) {
   sent_away = shift.save_draft(shown) catch objection {
-    return toasts.show(explaining.objection(objection, shown.departure), kind: :warning)
+    return toasts.show(refusals.objection(objection, shown.departure), kind: :warning)
   }
 
   close()
 
   // Nothing else on the page tells of spacers that were sent away, so then the news stays.
   duration = if sent_away > 0 { 0s } else { 5s }
-  toasts.show(explaining.saved(shown, sent_away), kind: :success, duration: duration)
+  toasts.show(news_of_save(shown, sent_away), kind: :success, duration: duration)
+}
+
+fn news_of_save(draft: Draft, sent_away: Int) -> Text {
+  var sentences: List<Text> = ["The {draft.departure.time} is saved."]
+  if not draft.to_wait().is_empty() {
+    sentences.push(
+      "{draft.to_wait().size.with_noun("wagon joins", "wagons join")} the waiting list."
+    )
+  }
+
+  if sent_away > 0 {
+    sentences.push(
+      "The siding is full, so {sent_away.with_noun("spacer was", "spacers were")} sent away."
+    )
+  }
+
+  sentences.join(" ")
 }
 
 pub fn close() {

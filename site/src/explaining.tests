@@ -1,4 +1,5 @@
 import ./rules/helpers { van }
+import ./rules/placement
 
 fn first_reason(wagons: [Wagon]) -> Text {
   var numbered: List<Wagon> = wagons
@@ -40,24 +41,6 @@ test "each separation is told with its own marks, and the wagons between" {
     == "From the start, van 3 (explosive) would be only 1 wagon from van 1 (live flame)."
   expect first_reason([van(marks: [:food, :animals]), van(marks: [:shifting])])
     == "From the start, van 2 (may shift) would be next to van 1 (animals)."
-}
-
-test "a limit that only the spacers pass is given for the fewest that would open a gap" {
-  opening = "The spacers on hand would open a gap but for the train's"
-  (poison, charges) = (van(marks: [:toxic]), van(marks: [:explosive]))
-  expect hidden_limit(List.filled(8, van(marks: [:food])), poison, 4)
-    == "{opening} length. With 1 spacer it would break L1 after High Tor, at 155 m of 150."
-  expect hidden_limit(List.filled(8, van(marks: [:food], tonnes: 40)), poison, 4)
-    == "{opening} weight and length. With 1 spacer it would break W1 after Cinder Cross, at 370 t of 360, and L1 after High Tor, at 155 m of 150."
-
-  flames = List.filled(4, van(marks: [:flame], tonnes: 75))
-  expect hidden_limit(flames, charges, 4)
-    == "{opening} weight. With 2 spacers it would break W1 after Cinder Cross, at 370 t of 360."
-  expect hidden_limit(flames, charges, 1) is none
-}
-
-test "no limit is hidden if a gap that needs no spacer is closed by it" {
-  expect hidden_limit(List.filled(4, van(tonnes: 85)), van(marks: [:toxic]), 4) is none
 }
 
 test "a draft's finding names every wagon at fault, and its cures are named with their spacers" {

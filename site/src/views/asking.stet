@@ -1,8 +1,8 @@
 // One question of the interview, with the ways to answer it.
 import icons { Icon }
 import ../drafting
-import ../explaining
 import ../prompts
+import ../refusals
 import ../rules/holders { Whose }
 import ../rules/interview { Answer, Answers }
 import ../rules/line { Stop }
@@ -260,7 +260,7 @@ view Numbering(current: Int?, whose: Whose, hint: HtmlName, on.answer: Answer) {
     none if @typed.is_empty() and current is none => none
     none => "Enter a number from 1 to {max_number}."
     some(number) => holders.holder_of(number, whose, shift.yard, drafting.current)
-      .map(place => explaining.taken(number, place))
+      .map(place => refusals.taken(number, place))
   }
 
   <form

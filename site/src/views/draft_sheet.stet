@@ -3,6 +3,7 @@ import icons { Icon }
 import extra/data_table
 import ../drafting
 import ../explaining
+import ../refusals
 import ../rules/draft { Draft }
 import ../rules/findings
 import ../rules/inspection
@@ -33,7 +34,7 @@ pub view DraftSheet(draft: Draft) {
       </p>
     }
     if @objection is some(objection) {
-      <p class="alert warning" role="status">{explaining.objection(objection, draft.departure)}</p>
+      <p class="alert warning" role="status">{refusals.objection(objection, draft.departure)}</p>
     }
     <footer class="row">
       <button on.click={drafting.open_form(none)}><Icon name={icons.plus}/>"Add a wagon"</button>

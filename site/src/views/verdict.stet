@@ -1,8 +1,10 @@
 // What the foreman is told once the interview is over: the verdict, or why there's none.
 import icons { Icon }
+import ../advising
 import ../desk
 import ../explaining
 import ../orders
+import ../refusals
 import ../rules/advice
 import ../rules/placement { Placement }
 import ../rules/planner { Plan, Trial }
@@ -25,7 +27,7 @@ pub view Verdict() {
 
 // This goes above the question or the verdict.
 pub view HoldupWarning() {
-  words = explaining.warning(desk.holdup else return) else return
+  words = refusals.warning(desk.holdup else return) else return
 
   <p class="alert warning full-width" role="alert">{words}</p>
 }
@@ -49,7 +51,7 @@ view Hindered(hindrance: Hindrance) {
   <section class="sheet verdict stop">
     <p class="eyebrow">"Check the waybill"</p>
     <h2 id="prompt" tabindex="-1">"It can't be coupled or left waiting."</h2>
-    <p class="remedy">{explaining.hindrance(hindrance, desk.late_number)}</p>
+    <p class="remedy">{refusals.hindrance(hindrance, desk.late_number)}</p>
     <footer>
       if hindrance is :out_of_range | :taken(_) {
         <button class="primary" on.click={desk.reopen(:number)}>"Change its number"</button>
@@ -62,7 +64,7 @@ view DraftFirst() {
   <section class="sheet verdict caution">
     <p class="eyebrow">"No verdict yet"</p>
     <h2 id="prompt" tabindex="-1">"Save or cancel the draft first."</h2>
-    <p class="remedy">{explaining.draft_has_changes(shift.departure)}</p>
+    <p class="remedy">{refusals.draft_has_changes(shift.departure)}</p>
     <footer><LeaveWaiting/></footer>
   </section>
 }
@@ -176,16 +178,13 @@ view Waiting(late: Wagon, plan: Plan) {
     <h2 id="prompt" tabindex="-1">"It must wait. The {shift.departure.time} can't take it."</h2>
     <ul class="reasons">
       for obstacle in advice.obstacles(plan) key obstacle.rule {
-        <Reason
-          rule={obstacle.rule}
-          words={explaining.obstacle(obstacle, plan, shift.wagons, late)}
-        />
+        <Reason rule={obstacle.rule} words={advising.obstacle(obstacle, plan, shift.wagons, late)}/>
       }
     </ul>
-    if explaining.hidden_limit(shift.wagons, late, shift.yard.spacers) is some(words) {
+    if advising.hidden_limit(shift.wagons, late, shift.yard.spacers) is some(words) {
       <p class="hidden-limit">{words}</p>
     }
-    <p class="remedy">{explaining.remedy(shift.yard, shift.departure, late)}</p>
+    <p class="remedy">{advising.remedy(shift.yard, shift.departure, late)}</p>
     <footer>
       for other in @others {
         <button on.click={desk.try_train(other)}>

@@ -2,7 +2,7 @@
 import icons { Icon }
 import extra/data_table
 import ../desk
-import ../explaining
+import ../refusals
 import ../rules/advice
 import ../rules/entry { Entry }
 import ../shift
@@ -34,7 +34,7 @@ view Offer(entries: [Entry]) {
   <div class="offer">
     <div role="status">
       <p>"{@names} {if @is_one { "was" } else { "were" }} struck off."</p>
-      for at, reason in explaining.kept_out(shift.yard) key at {
+      for at, reason in refusals.kept_out(shift.yard) key at {
         <p class="warning">{reason}</p>
       }
     </div>
