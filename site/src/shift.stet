@@ -4,18 +4,22 @@ import page
 import storage
 import widgets/dialog
 import widgets/toasts
-import ./moving
 import ./rules/draft { Draft }
 import ./rules/entry { Entry }
 import ./rules/placement { Placement }
 import ./rules/timetable { Departure }
 import ./rules/wagon { Wagon }
 import ./rules/yard { SpacerChange, Yard }
+import ./storage_migration
 import ./wording
 
 // Every tab shares the yard, which is in :unsent so that it outlasts a killed browser.
-live saved_yard =
-  storage.slot("yard", moving.unmoved_yard, area: :unsent, on.outside_change: @picked_gap = none)
+live saved_yard = storage.slot(
+  "yard",
+  storage_migration.unmoved_yard,
+  area: :unsent,
+  on.outside_change: @picked_gap = none,
+)
 
 // Each tab has its own train, which outlasts a reload.
 live saved_departure = storage.slot("departure", Departure.morning, area: :session)

@@ -35,9 +35,8 @@
 
 .numbering { grid-template-columns: 9rem auto 1fr }
 :is(.weighbridge, .numbering) label input { height: 3.2rem; font-size: 1.7rem; font-weight: 700 }
-.weighbridge > input, .weighbridge button, .numbering button { height: 3.2rem }
+.weighbridge button, .numbering button { height: 3.2rem }
 :is(.weighbridge, .numbering) button { align-self: end; padding-inline: 1.8rem }
-.settling { pointer-events: none }
 .weighbridge p, .numbering p { grid-column: 1 / -1 }
 
 @media (width < 40rem) {

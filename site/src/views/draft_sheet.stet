@@ -10,7 +10,7 @@ import ../rules/inspection
 import ../rules/wagon { Wagon }
 import ../shift
 import ../wording
-import ./verdict { Reason }
+import ./reason { Reason }
 import ./wagon_form { WagonForm }
 import ./wagon_rows
 

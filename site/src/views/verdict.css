@@ -5,10 +5,9 @@
 .stop { --tone: var(--stop-red) }
 
 ol, ul { margin: 0; padding: 0; list-style: none }
-li { display: flex; align-items: baseline; gap: 0.6rem; margin: 0; padding-block: 0.3rem }
 
 .steps { margin-top: 0.4rem; border-top: 1px solid var(--border); counter-reset: step }
-.steps li { padding-block: 0.5rem; border-bottom: 1px solid var(--border) }
+.steps li { display: flex; align-items: baseline; gap: 0.6rem; margin: 0; padding-block: 0.5rem; border-bottom: 1px solid var(--border) }
 .steps li::before { counter-increment: step; content: counter(step); width: 1rem; flex: none; font-weight: 700; color: var(--tone) }
 .minutes { margin-left: auto; color: var(--muted-foreground); white-space: nowrap; font-variant-numeric: tabular-nums }
 .total { text-align: right; font-weight: 700 }

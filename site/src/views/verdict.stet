@@ -8,12 +8,12 @@ import ../refusals
 import ../rules/advice
 import ../rules/placement { Placement }
 import ../rules/planner { Plan, Trial }
-import ../rules/rulebook { Rule }
 import ../rules/trip
 import ../rules/wagon { Wagon }
 import ../rules/yard { Hindrance }
 import ../shift
 import ../wording { gap_number }
+import ./reason { Reason }
 
 pub view Verdict() {
   match desk.holdup {
@@ -164,10 +164,6 @@ view Breaches(late: Wagon, place: Placement) {
       <Reason rule={breach.fault.rule} words={explaining.breach(breach, @after)}/>
     }
   </ul>
-}
-
-pub view Reason(rule: Rule, words: Str) {
-  <li><span class="rule-code">{rule.code}</span><span><b>"{rule.title}. "</b>{words}</span></li>
 }
 
 view Waiting(late: Wagon, plan: Plan) {

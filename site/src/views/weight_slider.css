@@ -1,0 +1,2 @@
+input { height: 3.2rem }
+.settling { pointer-events: none }
