@@ -1,4 +1,5 @@
 @import "stet/look";
+@import "./row_buttons.css";
 
 @palette { color: #2f6b4f; gray: warm }
 
@@ -77,31 +78,6 @@ html, body { background: var(--paper) }
 }
 
 .listing { display: grid; grid-template-columns: minmax(0, 1fr); gap: 0.8rem }
-
-.row-buttons { display: flex; justify-content: end; gap: 0.4rem }
-
-/* Above 48rem the rows aren't cards, and the columns' set widths could push their buttons out of sight.
-   Those widths are in pixels, whatever the browser's font, so this goes by the room that the sheet has. */
-@media (width > 48rem) {
-  .draft, .waiting-list { container-type: inline-size }
-
-  @container (width < max(1070px, 67rem)) {
-    :is(.draft, .waiting-list) table { table-layout: auto; min-width: 0 }
-    :is(.draft, .waiting-list) :is(th, td) { width: auto; min-width: 0; max-width: none; padding-inline: 0.35rem }
-    :is(.draft, .waiting-list) td:not([data-label="Weight"]) { white-space: normal }
-  }
-
-  @container (width >= max(1070px, 67rem)) {
-    .row-buttons { flex-wrap: wrap }
-  }
-
-  @container (width < 846px) {
-    .waiting-list .row-buttons { flex-wrap: wrap; padding-block: 0.3rem }
-  }
-
-  /* If even that doesn't fit, the other columns scroll under the buttons. */
-  :is(.draft, .waiting-list) td[data-label="Actions"] { position: sticky; right: 0; background: var(--sheet) }
-}
 
 .rule-code {
   flex: none;

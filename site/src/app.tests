@@ -42,11 +42,26 @@ fn expect_in_sight(tab: BrowserTab, controls: [Text], width: Int = 360) {
   }
 }
 
-// The ticket's widths, and those on each side of where the layout changes.
-const widths: List<Int> = [360, 600, 768, 769, 820, 927, 928, 1024, 1151, 1152, 1280]
+const listed_widths: Str = embed "../test/support/widths.txt"
+
+// In pixels, with the usual 16 px font. fonts.mjs tries the other fonts.
+fn widths() -> Set<Int> {
+  var found = Set<Int>()
+  for line in listed_widths.lines() {
+    for word in line.cut('#').0.words() {
+      if word.strip_suffix("rem")?.to_int() is some(rems) {
+        for side in -1..=1 { found.add(16 * rems + side) }
+      } else {
+        found.add(word.strip_suffix("px")?.to_int() else panic("{word} isn't a width"))
+      }
+    }
+  }
+
+  found
+}
 
 test "the buttons of the waiting list and the draft are in sight at any width" {
-  set_time_limit(120s)
+  set_time_limit(8m)
   tab = open_blank_tab()
   if each(false, true) { tab.add_touch_screen() }
   tab.visit("/")
@@ -58,7 +73,7 @@ test "the buttons of the waiting list and the draft are in sight at any width" {
   names = timetable.booked_wagons(:morning).map(wording.name)
   controls = names.flat_map(name => ["Correct {name}", "Take out {name}"])
     + ["Put it back", "Place it: tank 902", "Strike off tank 902", "Strike off those ticked"]
-  for width in widths {
+  for width in widths() {
     tab.resize(width, 900)
     for sheet in [".draft", ".waiting-list"] {
       expect not tab.overflows_horizontally(css("{sheet} .data-table"))

@@ -1,14 +1,18 @@
 #!/usr/bin/env node
 // The buttons of the waiting list and the draft are in sight, whatever the browser's font.
 import assert from "node:assert/strict"
+import { readFileSync } from "node:fs"
 import { Browser, newProfile, serve } from "./support/chromium.mjs"
 
 const fonts = Array.from({ length: 16 }, (_, at) => 9 + at)
 
-// The usual screens, and each side of every place where the layout changes with this font.
+const listed = readFileSync(new URL("support/widths.txt", import.meta.url), "utf8").replace(/#.*/g, "").trim().split(/\s+/)
+
+// The page isn't meant to fit a window under 360 px.
 function widthsFor(font) {
-  const changes = [40, 48, 58, 72].flatMap(rems => [-1, 0, 1].map(side => rems * font + side))
-  return [360, 480, 600, 769, 820, 927, 928, 1024, 1151, 1152, 1280, 1920, ...changes].filter(it => it >= 360)
+  return listed
+    .flatMap(it => (it.endsWith("rem") ? [-1, 0, 1].map(side => parseInt(it) * font + side) : parseInt(it)))
+    .filter(width => width >= 360)
 }
 
 // This runs in the page. A button is out of sight if it passes the side of the window, or of any box

@@ -79,7 +79,7 @@ view Wagons(wagons: [Wagon]) {
   // The number is in the id so that a wagon never inherits the buttons of one that's just gone.
   live rows =
     List.filled_by(wagons.size, at => wagon_rows.row_for("{at}/{wagons[at].number}", wagons[at]))
-  live columns = wagon_rows.columns() + [data_table.actions_column("Actions", width: 180)]
+  live columns = wagon_rows.columns() + [wagon_rows.buttons_column()]
   live table = data_table.table(@rows, row => row.id, @columns, is_paged: false)
 
   <data_table.Table table={@table} label="The draft's wagons" empty="It's a bare engine.">

@@ -30,6 +30,7 @@ pub fn row_for(id: Str, wagon: Wagon) -> WagonRow {
 }
 
 // None can be sorted by, since a list's order is that of the train, or of the wait.
+// row_buttons.css depends on these widths, and says what to change with them.
 pub fn columns() -> List<data_table.Column> {
   [
     data_table.column("number", "Number", sortable: false, width: 80),
@@ -40,3 +41,5 @@ pub fn columns() -> List<data_table.Column> {
     data_table.column("stop", "Going to", sortable: false, width: 120),
   ]
 }
+
+pub fn buttons_column() -> data_table.Column { data_table.actions_column("Actions", width: 180) }

@@ -49,7 +49,7 @@ view Entries(entries: [Entry]) {
   live rows = entries.map(entry => wagon_rows.row_for(entry.id, entry.wagon))
   live columns = wagon_rows.columns() + [
     data_table.column("room", "Has a place on", cell_class: "wrap", has_data: false),
-    data_table.actions_column("Actions", width: 180),
+    wagon_rows.buttons_column(),
   ]
   live table = data_table.table(@rows, row => row.id, @columns, is_paged: false, selectable: true)
   live ticked = entries.filter(entry => @table.selected.has(entry.id))
