@@ -28,7 +28,7 @@ test "the page fits a phone, and the train scrolls to the chosen gap" {
 }
 
 test "nothing that a person presses or types makes the page panic" {
-  set_time_limit(120s)
+  set_time_limit(120s)  // It takes 80 random steps, in Chromium.
   tab = open_tab("/")
   tab.click("Petrol")
   tab.run_random_steps(80)
@@ -61,7 +61,7 @@ fn widths() -> Set<Int> {
 }
 
 test "the buttons of the waiting list and the draft are in sight at any width" {
-  set_time_limit(8m)
+  set_time_limit(8m)  // Chromium measures every button at every width.
   tab = open_blank_tab()
   if each(false, true) { tab.add_touch_screen() }
   tab.visit("/")
@@ -84,7 +84,6 @@ test "the buttons of the waiting list and the draft are in sight at any width" {
 }
 
 test "the lists, the draft and its form fit a phone, with every button in sight" {
-  set_time_limit(120s)
   tab = open_tab("/")
   tab.resize(360, 740)
   answer(tab, ["Weedkiller", "Leave it waiting", "Wagon list", "Correct this train"])
@@ -125,7 +124,7 @@ fn key_in(tab: BrowserTab, controls: [Text]) {
 }
 
 test "a train is corrected, and its wagons placed, struck off and put back, by keyboard alone" {
-  set_time_limit(120s)
+  set_time_limit(120s)  // Each control takes many presses of Tab to reach.
   tab = open_tab("/")
   key_in(tab, ["Correct this train", "Correct van 214"])
   expect tab.is_focused(css("#form-prompt"))
@@ -149,7 +148,7 @@ test "a train is corrected, and its wagons placed, struck off and put back, by k
 }
 
 test "nothing that a person presses or types in a draft makes the page panic" {
-  set_time_limit(120s)
+  set_time_limit(120s)  // It takes 40 random steps, in Chromium.
   tab = open_tab("/")
   answer(tab, ["Petrol", "Leave it waiting", "Correct this train"])
   if each(false, true) { tab.click("Correct van 214") }

@@ -44,7 +44,7 @@ test "the foreman is warned when the saved yard is cut short, until the yard is 
 }
 
 test "whatever has happened to the saved yard, its wagons are shown or the foreman is warned" {
-  set_time_limit(120s)
+  set_time_limit(120s)  // It reloads the page for each kind of damage.
   tab = open_tab("/")
   answer(tab, ["Weedkiller", "Couple it in gap 11"])
   saved = saved_text(tab)

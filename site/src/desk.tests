@@ -68,7 +68,6 @@ const errands: List<List<Text>> = [
 ]
 
 test "nothing that's done to the yard costs an answer, unless the foreman agrees" {
-  set_time_limit(120s)
   tab = open_tab("/")
   answer(tab, ["Petrol", "Couple it in gap 11"] + poison[..each(1, 4, poison.size)])
   begun = waybill_lines(tab)
@@ -82,6 +81,7 @@ test "nothing that's done to the yard costs an answer, unless the foreman agrees
 fn warnings(tab: BrowserTab) -> List<Text> { tab.texts(css(".alert.warning")) }
 
 test "an out-of-date waybill is told of before a draft, and is warned of under a question too" {
+  set_time_limit(120s)  // It works through a draft and a waybill, in two tabs.
   updated: List<Text> = [
     "This wagon's entry on the waiting list has been updated in another tab. Place it again to use the new details.",
   ]

@@ -1,3 +1,7 @@
+// What the page tests share.
+//
+// Each run of a test has 30 s. One that does far more than the others calls set_time_limit, so that
+// it passes on a slower machine too, and says there what makes it slow.
 import test_tabs { BrowserTab, css }
 
 // Answers each question in turn. A number is typed as the weight, and anything else is pressed.

@@ -80,7 +80,6 @@ test "a wagon isn't left waiting under the number that another tab has just used
 }
 
 test "a waybill doesn't wipe out a mark that this tab hasn't heard of yet" {
-  set_time_limit(120s)
   tab = open_tab("/")
   answer(tab, ["Petrol", "Leave it waiting", "Place it: tank 901"])
   marked = saved_text(tab).replace(`["flammable"]}}`, `["explosive","flammable"]}}`)

@@ -16,7 +16,6 @@ test "Undo takes the wagon out again, and brings back its waybill and its spacer
 }
 
 test "Undo takes out only the last coupling" {
-  set_time_limit(120s)
   tab = open_tab("/")
   answer(tab, ["Petrol", "Couple it in gap 11"])
   wait(11s)
@@ -49,7 +48,7 @@ const jobs: List<List<Text>> = [
 ]
 
 test "whatever the shift has seen, Undo leaves the yard as it was before that one coupling" {
-  set_time_limit(120s)
+  set_time_limit(120s)  // Each run has eight couplings and four Undos.
   first = each(0..jobs.size)
   tab = open_tab("/")
   for job in jobs[first..] + jobs[..first] {

@@ -211,7 +211,7 @@ fn expect_no_weight(tab: BrowserTab) {
 }
 
 test "whichever load follows another, the page has no weight for it until one is given" {
-  set_time_limit(120s)
+  set_time_limit(120s)  // One run goes through seven pairs of loads, both ways.
   first = each(Load.all)
   tab = open_tab("/")
   tab.click(first.title)

@@ -86,7 +86,6 @@ fn expect_no_verdict(tab: BrowserTab) {
 }
 
 test "the late wagon has no verdict for a train that's being corrected, but has for the others" {
-  set_time_limit(120s)
   tab = open_tab("/")
   answer(tab, ["Petrol", "Correct this train"])
   expect prompt(tab) == "Put it in gap 11."
@@ -106,7 +105,6 @@ test "the late wagon has no verdict for a train that's being corrected, but has 
 }
 
 test "Cancel brings the verdict back, and the wagon can be left waiting while there's none" {
-  set_time_limit(120s)
   tab = open_tab("/")
   answer(tab, ["Petrol", "Correct this train", "Take out empty van 820"])
   expect_no_verdict(tab)
@@ -117,7 +115,6 @@ test "Cancel brings the verdict back, and the wagon can be left waiting while th
 }
 
 test "a draft doesn't stop Undo, another train's coupling, another tab or the list of trains" {
-  set_time_limit(120s)
   tab = open_tab("/")
   answer(tab, ["Petrol", "Leave it waiting", "Correct this train", "Take out all"])
   answer(tab, ["19:20 Night Market", "Weedkiller"])
@@ -133,7 +130,7 @@ test "a draft doesn't stop Undo, another train's coupling, another tab or the li
 }
 
 test "any kind of change to a draft holds the verdict back, until it's reversed" {
-  set_time_limit(120s)
+  set_time_limit(120s)  // It fills in the form nine times.
   tab = open_tab("/")
   answer(tab, ["Petrol", "Correct this train"])
   pick_gap(tab, 3)

@@ -57,7 +57,7 @@ test "a signal is read out with the first rule that it breaks, or with its space
 
 // The planner is proved, so this is about what the page passes to it and does with its answer.
 test "on every train, the signals and the table give the planner's verdict on the wagon described" {
-  set_time_limit(120s)
+  set_time_limit(120s)  // It reads fifteen verdicts in full.
   arrivals: List<(Text, Wagon)> = [
     (
       "Petrol",
@@ -116,7 +116,6 @@ test "a wagon's weight can be read with the keyboard" {
 }
 
 test "every tooltip that the pointer can find, the keyboard can find too" {
-  set_time_limit(120s)
   tab = open_tab("/")
   answer(tab, ["19:20 Night Market", "Weedkiller"])
   tips = tips_by_keyboard(tab, 30)

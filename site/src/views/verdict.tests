@@ -165,7 +165,7 @@ test "a wagon of 19.5 t is still a light one after its weight has been reopened"
 const weights: List<Text> = ["10.001", "19.999", "20", "33.25", "47.5", "64.444", "89.999"]
 
 test "however the foreman comes back to a weight, the field and the verdict have every kilogram" {
-  set_time_limit(120s)
+  set_time_limit(120s)  // Each run reloads the page three times.
   typed = weights[each(0..weights.size)]
   tab = open_tab("/")
   answer(tab, ["19:20 Night Market", "Empty van", typed, "Back"])
@@ -237,7 +237,7 @@ const hard_to_place: List<List<Text>> = [
 ]
 
 test "a waiting wagon is told of just the trains and the spacers that turn out to work" {
-  set_time_limit(120s)
+  set_time_limit(120s)  // Each run tries every train with every count of spacers.
   tab = open_tab("/")
   answer(tab, hard_to_place[each(0..hard_to_place.size)])
   told = try_every_train_and_siding(tab)

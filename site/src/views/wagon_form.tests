@@ -9,7 +9,6 @@ with test_tabs
 fn form_prompt(tab: BrowserTab) -> Text { tab.texts(css("#form-prompt")).join("") }
 
 test "a wagon whose brakes have failed is taken out, waits, and is placed on another train" {
-  set_time_limit(120s)
   tab = open_tab("/")
   answer(tab, ["11:45 Quarry Goods", "Correct this train", "Correct van 275"])
   answer(tab, ["Brakes: Working. Change", "Cut out", "Done"])
@@ -40,7 +39,6 @@ test "a wagon whose brakes have failed is taken out, waits, and is placed on ano
 }
 
 test "a draft is too heavy by a kilogram, and a wagon that's reweighed keeps its marks" {
-  set_time_limit(120s)
   tab = open_tab("/")
   answer(tab, ["Correct this train", "Correct van 214", "Weight: 42 t. Change", "90", "Done"])
   answer(tab, ["Correct van 231", "Weight: 46 t. Change", "60.001", "Done"])
@@ -56,7 +54,6 @@ test "a draft is too heavy by a kilogram, and a wagon that's reweighed keeps its
 }
 
 test "a spacer follows its wagon's destination, and is sent away if the siding is full" {
-  set_time_limit(120s)
   tab = open_tab("/")
   answer(tab, ["Weedkiller", "Number: 901. Change"])
   give_number(tab, 5150)
@@ -79,7 +76,6 @@ test "a spacer follows its wagon's destination, and is sent away if the siding i
 }
 
 test "a different load is asked about afresh, and the draft only changes when the form is done" {
-  set_time_limit(120s)
   tab = open_tab("/")
   answer(tab, ["Correct this train", "Correct van 214", "Load: Crates. Change", "Long load"])
   tab.reload()
@@ -100,7 +96,7 @@ test "a different load is asked about afresh, and the draft only changes when th
 }
 
 test "a number is refused wherever another wagon has it, and the late wagon avoids the draft's" {
-  set_time_limit(120s)
+  set_time_limit(120s)  // It works through a draft and two late wagons, in two tabs.
   tab = open_tab("/")
   answer(tab, ["Petrol", "Leave it waiting", "Correct this train", "Take out empty van 820"])
   answer(tab, ["Correct van 214", "Number: 214. Change"])
@@ -138,7 +134,7 @@ fn describe(tab: BrowserTab, number: Int, replies: [Text]) {
 }
 
 test "a foreman enters his own train, and strikes off the one that was booked" {
-  set_time_limit(120s)
+  set_time_limit(120s)  // It answers four whole interviews.
   heavy_poison: List<Text> = ["Liquid", "No", "No", "Yes", "50", "Working", "Saltmarsh"]
   tab = open_tab("/")
   answer(tab, ["19:20 Night Market", "Correct this train", "Take out all"])
@@ -170,7 +166,6 @@ test "a foreman enters his own train, and strikes off the one that was booked" {
 }
 
 test "a wagon is added where it stands, with four spacers at most, and the waybill isn't touched" {
-  set_time_limit(120s)
   tab = open_tab("/")
   answer(tab, ["19:20 Night Market", "Long load", "Correct this train", "Add a wagon"])
   expect tab.is_disabled("Next") and tab.count(css(".numbering .danger")) == 0

@@ -180,7 +180,7 @@ const place_plain_van: List<Text> = [
 ]
 
 test "a waybill has no verdict once another tab has marked its wagon, until it's placed again" {
-  set_time_limit(120s)
+  set_time_limit(120s)  // Two tabs redraw at each step, and one reloads twice.
   (first, second) = (open_tab("/"), open_tab("/"))
   answer(first, place_plain_van)
   answer(second, ["Place it: van 901", "Explosive: No. Change", "Yes", "Leave it waiting"])
@@ -198,7 +198,6 @@ test "a waybill has no verdict once another tab has marked its wagon, until it's
 }
 
 test "an update that leaves the entry as it was stops nothing" {
-  set_time_limit(120s)
   (first, second) = (open_tab("/"), open_tab("/"))
   answer(first, place_plain_van)
   answer(second, ["Place it: van 901", "Leave it waiting"])
@@ -209,7 +208,6 @@ test "an update that leaves the entry as it was stops nothing" {
 
 // Fresh replies give this wagon its marks in another order than it was booked with.
 test "a reply that another tab changes, and then changes back, stops nothing" {
-  set_time_limit(120s)
   (first, second) = (open_tab("/"), open_tab("/"))
   answer(first, empty_the_evening + ["Place it: chilled van 625"])
   verdict = prompt(first)

@@ -32,7 +32,6 @@ fn press_slider(tab: BrowserTab, is_touch: Bool) {
 }
 
 test "however the weight's question is reached, a press that was meant for the last one gives none" {
-  set_time_limit(120s)
   ways: List<List<Text>> = [["Empty van"], ["Long load", "No"], ["Empty van", "19.5", "Back"]]
   is_touch = each(false, true)
   tab = open_tab("/")
@@ -77,7 +76,6 @@ fn swipe(tab: BrowserTab, from: F64, steps: [(F64, F64)]) -> Bool {
 }
 
 test "a swipe that scrolls from the slider leaves the weight alone, and a drag sets it" {
-  set_time_limit(120s)
   (width, height) = each((360, 640), (820, 1100), (1024, 700))
   tab = open_touch_screen(width, height)
   tab.click("Empty van")
@@ -112,7 +110,7 @@ const strokes: List<List<(F64, F64)>> = [
 ]
 
 test "wherever a finger lands and however it moves, it never both scrolls and changes a weight" {
-  set_time_limit(5m)
+  set_time_limit(5m)  // Each run makes eighteen strokes, in Chromium.
   tab = open_touch_screen(360, 480)
   if each(false, true) {
     answer(tab, ["Correct this train", "Add a wagon"])
