@@ -16,6 +16,34 @@ test "each train is drawn in its order, with its wagons' numbers and stops" {
     == ["625 S", "631 S", "508 S", "141 H", "147 H", "207 M", "853 M"]
 }
 
+test "the example in README.md runs as it's shown" {
+  tab = open_tab("/")
+  expect tab.is_visible("10 wagons coupled")
+  interview: List<(Text, Text)> = [
+    ("A wagon has come in late. What's it carrying?", "Liquid"),
+    ("Could any of it explode?", "No"),
+    ("Does any of it catch fire easily?", "Yes"),
+    ("Is any of it poisonous?", "No"),
+    ("Is any of it food or drink?", "No"),
+    ("What does it weigh, with its load?", "55"),
+    ("How did its brakes do in the test?", "Working"),
+    ("Where is it going?", "High Tor"),
+  ]
+  for (asked, given) in interview {
+    expect prompt(tab) == asked
+    answer(tab, [given])
+  }
+
+  expect tab.texts(css(".verdict :is(h2, .muted, .steps span:first-child, .total)")) == [
+    "Put it in gap 11.",
+    "It needs no spacer, and the train keeps every rule on every leg.",
+    "Couple tank 901 at the tail, behind empty van 820.",
+    "5 minutes of shunting",
+  ]
+  tab.click("Couple it in gap 11")
+  expect tab.is_visible("11 wagons coupled")
+}
+
 test "the page fits a phone, and the train scrolls to the chosen gap" {
   tab = open_tab("/")
   tab.resize(360, 740)

@@ -1,10 +1,10 @@
-// Earlier builds kept the yard in the browser's :local area, which can lose its last minute. This
-// moves it to :unsent.
+// Older versions of the page kept the yard in the browser's :local area, which can lose its
+// last minute. This moves it to :unsent.
 import json
 import storage
 import ./rules/yard { Yard }
 
-// No build can read this as a yard, so a tab that's still on an earlier one warns, where it would
+// No version can read this as a yard, so a tab that's still on an older one warns, where it would
 // otherwise go on with a yard of its own. Stet also refuses that tab's saves, if a slot wrote this.
 const moved = "moved"
 

@@ -3,7 +3,7 @@ import ./helpers { answer, drawn_train, saved_text, waiting }
 
 with test_tabs
 
-// Earlier builds saved the same text as this one does, in another place.
+// Older versions saved the same text as the current one does, in another place.
 fn old_yard() -> Text {
   other = open_tab("/", browser: "other")
   answer(other, ["Iron ore", "Leave it waiting", "Petrol", "Couple it in gap 11"])
@@ -18,7 +18,7 @@ fn open_with(saved: Str, is_full: Bool = false) -> BrowserTab {
   tab
 }
 
-test "an earlier build's yard opens, and doesn't come back after a new shift" {
+test "an older version's yard opens, and doesn't come back after a new shift" {
   tab = open_with(old_yard())
   for _ in 0..2 {
     expect drawn_train(tab).ends_with("820 M|902 H") and waiting(tab) == "901"
@@ -51,7 +51,7 @@ test "one that's damaged is warned of, and kept" {
   expect tab.stored(:unsent, "yard.unread") == `{"morning":`
 }
 
-test "an earlier build is left no yard to go on with, and can't replace this one's" {
+test "an older version is left no yard to go on with, and can't replace the current one's" {
   saved = old_yard()
   tab = if each(false, true) { open_with(saved) } else { open_tab("/") }
   expect tab.stored(:local, "yard") == moved and not tab.has_text(css("main"), "couldn't be read")

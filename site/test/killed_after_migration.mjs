@@ -1,5 +1,5 @@
 #!/usr/bin/env node
-// A browser that's killed just after an earlier build's yard was moved forgets the move, and makes
+// A browser that's killed just after an older version's yard was moved forgets the move, and makes
 // it again. That mustn't cost a change that had been made since.
 import assert from "node:assert/strict"
 import { setTimeout as sleep } from "node:timers/promises"
