@@ -1,4 +1,4 @@
-// What the page tests share.
+// The steps, readings and sample wagons that the page tests share.
 //
 // Each run of a test has 30 s. One that does far more than the others calls set_time_limit, so that
 // it passes on a slower machine too, and says there what makes it slow.

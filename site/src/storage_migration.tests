@@ -19,6 +19,7 @@ fn open_with(saved: Str, is_full: Bool = false) -> BrowserTab {
 }
 
 test "an older version's yard opens, and doesn't come back after a new shift" {
+  set_time_limit(120s)  // It loads the page several times, in two browsers.
   tab = open_with(old_yard())
   for _ in 0..2 {
     expect drawn_train(tab).ends_with("820 M|902 H") and waiting(tab) == "901"
@@ -32,6 +33,7 @@ test "an older version's yard opens, and doesn't come back after a new shift" {
 }
 
 test "it opens even if there's no room to move it, and is moved once there is" {
+  set_time_limit(120s)  // It loads the page several times, in two browsers.
   saved = old_yard()
   tab = open_with(saved, is_full: true)
   expect tab.is_visible("11 wagons coupled") and tab.stored(:local, "yard") == saved
@@ -52,6 +54,7 @@ test "one that's damaged is warned of, and kept" {
 }
 
 test "an older version is left no yard to go on with, and can't replace the current one's" {
+  set_time_limit(120s)  // It loads the page several times, in two browsers.
   saved = old_yard()
   tab = if each(false, true) { open_with(saved) } else { open_tab("/") }
   expect tab.stored(:local, "yard") == moved and not tab.has_text(css("main"), "couldn't be read")
